@@ -1,0 +1,3 @@
+// Decodes DNS messages, and packs replies into a size limit.
+
+pub module
