@@ -20,6 +20,10 @@ pub type Flaw =
   | pointer_into_header
   // A name goes through more than 128 pointers.
   | too_many_pointers
+  // There are bytes after the last record.
+  | trailing_bytes
+  // The message is over 65,535 bytes.
+  | message_too_long
 
 // `offset` is the position in the message of the field, label or pointer that's at fault.
 pub data Malformed { flaw: Flaw, offset: Size }
@@ -35,6 +39,17 @@ pub fn Input.new(bytes: [u8], position: Size) -> Input {
 
   Input { bytes, position }
 }
+
+pub fn Input.remaining(self) -> Size { @bytes.size - @position }
+
+pub fn Input.next_bytes(edit self, count: Size) -> [u8] fails Malformed {
+  if count > @remaining() { fail Malformed { flaw: :cut_short, offset: @position } }
+  @position += count
+  @bytes[@position - count..@position]
+}
+
+pub fn Input.be16(edit self) -> u16 fails Malformed { @next_bytes(2).load_be16(0) }
+pub fn Input.be32(edit self) -> u32 fails Malformed { @next_bytes(4).load_be32(0) }
 
 // Reads a name, and appends it to `out` with its pointers replaced by the labels that they point
 // to.
