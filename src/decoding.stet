@@ -1,6 +1,7 @@
 // Turns a datagram into questions and records.
 
 import ./input { Input, Malformed }
+import ./layout { layout_of }
 import ./message { Header, Message, Question, Record, header_size, max_message_size }
 
 must not panic
@@ -55,6 +56,22 @@ fn read_question(edit input: Input) -> Question fails Malformed {
 fn read_record(edit input: Input) -> Record fails Malformed {
   Question { name, type_code, class_code } = read_question(edit input)
   ttl = input.be32()
+  data = read_data(edit input, type_code, class_code)
+  Record { name, type_code, class_code, ttl, data }
+}
+
+// A pointer would mean nothing outside its message, so the names in the data are written out.
+fn read_data(edit input: Input, type_code: u16, class_code: u16) -> List<u8> fails Malformed {
+  bad_size = Malformed { flaw: :bad_data_size, offset: input.position }
   size = input.be16()
-  Record { name, type_code, class_code, ttl, data: input.next_bytes(size) }
+  raw = input.next_bytes(size)
+  layout = layout_of(type_code, class_code, raw) else return raw
+  start = layout.names_start(raw) else fail bad_size
+
+  var data = copy raw[..start], rest = input.last_bytes(raw.size - start)
+  rest.name(edit data)
+  if layout.has_two_names { rest.name(edit data) }
+  if not layout.allows_tail(rest.remaining()) { fail bad_size }
+  data.extend(rest.next_bytes(rest.remaining()))
+  data
 }

@@ -1,4 +1,4 @@
-import ./samples { address, edns, hex, question }
+import ./samples { address, edns, hex, question, wire }
 
 // It has an answer for www.example, an authority record for example, and an EDNS record.
 fn sample_reply() -> List<u8> {
@@ -68,4 +68,58 @@ test "a message may have 65,535 bytes" {
     flaw: :message_too_long,
     ..,
   }
+}
+
+// Returns the data of an answer that comes after a question for "a", whose name is at 12. An EDNS
+// record follows it, so that reading past the data's end would find bytes.
+fn decoded_data(type_code: u16, data: Str, class_code: u16 = 1) -> List<u8> {
+  var bytes = hex("0000 8000 0001 0001 0000 0001  016100 00ff 0001  c00c")
+  for field in [type_code, class_code, 0, 300, u16(hex(data).size)] { bytes.put_be16(field) }
+  bytes.extend(hex("{data}  00 0029 04d0 00000000 0000"))
+  read_message(bytes).answers[0].data
+}
+
+test "pointers in a record's data are followed" {
+  expect decoded_data(each(2, 3, 4, 5, 7, 8, 9, 12, 39), "0162c00c") == wire("b.a")
+}
+
+test "pointers are found among a record's other fields" {
+  timers = "c00c0001 00000002 00000003 00000004 00000005"
+  expect decoded_data(6, "0162c00c 0163c01f {timers}") == hex("0162016100 01630162016100 {timers}")
+  for type_code in [14, 17] {
+    expect decoded_data(u16(type_code), "c00c c00c") == hex("016100 016100")
+  }
+
+  for type_code in [15, 18, 21, 36] {
+    expect decoded_data(u16(type_code), "c00c c00c") == hex("c00c 016100")
+  }
+
+  signed = "0001 08 01 0000012c 00000002 00000001 c00c"
+  expect decoded_data(24, "{signed} c00c c00c") == hex("{signed} 016100 c00c")
+  expect decoded_data(26, "000a c00c c00c") == hex("000a 016100 016100")
+  expect decoded_data(30, "c00c 4000") == hex("016100 4000")
+  expect decoded_data(33, "0001 0002 0035 c00c") == hex("0001 0002 0035 016100")
+  expect decoded_data(35, "0001 0002 0153 02c00c 00 c00c") == hex("0001 0002 0153 02c00c 00 016100")
+}
+
+test "data that has no names is left as it is" {
+  expect decoded_data(each(1, 16, 46, 65280), "c00c c0ff") == hex("c00c c0ff")
+}
+
+test "a bad pointer in a record's data is refused" {
+  expect decoded_data(5, "c01f") fails Malformed { flaw: :pointer_loop, offset: 31 }
+  expect decoded_data(5, "c021") fails Malformed { flaw: :forward_pointer, offset: 31 }
+}
+
+test "a record's fields have to fill its data exactly" {
+  expect decoded_data(5, "0162") fails Malformed { flaw: :cut_short, offset: 33 }
+  expect decoded_data(5, "c00c 00") fails Malformed { flaw: :bad_data_size, offset: 29 }
+  expect decoded_data(6, "c00c c00c 00") fails Malformed { flaw: :bad_data_size, offset: 29 }
+  expect decoded_data(15, "000a") fails Malformed { flaw: :bad_data_size, offset: 29 }
+  expect decoded_data(35, "0001 0002 00 09") fails Malformed { flaw: :bad_data_size, offset: 29 }
+}
+
+test "only an update's record may have no data where a name belongs" {
+  expect decoded_data(2, "", class_code: each(254, 255)) == []
+  expect decoded_data(2, "") fails Malformed { flaw: :bad_data_size, offset: 29 }
 }

@@ -20,6 +20,8 @@ pub type Flaw =
   | pointer_into_header
   // A name goes through more than 128 pointers.
   | too_many_pointers
+  // A record's data is too short or too long for its type.
+  | bad_data_size
   // There are bytes after the last record.
   | trailing_bytes
   // The message is over 65,535 bytes.
@@ -38,6 +40,14 @@ pub fn Input.new(bytes: [u8], position: Size) -> Input {
   require position <= bytes.size
 
   Input { bytes, position }
+}
+
+// Returns an input for reading the last `count` bytes again. Its names can point to earlier ones,
+// but it can't run on into what follows.
+pub fn Input.last_bytes(self, count: Size) -> Input {
+  require count <= @position
+
+  Input { bytes: @bytes[..@position], position: @position - count }
 }
 
 pub fn Input.remaining(self) -> Size { @bytes.size - @position }

@@ -1,0 +1,53 @@
+// Says where the names are in each type of record's data. Other data is never looked into.
+
+must not panic
+
+// The data has some fixed fields, then some strings, then one or two names, and then its tail.
+pub data Layout {
+  fixed_size: u8 = 0,
+  string_count: u8 = 0,
+  has_two_names: Bool = false,
+  // It's none if the tail may have any size.
+  tail_size: u8? = 0,
+  // Every client follows pointers in the types of RFC 1035, but a later type is just bytes to a
+  // client that doesn't know it. So we read pointers there and don't write them (RFC 3597, 4).
+  is_compressible: Bool = false,
+}
+
+// Returns none for data that has no names.
+pub fn layout_of(type_code: u16, class_code: u16, data: [u8]) -> Layout? {
+  // An update names a whole set by an empty record of the class NONE or ANY (RFC 2136, 2.4).
+  if data.is_empty() and class_code is 254 | 255 { none } else { layout_of_type(type_code) }
+}
+
+fn layout_of_type(type_code: u16) -> Layout? {
+  match type_code {
+    2 | 3 | 4 | 5 | 12 => Layout { is_compressible: true }  // NS, MD, MF, CNAME, PTR
+    6 => Layout { has_two_names: true, tail_size: 20, is_compressible: true }  // SOA
+    7 | 8 | 9 => Layout { is_compressible: true }  // MB, MG, MR
+    14 => Layout { has_two_names: true, is_compressible: true }  // MINFO
+    15 => Layout { fixed_size: 2, is_compressible: true }  // MX
+    17 => Layout { has_two_names: true }  // RP
+    18 | 21 | 36 => Layout { fixed_size: 2 }  // AFSDB, RT, KX
+    24 => Layout { fixed_size: 18, tail_size: none }  // SIG
+    26 => Layout { fixed_size: 2, has_two_names: true }  // PX
+    30 => Layout { tail_size: none }  // NXT
+    33 => Layout { fixed_size: 6 }  // SRV
+    35 => Layout { fixed_size: 4, string_count: 3 }  // NAPTR
+    39 => Layout {}  // DNAME
+    else => none
+  }
+}
+
+// Returns the position of the first name, or none if the data ends before it.
+pub fn Layout.names_start(self, data: [u8]) -> Size? {
+  claim if result is some(start) { start < data.size }
+
+  var at = Int(@fixed_size)
+  for _ in 0..@string_count { at += 1 + Int(try data.get(at)) }
+  if at < data.size { at } else { none }
+}
+
+pub fn Layout.allows_tail(self, size: Size) -> Bool {
+  if @tail_size is some(expected) { size == expected } else { true }
+}
