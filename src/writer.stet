@@ -1,0 +1,78 @@
+// Writes questions and records within a limit, sharing the suffixes of their names.
+
+import ./checked { CheckedQuestion, CheckedRecord }
+import ./message { header_size, max_message_size }
+import ./name { Name }
+
+must not panic
+
+pub type Limit = Int where header_size <= it <= max_message_size
+
+// A pointer has 14 bits, so it can't reach a name that comes later than this.
+const max_target = 0x3fff
+
+pub type Writer {
+  // The header is left as zeros.
+  pub readonly bytes: List<u8>,
+  pub readonly limit: Limit,
+  // The pointer to each suffix that has been written, in the order that they were written. Case
+  // matters here, so that each name reads back exactly as it was given.
+  pointers: Map<[u8], u16>,
+}
+
+pub fn Writer.new(limit: Limit) -> Writer {
+  var bytes = List<u8>()
+  bytes.reserve(512)
+  bytes.grow_by(header_size, 0)
+  Writer { bytes, limit, pointers: Map() }
+}
+
+// Returns false if the message is now over its limit.
+pub fn Writer.add_question(edit self, question: CheckedQuestion) -> Bool {
+  from question
+
+  @put_name(question.name)
+  @bytes.put_be16(question.type_code)
+  @bytes.put_be16(question.class_code)
+  @bytes.size <= @limit
+}
+
+// Returns false if the message is now over its limit.
+pub fn Writer.add_record(edit self, record: CheckedRecord) -> Bool {
+  from record
+
+  @put_name(record.name)
+  @bytes.put_be16(record.type_code)
+  @bytes.put_be16(record.class_code)
+  @bytes.put_be32(record.ttl)
+  @bytes.put_be16(0)  // The data's size isn't known until its names are compressed.
+
+  start = @bytes.size
+  @bytes.extend(record.data.head)
+  if record.data.first is some(name) { @put_name(name) }
+  if record.data.second is some(name) { @put_name(name) }
+  @bytes.extend(record.data.tail)
+  if @bytes.size > @limit { return false }
+
+  @bytes.store_be16(start - 2, u16(@bytes.size - start))
+  true
+}
+
+// Writes labels until the rest of the name is one that a pointer can stand for.
+fn Writer.put_name(edit self, name: Name) {
+  from name
+
+  var suffix = name
+  while suffix.parent() is some(parent) {
+    if @pointers.get(suffix.bytes) is some(pointer) {
+      @bytes.put_be16(pointer)
+      return
+    }
+
+    if @bytes.size <= max_target { @pointers.put(suffix.bytes, u16(0xc000 + @bytes.size)) }
+    @bytes.extend(suffix.first_label())
+    suffix = parent
+  }
+
+  @bytes.push(0)
+}
