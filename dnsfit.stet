@@ -3,6 +3,8 @@
 import ./src/decoding
 import ./src/input { Malformed }
 import ./src/message { Header, Message }
+import ./src/packing
+import ./src/reply { PackError, Packed, Reply }
 
 // A panic would end the server that calls this.
 must not panic
@@ -13,3 +15,8 @@ export fn decode(datagram: [u8]) -> Message fails Malformed { decoding.read_mess
 // Reads just the header, so that a server can reply to a message that `decode` refused. Returns
 // none if the datagram is too short to have one.
 export fn decode_header(datagram: [u8]) -> Header? { decoding.read_header(datagram) }
+
+// Packs a reply into at most `limit` bytes.
+export fn pack(reply: Reply, limit: Int) -> Packed fails PackError {
+  packing.pack_reply(reply, limit)
+}

@@ -62,3 +62,20 @@ pub fn Header.from_flags(id: u16, flags: u16) -> Header {
     response_code: u8(flags & 0xf),
   }
 }
+
+// Returns a header's second 16 bits, or none if one of its codes doesn't fit in four.
+pub fn Header.flags(self) -> u16? {
+  if @opcode > 15 or @response_code > 15 { return none }
+
+  u16(
+    0x8000 * Int(@is_response)
+      + 0x0800 * Int(@opcode)
+      + 0x0400 * Int(@is_authoritative)
+      + 0x0200 * Int(@is_truncated)
+      + 0x0100 * Int(@recursion_desired)
+      + 0x0080 * Int(@recursion_available)
+      + 0x0020 * Int(@authentic_data)
+      + 0x0010 * Int(@checking_disabled)
+      + Int(@response_code)
+  )
+}

@@ -22,8 +22,12 @@ pub fn Name.of(bytes: [u8]) -> Name? {
 
 // Returns the name that the bytes begin with, or none if they don't begin with one.
 pub fn Name.at_start(bytes: [u8]) -> Name? {
+  claim if result is some(name) { name.bytes.size <= bytes.size }
+
   var at = 0
   while at < min(bytes.size, max_name_size) {
+    invariant every end in at..bytes.size + 1 { is_name(bytes[..end]) == is_name(bytes[at..end]) }
+
     size = bytes[at]
     if size == 0 { return Name { bytes: bytes[..at + 1] } }
     if size > max_label_size { return none }

@@ -12,13 +12,13 @@ pub type Limit = Int where header_size <= it <= max_message_size
 const max_target = 0x3fff
 
 pub type Writer {
-  // The header is left as zeros.
   pub readonly bytes: List<u8>,
   pub readonly limit: Limit,
   // The pointer to each suffix that has been written, in the order that they were written. Case
   // matters here, so that each name reads back exactly as it was given.
   pointers: Map<[u8], u16>,
 }
+  claim @bytes.size >= header_size
 
 pub fn Writer.new(limit: Limit) -> Writer {
   var bytes = List<u8>()
@@ -56,6 +56,21 @@ pub fn Writer.add_record(edit self, record: CheckedRecord) -> Bool {
 
   @bytes.store_be16(start - 2, u16(@bytes.size - start))
   true
+}
+
+// Sets one of the header's four counts. The first is of the questions.
+pub fn Writer.set_count(edit self, position: Size, count: u16) {
+  require position < 4
+
+  @bytes.store_be16(4 + 2 * position, count)
+}
+
+// Completes the header, and returns the message.
+pub fn Writer.finish(take self, id: u16, flags: u16) -> List<u8> {
+  var bytes = take @bytes
+  bytes.store_be16(0, id)
+  bytes.store_be16(2, flags)
+  bytes
 }
 
 // Writes labels until the rest of the name is one that a pointer can stand for.

@@ -1,0 +1,44 @@
+// What a caller gives to `pack`, and what it gets back.
+
+import ./message { Header, Question, Record }
+
+must not panic
+
+pub type Section = answer | authority | additional
+
+// Where a record goes, and whether the client needs it. Answers are always required. So are some
+// supporting records, such as a negative reply's SOA, or a referral's NS records and their glue.
+pub table Role        | section: Section | is_required: Bool {
+  answer              | :answer          | true
+  required_authority  | :authority       | true
+  optional_authority  | :authority       | false
+  required_additional | :additional      | true
+  optional_additional | :additional      | false
+}
+
+pub data Entry { role: Role, record: Record }
+
+pub data Reply {
+  // Its `is_response` and `is_truncated` are ignored, since `pack` sets those.
+  header: Header,
+  questions: [Question],
+  // The answers and the supporting records. Each section has its records in this order.
+  entries: [Entry],
+}
+
+pub data Packed {
+  // The message to send.
+  bytes: List<u8>,
+}
+
+pub type PackError =
+  // The header, the questions and any OPT record don't fit, so there's no reply to send.
+  | limit_too_small
+  // The limit is over 65,535 bytes.
+  | limit_too_large
+  // The opcode or the response code is over 15.
+  | bad_header
+  // The question at this index has a name that isn't in wire form.
+  | bad_question(Size)
+  // The entry at this index has a name that isn't in wire form, or data that doesn't suit its type.
+  | bad_entry(Size)
