@@ -1,0 +1,28 @@
+import ./samples { address, edns, record }
+
+test "a set is a name and a type, whatever the case, class or section" {
+  var other_class = address("a.b", 3)
+  other_class.class_code = 3
+  sets = Sets([
+    Entry { role: :optional_additional, record: address("a.b", 1) },
+    Entry { role: :optional_additional, record: record("a.b", 28, [u8(0); 16]) },
+    Entry { role: :optional_additional, record: address("ab", 1) },
+    Entry { role: :optional_authority, record: address("A.B", 2) },
+    Entry { role: :optional_additional, record: other_class },
+  ])
+
+  expect sets.set_of == [0, 1, 2, 0, 0]
+  expect sets.all.map(set => set.members) == [[0, 3, 4], [1], [2]]
+}
+
+test "a set is needed as much as its most needed record" {
+  sets = Sets([
+    Entry { role: :optional_additional, record: address("a", 1) },
+    Entry { role: :answer, record: address("a", 2) },
+    Entry { role: :optional_additional, record: address("a", 3) },
+    Entry { role: :optional_additional, record: address("b", 1) },
+    Entry { role: :optional_additional, record: edns() },
+  ])
+
+  expect sets.all.map(set => set.need) == [:required, :optional, :essential]
+}
