@@ -16,7 +16,9 @@ export fn decode(datagram: [u8]) -> Message fails Malformed { decoding.read_mess
 // none if the datagram is too short to have one.
 export fn decode_header(datagram: [u8]) -> Header? { decoding.read_header(datagram) }
 
-// Packs a reply into at most `limit` bytes.
+// Packs a reply into at most `limit` bytes, leaving out whole sets if it has to. Optional sets go
+// first, and the reply is marked as truncated if a required one goes too. An OPT record always
+// stays.
 export fn pack(reply: Reply, limit: Int) -> Packed fails PackError {
   packing.pack_reply(reply, limit)
 }

@@ -1,7 +1,7 @@
 import ./decoding { read_message }
 import ./message { Question }
 import ./reply { Entry }
-import ./samples { address, hex, question, record, wire }
+import ./samples { address, edns, hex, question, record, wire }
 
 // The header and this question take 25 bytes.
 fn pack_entries(entries: [Entry], limit: Int) -> Packed {
@@ -63,4 +63,88 @@ test "a bad question or entry is named, even if it wouldn't have fitted" {
   ]
 
   expect pack_entries(entries, each(25, 512)) fails :bad_entry(1)
+}
+
+// Returns what's omitted, and the truncation flag that a client would see.
+fn outcome(entries: [Entry], limit: Int) -> (List<Size>, Bool) {
+  packed = pack_entries(entries, limit)
+  expect packed.bytes.size <= limit
+  expect read_message(packed.bytes).header.is_truncated == packed.is_truncated
+  (packed.omitted, packed.is_truncated)
+}
+
+// Each address takes 16 bytes, and 2 more if its name is new.
+test "optional sets are shed whole, and a later one can use the room that's left" {
+  entries = [
+    Entry { role: :answer, record: address("example", 1) },
+    Entry { role: :optional_additional, record: address("a.example", 1) },
+    Entry { role: :optional_additional, record: address("b.example", 1) },
+    Entry { role: :optional_additional, record: address("a.example", 2) },
+  ]
+
+  expect outcome(entries, 93) == ([], false)
+  expect outcome(entries, each(92, 75)) == ([2], false)
+  expect outcome(entries, each(74, 59)) == ([1, 3], false)
+  expect outcome(entries, each(58, 41)) == ([1, 2, 3], false)
+  expect outcome(entries, 40) == ([0, 1, 2, 3], true)
+}
+
+test "a required record gets its room before an optional one in an earlier section" {
+  entries = [
+    Entry { role: :optional_authority, record: record("example", 2, wire("a.example")) },
+    Entry { role: :required_additional, record: address("a.example", 1) },
+  ]
+
+  expect outcome(entries, 57) == ([], false)
+  expect outcome(entries, each(56, 43)) == ([0], false)
+  expect outcome(entries, 42) == ([0, 1], true)
+}
+
+test "a truncated reply has the first required sets, and no optional one" {
+  entries = [
+    Entry { role: :answer, record: record("example", 5, wire("a.example")) },
+    Entry { role: :answer, record: record("a.example", 16, [u8(0); 100]) },
+    Entry { role: :required_additional, record: address("a.example", 1) },
+    Entry { role: :optional_additional, record: address("example", 1) },
+  ]
+
+  expect outcome(entries, 100) == ([1, 2, 3], true)
+}
+
+test "an OPT record stays, even at the cost of an answer" {
+  entries = [
+    Entry { role: :answer, record: address("example", 1) },
+    Entry { role: :optional_additional, record: edns() },
+  ]
+
+  expect outcome(entries, 52) == ([], false)
+  expect outcome(entries, each(51, 36)) == ([0], true)
+  expect pack_entries(entries, 35) fails :limit_too_small
+}
+
+test "a set that was taken back leaves no name behind to point to" {
+  entries = [
+    Entry { role: :optional_additional, record: record("long.example", 16, [u8(0); 100]) },
+    Entry { role: :optional_additional, record: address("long.example", 1) },
+    Entry { role: :optional_additional, record: address("example", 1) },
+  ]
+
+  // The second takes 21 bytes with its own label. If it seemed to take 16, it would beat the third.
+  expect outcome(entries, 45) == ([0, 1], false)
+}
+
+test "an optional set goes if it would push a shared name beyond a pointer's reach" {
+  var entries: List<Entry> = [
+    Entry { role: :optional_authority, record: record("example", 16, [0]) },
+    Entry { role: :optional_authority, record: record("example", 10, List.filled(17_000, u8(0))) },
+  ]
+
+  for host in 0..100 {
+    entries.push(Entry { role: :required_additional, record: address("far.example", u8(host)) })
+  }
+
+  // Behind the large record, each address has to spell out its first label.
+  size_if_shared = 25 + 13 + 17_012 + 4 + 100 * 16
+  expect outcome(entries, size_if_shared + 99 * 4) == ([], false)
+  expect outcome(entries, size_if_shared) == ([1], false)
 }

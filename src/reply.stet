@@ -22,13 +22,18 @@ pub data Reply {
   // Its `is_response` and `is_truncated` are ignored, since `pack` sets those.
   header: Header,
   questions: [Question],
-  // The answers and the supporting records. Each section has its records in this order.
+  // The answers and the supporting records. Each section has its records in this order, and
+  // earlier sets have the first call on the room.
   entries: [Entry],
 }
 
 pub data Packed {
   // The message to send.
   bytes: List<u8>,
+  // The indexes of the entries that were left out, in rising order.
+  omitted: List<Size>,
+  // The message's truncation flag, which says that a required entry is among those.
+  is_truncated: Bool,
 }
 
 pub type PackError =

@@ -58,6 +58,20 @@ pub fn Writer.add_record(edit self, record: CheckedRecord) -> Bool {
   true
 }
 
+// A point between two records, which a writer can go back to.
+pub type Mark { size: Size, pointer_count: Size } where size >= header_size
+
+pub fn Writer.mark(self) -> Mark { Mark { size: @bytes.size, pointer_count: @pointers.size } }
+
+// Takes back all that was written since the mark, so that no later name can point into it.
+pub fn Writer.rewind(edit self, mark: Mark) {
+  @bytes.truncate(mark.size)
+  while @pointers.size > mark.pointer_count {
+    newest = @pointers.key_at(@pointers.size - 1)
+    @pointers.swap_remove(newest)
+  }
+}
+
 // Sets one of the header's four counts. The first is of the questions.
 pub fn Writer.set_count(edit self, position: Size, count: u16) {
   require position < 4
