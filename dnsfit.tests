@@ -1,0 +1,173 @@
+// Tries `pack` on generated replies, against the rules in NOTES.md and a plain model of it.
+
+import random
+import ./src/message { Record }
+import ./src/reply { Entry, Role, Section }
+import ./src/samples { edns, question, record, wire }
+
+// There are few names and types, so that records often share a set or a suffix.
+const names: List<Text> = ["", "net", "example", "a.example", "A.example", "b.a.example", "a.net"]
+const asked = "b.a.example"
+
+// An entry, and what the model needs to work out its size.
+data Sample { entry: Entry, shared_names: List<Text>, other_bytes: Int }
+
+fn draw_sample(edit rng: random.Rng, max_text: Int) -> Sample {
+  owner = names[rng.below(names.size)]
+  first = names[rng.below(names.size)]
+  second = names[rng.below(names.size)]
+  text = List.filled(rng.below(max_text), u8(0xc0))
+  service = concat([[u8(1); 6], wire(first)])
+
+  (item, shared_names, other_bytes): (Record, List<Text>, Int) = match rng.below(6) {
+    0 => (record(owner, 1, [192, 0, 2, u8(rng.below(256))]), [owner], 4)
+    1 => (record(owner, 2, wire(first)), [owner, first], 0)
+    2 => (record(owner, 15, concat([[u8(0), 10], wire(first)])), [owner, first], 2)
+    3 => (record(owner, 33, service), [owner], service.size)
+    4 => (record(owner, 16, text), [owner], text.size)
+    else => {
+      data = concat([wire(first), wire(second), [u8(2); 20]])
+      (record(owner, 6, data), [owner, first, second], 20)
+    }
+  }
+
+  role = Role.all[rng.below(Role.all.size)]
+  Sample { entry: Entry { role, record: item }, shared_names, other_bytes }
+}
+
+fn draw_samples(seed: Int, max_count: Int, max_text: Int) -> List<Sample> {
+  var rng = random.new(seed)
+  var samples = List.filled_by(rng.below(max_count), _ => draw_sample(edit rng, max_text))
+  if rng.below(2) == 0 {
+    entry = Entry { role: :optional_additional, record: edns() }
+    samples.insert(rng.below(samples.size + 1), Sample {
+      entry,
+      shared_names: [""],
+      other_bytes: 0,
+    })
+  }
+
+  samples
+}
+
+fn pack_samples(samples: [Sample], limit: Int) -> Packed {
+  entries = samples.map(sample => sample.entry)
+  pack(Reply { header: Header { id: 7 }, questions: [question(asked, 1)], entries }, limit)
+}
+
+fn is_same_set(a: Sample, b: Sample) -> Bool {
+  a.entry.record.type_code == b.entry.record.type_code
+    and a.entry.record.name.equals_no_case_ascii(b.entry.record.name)
+}
+
+// Checks what a client would get, without regard to how the sets were chosen.
+fn expect_rules(samples: [Sample], limit: Int, packed: Packed) {
+  expect packed.bytes.size <= limit
+
+  kept = List.filled_by(samples.size, i => i).filter(i => not packed.omitted.has(i))
+  expect kept.size + packed.omitted.size == samples.size
+  for i in kept {
+    expect not packed.omitted.any(j => is_same_set(samples[i], samples[j]))
+  }
+
+  message = decode(packed.bytes)
+  expect message.header.is_truncated == packed.omitted.any(i => samples[i].entry.role.is_required)
+  expect message.questions == [question(asked, 1)]
+  expect [message.answers, message.authority, message.additional].list()
+    == Section.all.map(section => {
+      kept.filter(i => samples[i].entry.role.section == section).map(i => samples[i].entry.record)
+    })
+}
+
+// The size of a message under 16 KB, in which each different suffix is spelled out once.
+fn model_size(samples: [Sample], kept: [Int]) -> Int {
+  var size = 12 + 4 + kept.sum(i => 10 + samples[i].other_bytes), seen = Set<Text>()
+  for name in [Text(asked)].list() + kept.flat_map(i => samples[i].shared_names) {
+    var rest = name[..]
+    while not rest.is_empty() and not seen.has(rest) {
+      seen.add(rest)
+      (label, after) = rest.cut('.')
+      size += 1 + label.size
+      rest = after else ""
+    }
+
+    size += if rest.is_empty() { 1 } else { 2 }
+  }
+
+  size
+}
+
+// Returns the indexes that are kept, by measuring the whole message again for each set.
+fn model_choice(samples: [Sample], limit: Int) -> List<Int> {
+  indexes = List.filled_by(samples.size, i => i)
+  var kept = indexes.filter(i => samples[i].entry.record.type_code == 41)
+  for is_required in [true, false] {
+    for i in indexes {
+      set = indexes.filter(j => is_same_set(samples[i], samples[j]))
+      if kept.has(i) or set.any(j => samples[j].entry.role.is_required) != is_required { continue }
+
+      if model_size(samples, kept + set) <= limit {
+        kept += set
+      } else if is_required {
+        return kept
+      }
+    }
+  }
+
+  kept
+}
+
+test "under any limit, a reply keeps the rules and matches the model" (seed: Int) {
+  samples = draw_samples(seed, max_count: 12, max_text: 40)
+
+  // Each limit is one byte too small for the reply before, and then just right for its own.
+  var limit = 16_000
+  while limit >= model_size(samples, model_choice(samples, 0)) {
+    packed = pack_samples(samples, limit)
+    expect_rules(samples, limit, packed)
+
+    kept = model_choice(samples, limit)
+    expect (kept + packed.omitted.map(i => Int(i))).sorted() == List.filled_by(samples.size, i => i)
+    expect packed.bytes.size == model_size(samples, kept)
+    expect pack_samples(samples, packed.bytes.size) == packed
+    limit = packed.bytes.size - 1
+  }
+
+  expect pack_samples(samples, limit) fails :limit_too_small
+}
+
+test "replies that are beyond a pointer's reach keep the rules" (seed: Int) {
+  samples = draw_samples(seed, max_count: 24, max_text: 20_000)
+  var limit = 65_535
+  while limit > 16_000 {
+    packed = pack_samples(samples, limit)
+    expect_rules(samples, limit, packed)
+
+    // No optional record is the cause of a truncation.
+    needed = samples.filter(sample => {
+      sample.entry.record.type_code == 41
+        or samples.any(other => is_same_set(sample, other) and other.entry.role.is_required)
+    })
+
+    if packed.is_truncated { expect pack_samples(needed, limit).bytes == packed.bytes }
+    limit = packed.bytes.size - 1
+  }
+}
+
+test "a damaged reply is refused, or decodes to records that can be packed" (seed: Int) {
+  var bytes = pack_samples(draw_samples(seed, max_count: 8, max_text: 8), 65_535).bytes
+  var rng = random.new(seed)
+  for _ in 0..20 {
+    at = rng.below(bytes.size)
+    original = replace(edit bytes[at], u8([rng.below(256), rng.below(32), 0xc0][rng.below(3)]))
+    message = decode(bytes) catch _ {
+      bytes[at] = original
+      continue
+    }
+
+    records = message.answers + message.authority + message.additional
+    entries = records.map(item => Entry { role: :answer, record: item })
+    again = pack(Reply { header: message.header, questions: message.questions, entries }, 65_535)
+    expect decode(again.bytes).answers == records
+  }
+}
