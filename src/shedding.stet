@@ -19,25 +19,26 @@ pub fn shed(contents: Contents, limit: Limit) -> Selection? {
 // no others. Returns none if the first kind don't fit.
 fn fill(contents: Contents, sets: Sets, limit: Limit, level: Need) -> Selection? {
   var is_set_kept = sets.all.map(set => set.need.is_above(level))
-  base = try contents.write(limit, index => is_set_kept[sets.set_of[index]])
-  var extras = choose_extras(contents, sets, level, base)
+  var writer = try contents.write(limit, index => is_set_kept[sets.set_of[index]])
+  var extras = choose_extras(contents, sets, level, copy writer)
   for position in extras { is_set_kept[position] = true }
 
   // The extras were measured at the end of the message, and now go in their own places. That can
   // only change its size by moving a name beyond a pointer's reach, so under 16 KB they always fit.
   // Otherwise the last of them are dropped, twice as many each time.
   var to_drop = 1
-  loop {
-    is_kept = sets.set_of.map(position => is_set_kept[position])
-    if contents.write(limit, index => is_kept[index]) is some(writer) {
-      return Selection { writer, is_kept }
+  while not extras.is_empty() {
+    if contents.write(limit, index => is_set_kept[sets.set_of[index]]) is some(with_extras) {
+      writer = with_extras
+      break
     }
 
-    if extras.is_empty() { return none }
     dropped = extras.split_off(max(extras.size - to_drop, 0))
     for position in dropped { is_set_kept[position] = false }
     to_drop = 2 * dropped.size
   }
+
+  Selection { writer, is_kept: sets.set_of.map(position => is_set_kept[position]) }
 }
 
 // Tries each set of this level at the end of the message, and returns the positions of those that
