@@ -3,6 +3,8 @@
 import ./src/decoding
 import ./src/input { Malformed }
 import ./src/message { Header, Message }
+import ./src/name { Name }
+import ./src/name_text
 import ./src/packing
 import ./src/reply { PackError, Packed, Reply }
 
@@ -22,3 +24,10 @@ export fn decode_header(datagram: [u8]) -> Header? { decoding.read_header(datagr
 export fn pack(reply: Reply, limit: Int) -> Packed fails PackError {
   packing.pack_reply(reply, limit)
 }
+
+// Returns the wire form of a name such as "www.example", which may have a zone file's escapes.
+// Returns none if it has an empty label, a bad escape, or is too long.
+export fn parse_name(text: [u8]) -> List<u8>? { name_text.parse(text) }
+
+// Returns a name as printable ASCII that ends with a dot, or none if it isn't in wire form.
+export fn format_name(name: [u8]) -> Text? { name_text.format(try Name.of(name)) }

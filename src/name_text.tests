@@ -1,0 +1,33 @@
+import ./samples { wire }
+
+fn formatted(bytes: [u8]) -> Text { format(Name.of(bytes) else panic("a bad sample")) }
+
+test "the last dot is optional, and case is kept" {
+  expect parse(each("www.Example", "www.Example.")) == wire("www.Example")
+  expect formatted(wire("www.Example")) == "www.Example."
+  expect parse(".") == wire("") and formatted([0]) == "."
+}
+
+test "a label's dots, spaces and control bytes are escaped" {
+  bytes: List<u8> = [6, 'a', '.', '\\', ' ', '\n', 0xff, 0]
+  expect formatted(bytes) == `a\.\\\032\010\255.`
+  expect parse(`\a\.\\ \010\255`) == bytes
+}
+
+test "empty labels and bad escapes are refused" {
+  expect parse(each("", "..", ".a", "a..b", `a\`, `\25`, `\25x`, `\256`)) is none
+}
+
+test "a label may have 63 bytes, and a name 255" {
+  label = "x".repeat(63)
+  expect parse("{label}x") is none
+  expect parse("{label}.{label}.{label}.{label[..61]}") is not none
+  expect parse("{label}.{label}.{label}.{label[..62]}") is none
+}
+
+type Label = List<u8> where 1 <= it.size <= 63
+
+test "parsing undoes formatting" (first: Label, second: Label) {
+  bytes = concat([[u8(first.size)], first, [u8(second.size)], second, [u8(0)]])
+  expect parse(formatted(bytes)) == bytes
+}
