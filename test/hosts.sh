@@ -8,5 +8,5 @@ compile() {
   cc -O2 -Wall -Wextra -Werror -iquote dist/c "$@" dist/c/libdnsfit.a -pthread
 }
 
-compile -o dist/tests hosts/c/tests.c
+compile -o dist/tests hosts/c/tests.c hosts/c/zone.c
 dist/tests

@@ -1,24 +1,6 @@
-// Tests the library through its C interface.
-#include <stdio.h>
-#include <stdlib.h>
-#include <string.h>
-
-#include "dnsfit.h"
-
-#define EXPECT(condition) expect(condition, #condition, __LINE__)
-
-// A string literal's bytes, without the zero that C adds.
-#define BYTES(literal) ((dnsfit_Bytes){(const uint8_t *)(literal), sizeof(literal) - 1})
-
-static void expect(bool is_true, const char *what, int line) {
-  if (is_true) return;
-  printf("tests.c:%d: failed: %s\n", line, what);
-  exit(1);
-}
-
-static bool is_equal(dnsfit_U8List actual, dnsfit_Bytes expected) {
-  return actual.size == expected.size && memcmp(actual.data, expected.data, actual.size) == 0;
-}
+// Tests the library through its C interface, and the zone that calls it.
+#include "expect.h"
+#include "zone.h"
 
 static void test_a_message_is_decoded(void) {
   dnsfit_MessageOrMalformed decoded = dnsfit_decode(BYTES(
@@ -46,8 +28,70 @@ static void test_a_loop_is_refused(void) {
   EXPECT(!dnsfit_decode_header((dnsfit_Bytes){NULL, 0}).is_some);
 }
 
+static void test_names_are_converted(void) {
+  dnsfit_U8ListOrNone name = dnsfit_parse_name(BYTES("www.example"));
+  EXPECT(name.is_some && is_equal(name.value, BYTES("\3www\7example\0")));
+  dnsfit_TextOrNone text = dnsfit_format_name((dnsfit_Bytes){name.value.data, name.value.size});
+  EXPECT(text.is_some && text.value.size == 12 && memcmp(text.value.data, "www.example.", 12) == 0);
+  dnsfit_drop_U8ListOrNone(&name);
+  dnsfit_drop_TextOrNone(&text);
+}
+
+static void test_a_bad_entry_is_a_failure_and_not_a_crash(void) {
+  dnsfit_Entry empty = {0};
+  dnsfit_PackedOrPackError result = dnsfit_pack(&(dnsfit_Reply){.entries = {&empty, 1}}, 512);
+  EXPECT(result.kind == dnsfit_PackedOrPackError_failed);
+  EXPECT(result.failed.kind == dnsfit_PackError_bad_entry && result.failed.bad_entry == 0);
+}
+
+#define QUERY(question) BYTES("\0\7\1\0\0\1\0\0\0\0\0\0" question "\0\1")
+#define EDNS_QUERY(question, version) \
+  BYTES("\0\7\1\0\0\1\0\0\0\0\0\1" question "\0\1" "\0\0\51\20\0\0" version "\0\0\0\0")
+
+// Asks the zone, and compares a summary of what a client would see in its reply.
+static bool gets_reply(dnsfit_Bytes query, const char *expected) {
+  dnsfit_Packed packed;
+  EXPECT(answer_query(query, &packed));
+  dnsfit_MessageOrMalformed reply = dnsfit_decode((dnsfit_Bytes){packed.bytes.data, packed.bytes.size});
+  EXPECT(reply.kind == dnsfit_MessageOrMalformed_ok && reply.ok.header.id == 7);
+
+  char summary[100];
+  snprintf(summary, sizeof summary, "code %d, records %zu/%zu/%zu, omitted %zu%s",
+           reply.ok.header.response_code, reply.ok.answers.size, reply.ok.authority.size,
+           reply.ok.additional.size, packed.omitted.size,
+           reply.ok.header.is_truncated ? ", truncated" : "");
+  dnsfit_drop_Message(&reply.ok);
+  dnsfit_drop_Packed(&packed);
+  if (strcmp(summary, expected) != 0) printf("The reply was: %s\n", summary);
+  return strcmp(summary, expected) == 0;
+}
+
+static void test_the_zone_sheds_and_truncates(void) {
+  EXPECT(gets_reply(QUERY("\7example\0\0\17"), "code 0, records 2/1/1, omitted 40"));
+  EXPECT(gets_reply(EDNS_QUERY("\7example\0\0\17", "\0"), "code 0, records 2/1/42, omitted 0"));
+  EXPECT(gets_reply(QUERY("\4pool\7example\0\0\1"), "code 0, records 0/0/0, omitted 41, truncated"));
+  EXPECT(gets_reply(EDNS_QUERY("\4POOL\7example\0\0\1", "\0"), "code 0, records 40/1/1, omitted 0"));
+}
+
+static void test_the_zone_says_why_it_has_no_answer(void) {
+  EXPECT(gets_reply(QUERY("\4mail\7example\0\0\34"), "code 0, records 0/1/0, omitted 0"));
+  EXPECT(gets_reply(QUERY("\2no\7example\0\0\1"), "code 3, records 0/1/0, omitted 0"));
+  EXPECT(gets_reply(QUERY("\3net\0\0\1"), "code 5, records 0/0/0, omitted 0"));
+  EXPECT(gets_reply(QUERY("\300\14\0\1"), "code 1, records 0/0/0, omitted 0"));
+  EXPECT(gets_reply(EDNS_QUERY("\7example\0\0\17", "\1"), "code 0, records 0/0/1, omitted 0"));
+
+  dnsfit_Packed packed;
+  EXPECT(!answer_query(BYTES("\0\7\200\0\0\0\0\0\0\0\0\0"), &packed));
+}
+
 int main(void) {
   test_a_message_is_decoded();
   test_a_loop_is_refused();
+  test_names_are_converted();
+  test_a_bad_entry_is_a_failure_and_not_a_crash();
+
+  load_zone();
+  test_the_zone_sheds_and_truncates();
+  test_the_zone_says_why_it_has_no_answer();
   puts("The C tests passed.");
 }
