@@ -10,3 +10,9 @@ compile() {
 
 compile -o dist/tests hosts/c/tests.c hosts/c/zone.c
 dist/tests
+
+# The client starts when the server prints its first line, and `cat` waits for the server to stop.
+compile -o dist/server hosts/c/server.c hosts/c/zone.c
+compile -o dist/server_tests hosts/c/server_tests.c
+port=${PORT:-5300}
+dist/server "$port" 3 | { read -r _; dist/server_tests "$port"; cat; }
