@@ -16,3 +16,6 @@ compile -o dist/server hosts/c/server.c hosts/c/zone.c
 compile -o dist/server_tests hosts/c/server_tests.c
 port=${PORT:-5300}
 dist/server "$port" 3 | { read -r _; dist/server_tests "$port"; cat; }
+
+compile -o dist/load hosts/c/load.c
+dist/load
