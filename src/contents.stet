@@ -26,9 +26,17 @@ pub fn Contents.new(reply: Reply) -> Contents fails PackError {
   Contents { questions, entries: reply.entries, records }
 }
 
-// Writes the questions, the entries whose indexes `is_kept` accepts, and the header's counts.
-// Returns none if they don't fit.
-pub fn Contents.write(self, limit: Limit, is_kept: fn(Size) -> Bool) -> Writer? {
+// A message, and whether it holds each entry. Only `write` makes one, so the two can't drift apart.
+pub type Draft { pub readonly writer: Writer, pub readonly is_kept: List<Bool> }
+
+pub fn Draft.into_writer(take self) -> Writer { take @writer }
+
+// Writes the questions, the entries that are kept, and the header's counts. Returns none if they
+// don't fit.
+pub fn Contents.write(self, limit: Limit, take is_kept: List<Bool>) -> Draft? {
+  require is_kept.size == @entries.size
+  claim if result is some(draft) { draft.is_kept == old is_kept }
+
   var writer = Writer(limit)
   for question in @questions {
     if not writer.add_question(question) { return none }
@@ -40,7 +48,7 @@ pub fn Contents.write(self, limit: Limit, is_kept: fn(Size) -> Bool) -> Writer? 
     for index, entry in @entries {
       invariant count <= writer.bytes.size <= limit and writer.limit == limit
 
-      if entry.role.section != section or not is_kept(index) { continue }
+      if entry.role.section != section or not is_kept[index] { continue }
       if not writer.add_record(@records[index]) { return none }
       count += 1
     }
@@ -48,5 +56,5 @@ pub fn Contents.write(self, limit: Limit, is_kept: fn(Size) -> Bool) -> Writer? 
     writer.set_count(1 + Int(section), u16(count))
   }
 
-  writer
+  Draft { writer, is_kept }
 }

@@ -26,9 +26,15 @@ pub type Sets {
   // Each entry's position in `all`.
   pub readonly set_of: List<Size>,
 }
+  claim every position in @set_of { position < @all.size }
+  claim every set in @all {
+    every index in set.members { index < @set_of.size }
+  }
 
 // Records are in one set if they have the same name and type, whatever their case and section.
 pub fn Sets.new(entries: [Entry]) -> Sets {
+  claim result.set_of.size == entries.size
+
   var all = List<RecordSet>(), set_of = List<Size>()
   var positions = Map<(List<u8>, u16), Size>()
   for index, entry in entries {

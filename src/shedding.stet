@@ -1,49 +1,58 @@
 // Chooses which sets to leave out of a reply that's too large.
 
-import ./contents { Contents }
+import ./contents { Contents, Draft }
 import ./sets { Need, Sets }
 import ./writer { Limit, Writer }
 
 must not panic
 
-// A message, and whether it holds each entry.
-pub data Selection { writer: Writer, is_kept: List<Bool> }
-
 // Returns none if not even the essential records fit.
-pub fn shed(contents: Contents, limit: Limit) -> Selection? {
+pub fn shed(contents: Contents, limit: Limit) -> Draft? {
+  claim if result is some(draft) { draft.is_kept.size == contents.entries.size }
+
   sets = Sets(contents.entries)
   fill(contents, sets, limit, :optional) else fill(contents, sets, limit, :required)
 }
 
 // Keeps every set that's needed more than `level`, those of that level that there's room for, and
 // no others. Returns none if the first kind don't fit.
-fn fill(contents: Contents, sets: Sets, limit: Limit, level: Need) -> Selection? {
-  var is_set_kept = sets.all.map(set => set.need.is_above(level))
-  var writer = try contents.write(limit, index => is_set_kept[sets.set_of[index]])
-  var extras = choose_extras(contents, sets, level, copy writer)
-  for position in extras { is_set_kept[position] = true }
+fn fill(contents: Contents, sets: Sets, limit: Limit, level: Need) -> Draft? {
+  require sets.set_of.size == contents.entries.size
+
+  base = try contents.write(limit, select(sets, level, []))
+  var extras = choose_extras(contents, sets, level, base.writer)
 
   // The extras were measured at the end of the message, and now go in their own places. That can
   // only change its size by moving a name beyond a pointer's reach, so under 16 KB they always fit.
   // Otherwise the last of them are dropped, twice as many each time.
   var to_drop = 1
   while not extras.is_empty() {
-    if contents.write(limit, index => is_set_kept[sets.set_of[index]]) is some(with_extras) {
-      writer = with_extras
-      break
-    }
-
-    dropped = extras.split_off(max(extras.size - to_drop, 0))
-    for position in dropped { is_set_kept[position] = false }
-    to_drop = 2 * dropped.size
+    if contents.write(limit, select(sets, level, extras)) is some(draft) { return draft }
+    if to_drop >= extras.size { break }
+    extras.truncate(extras.size - to_drop)
+    to_drop *= 2
   }
 
-  Selection { writer, is_kept: sets.set_of.map(position => is_set_kept[position]) }
+  base
+}
+
+// Says for each entry whether its set is needed more than `level`, or is one of the extras.
+fn select(sets: Sets, level: Need, extras: [Size]) -> List<Bool> {
+  require every position in extras { position < sets.all.size }
+
+  var is_set_kept = sets.all.map(set => set.need.is_above(level))
+  for position in extras { is_set_kept[position] = true }
+  sets.set_of.map(position => is_set_kept[position])
 }
 
 // Tries each set of this level at the end of the message, and returns the positions of those that
 // fit. Appending means that a try costs only that set's own records.
 fn choose_extras(contents: Contents, sets: Sets, level: Need, take writer: Writer) -> List<Size> {
+  require sets.set_of.size == contents.entries.size
+  claim every position in result {
+    position < sets.all.size and sets.all[position].need == level
+  }
+
   var extras = List<Size>()
   for position, set in sets.all {
     if set.need != level { continue }
