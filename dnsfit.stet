@@ -7,6 +7,7 @@ import ./src/name { Name }
 import ./src/name_text
 import ./src/packing
 import ./src/reply { PackError, Packed, Reply }
+import ./src/rules { has_truncation_flag, is_required, is_same_set }
 
 // A panic would end the server that calls this.
 must not panic
@@ -22,6 +23,26 @@ export fn decode_header(datagram: [u8]) -> Header? { decoding.read_header(datagr
 // first, and the reply is marked as truncated if a required one goes too. An OPT record always
 // stays.
 export fn pack(reply: Reply, limit: Int) -> Packed fails PackError {
+  spec entries = reply.entries
+
+  // A reply never exceeds its limit.
+  claim if succeeds { result.bytes.size <= limit }
+
+  // It never omits just part of a set.
+  claim if succeeds {
+    every i in result.omitted {
+      i < entries.size and every j in 0..entries.size {
+        if is_same_set(entries[i], entries[j]) { result.omitted.has(j) }
+      }
+    }
+  }
+
+  // The truncation flag is set exactly when required records were omitted.
+  claim if succeeds {
+    has_truncation_flag(result.bytes) == result.omitted.any(i => is_required(entries[i]))
+      and result.is_truncated == has_truncation_flag(result.bytes)
+  }
+
   packing.pack_reply(reply, limit)
 }
 

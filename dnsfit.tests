@@ -55,7 +55,7 @@ fn pack_samples(samples: [Sample], limit: Int) -> Packed {
   pack(Reply { header: Header { id: 7 }, questions: [question(asked, 1)], entries }, limit)
 }
 
-fn is_same_set(a: Sample, b: Sample) -> Bool {
+fn share_a_set(a: Sample, b: Sample) -> Bool {
   a.entry.record.type_code == b.entry.record.type_code
     and a.entry.record.name.equals_no_case_ascii(b.entry.record.name)
 }
@@ -67,7 +67,7 @@ fn expect_rules(samples: [Sample], limit: Int, packed: Packed) {
   kept = List.filled_by(samples.size, i => i).filter(i => not packed.omitted.has(i))
   expect kept.size + packed.omitted.size == samples.size
   for i in kept {
-    expect not packed.omitted.any(j => is_same_set(samples[i], samples[j]))
+    expect not packed.omitted.any(j => share_a_set(samples[i], samples[j]))
   }
 
   message = decode(packed.bytes)
@@ -103,7 +103,7 @@ fn model_choice(samples: [Sample], limit: Int) -> List<Int> {
   var kept = indexes.filter(i => samples[i].entry.record.type_code == 41)
   for is_required in [true, false] {
     for i in indexes {
-      set = indexes.filter(j => is_same_set(samples[i], samples[j]))
+      set = indexes.filter(j => share_a_set(samples[i], samples[j]))
       if kept.has(i) or set.any(j => samples[j].entry.role.is_required) != is_required { continue }
 
       if model_size(samples, kept + set) <= limit {
@@ -146,7 +146,7 @@ test "replies that are beyond a pointer's reach keep the rules" (seed: Int) {
     // No optional record is the cause of a truncation.
     needed = samples.filter(sample => {
       sample.entry.record.type_code == 41
-        or samples.any(other => is_same_set(sample, other) and other.entry.role.is_required)
+        or samples.any(other => share_a_set(sample, other) and other.entry.role.is_required)
     })
 
     if packed.is_truncated { expect pack_samples(needed, limit).bytes == packed.bytes }

@@ -35,7 +35,9 @@ pub fn Draft.into_writer(take self) -> Writer { take @writer }
 // don't fit.
 pub fn Contents.write(self, limit: Limit, take is_kept: List<Bool>) -> Draft? {
   require is_kept.size == @entries.size
-  claim if result is some(draft) { draft.is_kept == old is_kept }
+  claim if result is some(draft) {
+    draft.is_kept == old is_kept and draft.writer.bytes.size <= limit
+  }
 
   var writer = Writer(limit)
   for question in @questions {

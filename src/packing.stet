@@ -16,13 +16,21 @@ pub fn pack_reply(reply: Reply, limit: Int) -> Packed fails PackError {
   whole = contents.write(limit, List.filled(reply.entries.size, true))
   draft = whole else shed(contents, limit) else fail :limit_too_small
 
-  var omitted = List<Size>()
-  for index, is_kept in draft.is_kept {
-    if not is_kept { omitted.push(index) }
-  }
-
+  omitted = omitted_indexes(draft.is_kept)
   is_truncated = omitted.any(index => reply.entries[index].role.is_required)
   header = Header { ..reply.header, is_response: true, is_truncated }
   flags = header.flags() else fail :bad_header
   Packed { bytes: draft.into_writer().finish(header.id, flags), omitted, is_truncated }
+}
+
+fn omitted_indexes(is_kept: [Bool]) -> List<Size> {
+  claim every index in result { index < is_kept.size and not is_kept[index] }
+  claim every index in 0..is_kept.size { is_kept[index] or result.has(index) }
+
+  var omitted = List<Size>()
+  for index, kept in is_kept {
+    if not kept { omitted.push(index) }
+  }
+
+  omitted
 }

@@ -1,6 +1,7 @@
 // Groups a reply's entries into the sets that are kept or omitted together.
 
 import ./reply { Entry }
+import ./rules { is_same_set }
 
 must not panic
 
@@ -34,13 +35,24 @@ pub type Sets {
 // Records are in one set if they have the same name and type, whatever their case and section.
 pub fn Sets.new(entries: [Entry]) -> Sets {
   claim result.set_of.size == entries.size
+  claim every i in 0..entries.size {
+    every j in 0..entries.size {
+      (result.set_of[i] == result.set_of[j]) == is_same_set(entries[i], entries[j])
+    }
+  }
 
   var all = List<RecordSet>(), set_of = List<Size>()
   var positions = Map<(List<u8>, u16), Size>()
   for index, entry in entries {
-    // A label's length is below 'A', so lowering the whole name changes only its letters.
-    key = (entry.record.name.lower_ascii(), entry.record.type_code)
-    position = positions.get_or_insert(key, all.size)
+    invariant set_of.size == index
+    invariant every key, position in positions {
+      position < all.size
+        and every other, other_position in positions { position != other_position or key == other }
+    }
+
+    invariant every i in 0..index { positions.get(key_of(entries[i])) == set_of[i] }
+
+    position = positions.get_or_insert(key_of(entry), all.size)
     if position == all.size { all.push(RecordSet { need: :optional, members: [] }) }
 
     edit set = all[position]
@@ -50,4 +62,9 @@ pub fn Sets.new(entries: [Entry]) -> Sets {
   }
 
   Sets { all, set_of }
+}
+
+// A label's length is below 'A', so lowering the whole name changes only its letters.
+fn key_of(entry: Entry) -> (List<u8>, u16) {
+  (entry.record.name.lower_ascii(), entry.record.type_code)
 }

@@ -1,6 +1,7 @@
 // Chooses which sets to leave out of a reply that's too large.
 
 import ./contents { Contents, Draft }
+import ./rules { keeps_whole_sets }
 import ./sets { Need, Sets }
 import ./writer { Limit, Writer }
 
@@ -8,7 +9,9 @@ must not panic
 
 // Returns none if not even the essential records fit.
 pub fn shed(contents: Contents, limit: Limit) -> Draft? {
-  claim if result is some(draft) { draft.is_kept.size == contents.entries.size }
+  claim if result is some(draft) {
+    draft.writer.bytes.size <= limit and keeps_whole_sets(contents.entries, draft.is_kept)
+  }
 
   sets = Sets(contents.entries)
   fill(contents, sets, limit, :optional) else fill(contents, sets, limit, :required)
@@ -18,6 +21,9 @@ pub fn shed(contents: Contents, limit: Limit) -> Draft? {
 // no others. Returns none if the first kind don't fit.
 fn fill(contents: Contents, sets: Sets, limit: Limit, level: Need) -> Draft? {
   require sets.set_of.size == contents.entries.size
+  claim if result is some(draft) {
+    draft.writer.bytes.size <= limit and follows_sets(draft.is_kept, sets)
+  }
 
   base = try contents.write(limit, select(sets, level, []))
   var extras = choose_extras(contents, sets, level, base.writer)
@@ -39,6 +45,7 @@ fn fill(contents: Contents, sets: Sets, limit: Limit, level: Need) -> Draft? {
 // Says for each entry whether its set is needed more than `level`, or is one of the extras.
 fn select(sets: Sets, level: Need, extras: [Size]) -> List<Bool> {
   require every position in extras { position < sets.all.size }
+  claim follows_sets(result, sets)
 
   var is_set_kept = sets.all.map(set => set.need.is_above(level))
   for position in extras { is_set_kept[position] = true }
@@ -69,4 +76,13 @@ fn choose_extras(contents: Contents, sets: Sets, level: Need, take writer: Write
   }
 
   extras
+}
+
+// Whether the entries of each set are all kept, or all omitted.
+spec fn follows_sets(is_kept: [Bool], sets: Sets) -> Bool {
+  is_kept.size == sets.set_of.size and every i in 0..is_kept.size {
+    every j in 0..is_kept.size {
+      if sets.set_of[i] == sets.set_of[j] { is_kept[i] == is_kept[j] }
+    }
+  }
 }
