@@ -7,7 +7,7 @@ import ./src/name { Name }
 import ./src/name_text
 import ./src/packing
 import ./src/reply { PackError, Packed, Reply }
-import ./src/rules { has_truncation_flag, is_required, is_same_set }
+import ./src/rules { has_truncation_flag, is_in_optional_set, is_opt, is_required, is_same_set }
 
 // A panic would end the server that calls this.
 must not panic
@@ -41,6 +41,17 @@ export fn pack(reply: Reply, limit: Int) -> Packed fails PackError {
   claim if succeeds {
     has_truncation_flag(result.bytes) == result.omitted.any(i => is_required(entries[i]))
       and result.is_truncated == has_truncation_flag(result.bytes)
+  }
+
+  // Optional sets are shed first, so a truncated reply has none. An OPT record is never shed.
+  claim if succeeds and result.is_truncated {
+    every i in 0..entries.size {
+      if is_in_optional_set(entries[i], entries) { result.omitted.has(i) }
+    }
+  }
+
+  claim if succeeds {
+    every i in result.omitted { not is_opt(entries[i]) }
   }
 
   packing.pack_reply(reply, limit)

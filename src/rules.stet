@@ -12,6 +12,14 @@ pub spec fn is_required(entry: Entry) -> Bool {
   entry.role is :answer | :required_authority | :required_additional
 }
 
+pub spec fn is_opt(entry: Entry) -> Bool { entry.record.type_code == 41 }
+
+// Whether neither this entry nor any other in its set is required, or an OPT record.
+pub spec fn is_in_optional_set(entry: Entry, entries: [Entry]) -> Bool {
+  not is_opt(entry)
+    and every other in entries { not (is_same_set(entry, other) and is_required(other)) }
+}
+
 // Whether a client that gets this message sees its TC bit set.
 pub spec fn has_truncation_flag(message: [u8]) -> Bool {
   message.size >= 12 and Int(message[2]) / 2 % 2 == 1
@@ -22,6 +30,17 @@ pub spec fn keeps_whole_sets(entries: [Entry], is_kept: [Bool]) -> Bool {
   is_kept.size == entries.size and every i in 0..entries.size {
     every j in 0..entries.size {
       if is_same_set(entries[i], entries[j]) { is_kept[i] == is_kept[j] }
+    }
+  }
+}
+
+// Whether every OPT record is kept, and a required record is only omitted if all optional sets are.
+pub spec fn sheds_in_order(entries: [Entry], is_kept: [Bool]) -> Bool {
+  is_kept.size == entries.size and every i in 0..entries.size {
+    if not is_kept[i] {
+      not is_opt(entries[i]) and every j in 0..entries.size {
+        if is_required(entries[i]) and is_in_optional_set(entries[j], entries) { not is_kept[j] }
+      }
     }
   }
 }

@@ -1,7 +1,7 @@
 // Groups a reply's entries into the sets that are kept or omitted together.
 
 import ./reply { Entry }
-import ./rules { is_same_set }
+import ./rules { is_in_optional_set, is_same_set }
 
 must not panic
 
@@ -41,6 +41,12 @@ pub fn Sets.new(entries: [Entry]) -> Sets {
     }
   }
 
+  claim every i in 0..entries.size {
+    need = result.all[result.set_of[i]].need
+    not need_of(entries[i]).is_above(need)
+      and (need is :optional or not is_in_optional_set(entries[i], entries))
+  }
+
   var all = List<RecordSet>(), set_of = List<Size>()
   var positions = Map<(List<u8>, u16), Size>()
   for index, entry in entries {
@@ -51,6 +57,11 @@ pub fn Sets.new(entries: [Entry]) -> Sets {
     }
 
     invariant every i in 0..index { positions.get(key_of(entries[i])) == set_of[i] }
+    invariant every i in 0..index { not need_of(entries[i]).is_above(all[set_of[i]].need) }
+    invariant every p, set in all {
+      set.need is :optional
+        or any i in 0..index { set_of[i] == p and need_of(entries[i]) is not :optional }
+    }
 
     position = positions.get_or_insert(key_of(entry), all.size)
     if position == all.size { all.push(RecordSet { need: :optional, members: [] }) }

@@ -1,7 +1,7 @@
 // Chooses which sets to leave out of a reply that's too large.
 
 import ./contents { Contents, Draft }
-import ./rules { keeps_whole_sets }
+import ./rules { keeps_whole_sets, sheds_in_order }
 import ./sets { Need, Sets }
 import ./writer { Limit, Writer }
 
@@ -13,6 +13,8 @@ pub fn shed(contents: Contents, limit: Limit) -> Draft? {
     draft.writer.bytes.size <= limit and keeps_whole_sets(contents.entries, draft.is_kept)
   }
 
+  claim if result is some(draft) { sheds_in_order(contents.entries, draft.is_kept) }
+
   sets = Sets(contents.entries)
   fill(contents, sets, limit, :optional) else fill(contents, sets, limit, :required)
 }
@@ -22,7 +24,9 @@ pub fn shed(contents: Contents, limit: Limit) -> Draft? {
 fn fill(contents: Contents, sets: Sets, limit: Limit, level: Need) -> Draft? {
   require sets.set_of.size == contents.entries.size
   claim if result is some(draft) {
-    draft.writer.bytes.size <= limit and follows_sets(draft.is_kept, sets)
+    draft.writer.bytes.size <= limit
+      and follows_sets(draft.is_kept, sets)
+      and is_cut_at(level, draft.is_kept, sets)
   }
 
   base = try contents.write(limit, select(sets, level, []))
@@ -46,9 +50,19 @@ fn fill(contents: Contents, sets: Sets, limit: Limit, level: Need) -> Draft? {
 fn select(sets: Sets, level: Need, extras: [Size]) -> List<Bool> {
   require every position in extras { position < sets.all.size }
   claim follows_sets(result, sets)
+  claim if extras.all(position => sets.all[position].need == level) {
+    is_cut_at(level, result, sets)
+  }
 
   var is_set_kept = sets.all.map(set => set.need.is_above(level))
-  for position in extras { is_set_kept[position] = true }
+  for position in extras {
+    invariant every p, set in sets.all {
+      extras.has(p) or is_set_kept[p] == set.need.is_above(level)
+    }
+
+    is_set_kept[position] = true
+  }
+
   sets.set_of.map(position => is_set_kept[position])
 }
 
@@ -84,5 +98,13 @@ spec fn follows_sets(is_kept: [Bool], sets: Sets) -> Bool {
     every j in 0..is_kept.size {
       if sets.set_of[i] == sets.set_of[j] { is_kept[i] == is_kept[j] }
     }
+  }
+}
+
+// Whether the sets that are needed more than `level` are kept, and those needed less are omitted.
+spec fn is_cut_at(level: Need, is_kept: [Bool], sets: Sets) -> Bool {
+  is_kept.size == sets.set_of.size and every i in 0..is_kept.size {
+    need = sets.all[sets.set_of[i]].need
+    need == level or is_kept[i] == need.is_above(level)
   }
 }
