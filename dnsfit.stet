@@ -13,7 +13,11 @@ import ./src/rules { has_truncation_flag, is_in_optional_set, is_opt, is_require
 must not panic
 
 // Turns a datagram into its questions and records. The result doesn't refer to the datagram.
-export fn decode(datagram: [u8]) -> Message fails Malformed { decoding.read_message(datagram) }
+export fn decode(datagram: [u8]) -> Message fails Malformed {
+  claim terminates
+
+  decoding.read_message(datagram)
+}
 
 // Reads just the header, so that a server can reply to a message that `decode` refused. Returns
 // none if the datagram is too short to have one.
@@ -54,12 +58,22 @@ export fn pack(reply: Reply, limit: Int) -> Packed fails PackError {
     every i in result.omitted { not is_opt(entries[i]) }
   }
 
+  claim terminates
+
   packing.pack_reply(reply, limit)
 }
 
 // Returns the wire form of a name such as "www.example", which may have a zone file's escapes.
 // Returns none if it has an empty label, a bad escape, or is too long.
-export fn parse_name(text: [u8]) -> List<u8>? { name_text.parse(text) }
+export fn parse_name(text: [u8]) -> List<u8>? {
+  claim terminates
+
+  name_text.parse(text)
+}
 
 // Returns a name as printable ASCII that ends with a dot, or none if it isn't in wire form.
-export fn format_name(name: [u8]) -> Text? { name_text.format(try Name.of(name)) }
+export fn format_name(name: [u8]) -> Text? {
+  claim terminates
+
+  name_text.format(try Name.of(name))
+}

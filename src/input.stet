@@ -67,9 +67,27 @@ pub fn Input.be32(edit self) -> u32 fails Malformed { @next_bytes(4).load_be32(0
 // A pointer has to lead to labels that begin and end before the ones that it follows. So each one
 // leaves less of the message to read, and no loop is possible.
 pub fn Input.name(edit self, edit out: List<u8>) fails Malformed {
+  spec expected = expand(old @bytes, old @position, old @position, 128)
+
+  // It accepts just the names that the format allows, and gives their labels.
+  claim succeeds == (expected is some(name) and name.size <= 255)
+  claim if succeeds and expected is some(name) { out == old out + name }
+
+  // So it refuses any name in which a plain reader would meet a forward pointer, or never finish.
+  claim if succeeds { reaches_root(@bytes, old @position, 256) }
+
   var at: Size = @position, run_start: Size = @position, visible = @bytes
   var size = 0, pointers = 0
+  spec var labels: List<u8> = []
+  spec var steps = 0
   loop {
+    invariant run_start <= at <= visible.size <= @bytes.size and visible == @bytes[..visible.size]
+    invariant 0 <= pointers <= max_pointers and size == labels.size and size <= max_name_size
+    invariant out + visible[run_start..at] == old out + labels
+    invariant expected == prepend(labels, expand(visible, at, run_start, 128 - pointers))
+    invariant steps <= pointers + size / 2
+      and reaches_root(@bytes, old @position, 256) == reaches_root(@bytes, at, 256 - steps)
+
     byte = visible.get(at) else fail ran_out(at, pointers)
     if byte >= 0xc0 {
       target = Int(visible.be16(at) else fail ran_out(at, pointers)) - 0xc000
@@ -81,6 +99,7 @@ pub fn Input.name(edit self, edit out: List<u8>) fails Malformed {
       visible = visible[..run_start]
       (at, run_start) = (target, target)
       pointers += 1
+      spec steps += 1
       continue
     }
 
@@ -96,6 +115,8 @@ pub fn Input.name(edit self, edit out: List<u8>) fails Malformed {
       return
     }
 
+    spec labels += visible[at..end]
+    spec steps += 1
     at = end
   }
 }
@@ -110,4 +131,43 @@ fn pointer_flaw(target: Int, at: Size, run_start: Size) -> Flaw? {
 // After a pointer, labels can only run out by reaching the name that pointed to them.
 fn ran_out(offset: Size, pointers: Int) -> Malformed {
   Malformed { flaw: if pointers == 0 { :cut_short } else { :pointer_loop }, offset }
+}
+
+// The rest of this file is only for the proofs.
+
+// The rest of a name from `at`, where `run_start` is the start of the labels that lead up to it.
+spec fn expand(bytes: [u8], at: Int, run_start: Int, pointers_left: Int) -> List<u8>? {
+  claim if result is some(name) { name.size >= 1 }
+  decreases (max(pointers_left, 0), max(bytes.size - at, 0))
+
+  if not 0 <= run_start <= at < bytes.size { return none }
+  byte = Int(bytes[at])
+  if byte == 0 { return [0] }
+  if byte < 64 and at + byte < bytes.size {
+    return prepend(bytes[at..at + 1 + byte], expand(bytes, at + 1 + byte, run_start, pointers_left))
+  }
+
+  if byte < 192 or at + 1 == bytes.size or pointers_left <= 0 { return none }
+  target = (byte - 192) * 256 + Int(bytes[at + 1])
+  if 12 <= target < run_start {
+    expand(bytes[..run_start], target, target, pointers_left - 1)
+  } else {
+    none
+  }
+}
+
+spec fn prepend(labels: [u8], rest: List<u8>?) -> List<u8>? {
+  if rest is some(name) { labels + name } else { none }
+}
+
+// Whether following labels and pointers from `at` finds the root in so many steps, with each
+// pointer leading to an earlier byte.
+spec fn reaches_root(bytes: [u8], at: Int, steps: Int) -> Bool {
+  if steps <= 0 or not 0 <= at < bytes.size { return false }
+  byte = Int(bytes[at])
+  if byte == 0 { return true }
+  if byte < 192 { return reaches_root(bytes, at + 1 + byte, steps - 1) }
+  if at + 1 == bytes.size { return false }
+  target = (byte - 192) * 256 + Int(bytes[at + 1])
+  target < at and reaches_root(bytes, target, steps - 1)
 }
