@@ -15,3 +15,28 @@
 5. A client reads back every record that I passed, unchanged, except those listed as omitted.
 6. Pointers that loop or point forward are refused.
 7. No datagram can crash my server or hang it.
+
+## Other rules
+Decoding:
+- A pointer has to lead past the header, to labels that begin and end before the labels that it
+  follows. One that leads back into its own name counts as a loop.
+- A label has at most 63 bytes, and a name 255. A name may go through 128 pointers, which is one for
+  each label that it could have.
+- A message is refused whole if it's cut short, even with its truncation flag set, or has bytes after
+  its last record, or is over 65,535 bytes.
+- Pointers are followed in the data of the types that RFC 3597 lists, and of KX and DNAME. That data
+  has to have its type's exact shape, though an update's record of class NONE or ANY may have none.
+- Other data isn't looked into, in either direction, so an A record of 5 bytes is passed on. An OPT
+  record is decoded like any other.
+
+Packing:
+- Sets ignore ASCII case and class. Suffixes are only shared if their case matches, so that each name
+  reads back as it was given.
+- Names in a record's data are only shared for the types of RFC 1035, such as NS, CNAME, SOA and MX.
+- Records keep their order within a section, and duplicates aren't merged.
+- A pointer reaches only the first 16 KB. In a longer reply, a set that goes ahead of ones already
+  chosen can make them grow. The last sets chosen are then dropped, perhaps more than had to be.
+  That never causes a truncation.
+- One bad question or entry fails the call, even if it would have been omitted.
+- The limit may be below 512, and can't be over 65,535. To add a TSIG record, take its size off the
+  limit, and append it afterward.
