@@ -26,6 +26,22 @@ test "a message is split into its sections" {
   }
 }
 
+test "every bit of a type, a class and a TTL is read" {
+  message = read_message(hex("""
+    0000 8000 0001 0001 0000 0001
+    00 fffe fffd
+    00 fffc fffb fffefdfc 0000
+    00 0029 ffff ff008000 0000
+    """))
+
+  expect message.questions == [Question { name: [0], type_code: 0xfffe, class_code: 0xfffd }]
+  expect message.answers
+    == [Record { name: [0], type_code: 0xfffc, class_code: 0xfffb, ttl: 0xfffe_fdfc, data: [] }]
+
+  // An OPT record's TTL begins with the high bits of the response code.
+  expect message.additional == [Record { ..edns(), class_code: 0xffff, ttl: 0xff00_8000 }]
+}
+
 fn header_with(flags: Str) -> Header? { read_header(hex("0007 {flags} 0000 0000 0000 0000")) }
 
 test "each flag is read from its own bits" {

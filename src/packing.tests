@@ -1,5 +1,5 @@
 import ./decoding { read_message }
-import ./message { Question }
+import ./message { Question, Record }
 import ./reply { Entry }
 import ./samples { address, edns, hex, question, record, wire }
 
@@ -147,4 +147,62 @@ test "an optional set goes if it would push a shared name beyond a pointer's rea
   size_if_shared = 25 + 13 + 17_012 + 4 + 100 * 16
   expect outcome(entries, size_if_shared + 99 * 4) == ([], false)
   expect outcome(entries, size_if_shared) == ([1], false)
+}
+
+// These tests compare with bytes that were worked out by hand, and don't use the decoder.
+
+test "every bit of a type, a class and a TTL is written" {
+  questions = [
+    Question { name: [0], type_code: 0xfffe, class_code: 3 },
+    Question { name: [0], type_code: 0x0102, class_code: 0xfffd },
+  ]
+
+  item = Record { name: [0], type_code: 0xfffc, class_code: 0xfffb, ttl: 0xfffe_fdfc, data: [] }
+  entries = [Entry { role: :answer, record: item }]
+  expect pack_reply(Reply { header: Header { id: 7 }, questions, entries }, 512).bytes == hex("""
+    0007 8000 0002 0001 0000 0000
+    00 fffe 0003
+    00 0102 fffd
+    00 fffc fffb fffefdfc 0000
+    """)
+}
+
+// In a sample of data, N stands for the question's name.
+fn spelled_out(data: Str) -> List<u8> { hex(data.replace("N", "076578616d706c6500")) }
+
+// Returns the data of the only answer, as it's written.
+fn packed_data(type_code: u16, data: Str) -> List<u8> {
+  item = record("example", type_code, spelled_out(data))
+  bytes = pack_entries([Entry { role: :answer, record: item }], 512).bytes
+  expect bytes.load_be16(35) == bytes.size - 37
+  bytes[37..]
+}
+
+test "names are shared in the data of each type of RFC 1035" {
+  expect packed_data(each(2, 3, 4, 5, 7, 8, 9, 12), "0161 N") == hex("0161 c00c")
+
+  timers = "00000001 00000002 00000003 00000004 00000005"
+  expect packed_data(6, "0161 N 0162 0161 N {timers}") == hex("0161 c00c 0162 c025 {timers}")
+  expect packed_data(14, "N 0161 N") == hex("c00c 0161 c00c")
+  expect packed_data(15, "000a N") == hex("000a c00c")
+}
+
+test "no pointer is written in the data of a later type, where a client may not follow it" {
+  samples: List<(u16, Str)> = [
+    (17, "N N"),                                                // RP
+    (18, "0001 N"),                                             // AFSDB
+    (21, "000a N"),                                             // RT
+    (24, "0001 08 01 0000012c 00000002 00000001 0007 N 0102"),  // SIG
+    (26, "000a N N"),                                           // PX
+    (30, "N 4000"),                                             // NXT
+    (33, "0001 0002 0035 N"),                                   // SRV
+    (35, "0001 0002 0153 00 00 N"),                             // NAPTR
+    (36, "000a N"),                                             // KX
+    (39, "N"),                                                  // DNAME
+    (47, "N 000140"),                                           // NSEC
+    (65, "0001 N"),                                             // HTTPS
+    (65280, "N"),
+  ]
+
+  for (type_code, data) in samples { expect packed_data(type_code, data) == spelled_out(data) }
 }
