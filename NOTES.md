@@ -35,8 +35,8 @@ Packing:
 - Names in a record's data are only shared for the types of RFC 1035, such as NS, CNAME, SOA and MX.
 - Records keep their order within a section, and duplicates aren't merged.
 - A pointer reaches only the first 16 KB. In a longer reply, a set that goes ahead of ones already
-  chosen can make them grow. The last sets chosen are then dropped, perhaps more than had to be.
-  That never causes a truncation.
+  chosen can make them grow. The last sets chosen are then dropped: one, then two more, then four
+  more, until it fits. That may be more than had to go, but it never causes a truncation.
 - One bad question or entry fails the call, even if it would have been omitted.
 - The limit may be below 512, and can't be over 65,535. To add a TSIG record, take its size off the
   limit, and append it afterward.

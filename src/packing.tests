@@ -149,6 +149,32 @@ test "an optional set goes if it would push a shared name beyond a pointer's rea
   expect outcome(entries, size_if_shared) == ([1], false)
 }
 
+// Returns how many of 12 optional sets are dropped, when they all seem to fit, but the last
+// `excess` of them would push the name of the required set beyond a pointer's reach.
+fn dropped_sets(excess: Int) -> Int {
+  // Each optional record takes 20 bytes. Behind those that may stay, the name is just in reach.
+  filler = List.filled(0x3fff - 25 - 12 - 20 * (12 - excess), u8(0))
+  var entries: List<Entry> = [Entry { role: :answer, record: record("example", 10, filler) }]
+  for i in 0..12 {
+    item = record("example", u16(1000 + i), [u8(0); 8])
+    entries.push(Entry { role: :optional_authority, record: item })
+  }
+
+  for host in 0..100 {
+    entries.push(Entry { role: :required_additional, record: address("far.example", u8(host)) })
+  }
+
+  (omitted, is_truncated) = outcome(entries, 0x3fff + 20 * excess + 4 + 100 * 16)
+  expect not is_truncated
+  expect omitted == List.filled_by(omitted.size, i => Size(13 - omitted.size + i))
+  omitted.size
+}
+
+test "sets that push a name out of reach are dropped one, two and four at a time" {
+  expect List.filled_by(13, excess => dropped_sets(excess))
+    == [0, 1, 3, 3, 7, 7, 7, 7, 12, 12, 12, 12, 12]
+}
+
 // These tests compare with bytes that were worked out by hand, and don't use the decoder.
 
 test "every bit of a type, a class and a TTL is written" {
