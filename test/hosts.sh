@@ -11,6 +11,9 @@ compile() {
 compile -o dist/tests hosts/c/tests.c hosts/c/zone.c
 dist/tests
 
+compile -o dist/resolver_tests hosts/c/resolver_tests.c -lresolv
+dist/resolver_tests
+
 # The client starts when the server prints its first line, and `cat` waits for the server to stop.
 compile -o dist/server hosts/c/server.c hosts/c/zone.c
 compile -o dist/server_tests hosts/c/server_tests.c
