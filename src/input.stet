@@ -1,6 +1,7 @@
 // Reads the fields of a message in order, following the pointers in its names.
 
 import ./message { header_size, max_label_size, max_name_size }
+import ./wire_format { be16_at, be32_at, expand, name_at, name_end, prepend }
 
 must not panic
 
@@ -34,7 +35,8 @@ pub data Malformed { flaw: Flaw, offset: Size }
 // Without a limit, thousands of names could each walk the same chain of thousands of pointers.
 const max_pointers = 128
 
-pub type Input { bytes: [u8], pub readonly position: Size } where position <= bytes.size
+pub type Input { pub readonly bytes: [u8], pub readonly position: Size }
+  where position <= bytes.size
 
 pub fn Input.new(bytes: [u8], position: Size) -> Input {
   require position <= bytes.size
@@ -58,8 +60,17 @@ pub fn Input.next_bytes(edit self, count: Size) -> [u8] fails Malformed {
   @bytes[@position - count..@position]
 }
 
-pub fn Input.be16(edit self) -> u16 fails Malformed { @next_bytes(2).load_be16(0) }
-pub fn Input.be32(edit self) -> u32 fails Malformed { @next_bytes(4).load_be32(0) }
+pub fn Input.be16(edit self) -> u16 fails Malformed {
+  claim if succeeds { result == be16_at(@bytes, old @position) }
+
+  @next_bytes(2).load_be16(0)
+}
+
+pub fn Input.be32(edit self) -> u32 fails Malformed {
+  claim if succeeds { result == be32_at(@bytes, old @position) }
+
+  @next_bytes(4).load_be32(0)
+}
 
 // Reads a name, and appends it to `out` with its pointers replaced by the labels that they point
 // to.
@@ -67,17 +78,17 @@ pub fn Input.be32(edit self) -> u32 fails Malformed { @next_bytes(4).load_be32(0
 // A pointer has to lead to labels that begin and end before the ones that it follows. So each one
 // leaves less of the message to read, and no loop is possible.
 pub fn Input.name(edit self, edit out: List<u8>) fails Malformed {
-  spec expected = expand(old @bytes, old @position, old @position, 128)
-
-  // It accepts just the names that the format allows, and gives their labels.
-  claim succeeds == (expected is some(name) and name.size <= 255)
-  claim if succeeds and expected is some(name) { out == old out + name }
+  // It accepts just the names that the format allows, gives their labels, and moves past them.
+  claim succeeds == (name_at(@bytes, old @position) is not none)
+  claim if succeeds and name_at(@bytes, old @position) is some(name) { out == old out + name }
+  claim if succeeds { @position == name_end(@bytes, old @position) }
 
   // So it refuses any name in which a plain reader would meet a forward pointer, or never finish.
   claim if succeeds { reaches_root(@bytes, old @position, 256) }
 
   var at: Size = @position, run_start: Size = @position, visible = @bytes
   var size = 0, pointers = 0
+  spec expected = expand(@bytes, @position, @position, 128)
   spec var labels: List<u8> = []
   spec var steps = 0
   loop {
@@ -85,6 +96,9 @@ pub fn Input.name(edit self, edit out: List<u8>) fails Malformed {
     invariant 0 <= pointers <= max_pointers and size == labels.size and size <= max_name_size
     invariant out + visible[run_start..at] == old out + labels
     invariant expected == prepend(labels, expand(visible, at, run_start, 128 - pointers))
+    invariant name_end(@bytes, old @position)
+      == if pointers == 0 { name_end(@bytes, at) } else { @position }
+
     invariant steps <= pointers + size / 2
       and reaches_root(@bytes, old @position, 256) == reaches_root(@bytes, at, 256 - steps)
 
@@ -134,31 +148,6 @@ fn ran_out(offset: Size, pointers: Int) -> Malformed {
 }
 
 // The rest of this file is only for the proofs.
-
-// The rest of a name from `at`, where `run_start` is the start of the labels that lead up to it.
-spec fn expand(bytes: [u8], at: Int, run_start: Int, pointers_left: Int) -> List<u8>? {
-  claim if result is some(name) { name.size >= 1 }
-  decreases (max(pointers_left, 0), max(bytes.size - at, 0))
-
-  if not 0 <= run_start <= at < bytes.size { return none }
-  byte = Int(bytes[at])
-  if byte == 0 { return [0] }
-  if byte < 64 and at + byte < bytes.size {
-    return prepend(bytes[at..at + 1 + byte], expand(bytes, at + 1 + byte, run_start, pointers_left))
-  }
-
-  if byte < 192 or at + 1 == bytes.size or pointers_left <= 0 { return none }
-  target = (byte - 192) * 256 + Int(bytes[at + 1])
-  if 12 <= target < run_start {
-    expand(bytes[..run_start], target, target, pointers_left - 1)
-  } else {
-    none
-  }
-}
-
-spec fn prepend(labels: [u8], rest: List<u8>?) -> List<u8>? {
-  if rest is some(name) { labels + name } else { none }
-}
 
 // Whether following labels and pointers from `at` finds the root in so many steps, with each
 // pointer leading to an earlier byte.

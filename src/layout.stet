@@ -1,5 +1,7 @@
 // Says where the names are in each type of record's data. Other data is never looked into.
 
+import ./wire_format { head_size, is_tail_size, name_count, string_end }
+
 must not panic
 
 // The data has some fixed fields, then some strings, then one or two names, and then its tail.
@@ -16,6 +18,12 @@ pub data Layout {
 
 // Returns none for data that has no names.
 pub fn layout_of(type_code: u16, class_code: u16, data: [u8]) -> Layout? {
+  claim (result is none) == (name_count(type_code, class_code, data.size) == 0)
+  claim if result is some(layout) {
+    layout.has_two_names == (name_count(type_code, class_code, data.size) == 2)
+      and layout.is_for(type_code, data)
+  }
+
   // An update names a whole set by an empty record of the class NONE or ANY (RFC 2136, 2.4).
   if data.is_empty() and class_code is 254 | 255 { none } else { layout_of_type(type_code) }
 }
@@ -41,13 +49,33 @@ fn layout_of_type(type_code: u16) -> Layout? {
 
 // Returns the position of the first name, or none if the data ends before it.
 pub fn Layout.names_start(self, data: [u8]) -> Size? {
-  claim if result is some(start) { start < data.size }
+  claim (result is none) == (@head_end(data, @string_count) >= data.size)
+  claim if result is some(start) {
+    start < data.size and start == @head_end(data, @string_count)
+  }
 
   var at = Int(@fixed_size)
-  for _ in 0..@string_count { at += 1 + Int(try data.get(at)) }
+  for done in 0..@string_count {
+    invariant at == @head_end(data, done)
+    invariant every later in done..=@string_count { at <= @head_end(data, later) }
+
+    at += 1 + Int(try data.get(at))
+  }
+
   if at < data.size { at } else { none }
 }
 
 pub fn Layout.allows_tail(self, size: Size) -> Bool {
   if @tail_size is some(expected) { size == expected } else { true }
+}
+
+// Whether it gives this data the same head and tail as the format does.
+pub spec fn Layout.is_for(self, type_code: Int, data: [u8]) -> Bool {
+  @head_end(data, @string_count) == head_size(type_code, data)
+    and every size: Size { @allows_tail(size) == is_tail_size(type_code, size) }
+}
+
+// Where the fixed fields and so many strings end.
+pub spec fn Layout.head_end(self, data: [u8], strings: Int) -> Int {
+  if strings <= 0 { Int(@fixed_size) } else { string_end(data, @head_end(data, strings - 1)) }
 }
