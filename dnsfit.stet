@@ -8,12 +8,23 @@ import ./src/name_text
 import ./src/packing
 import ./src/reply { PackError, Packed, Reply }
 import ./src/rules { has_truncation_flag, is_in_optional_set, is_opt, is_required, is_same_set }
+import ./src/wire_format { has_header, has_questions, has_records, is_well_formed }
 
 // A panic would end the server that calls this.
 must not panic
 
 // Turns a datagram into its questions and records. The result doesn't refer to the datagram.
 export fn decode(datagram: [u8]) -> Message fails Malformed {
+  // It accepts just the messages that the format allows, and gives just what they hold.
+  claim succeeds == is_well_formed(datagram)
+  claim if succeeds {
+    has_header(datagram, result.header)
+      and has_questions(datagram, result.questions)
+      and has_records(datagram, 0, result.answers)
+      and has_records(datagram, 1, result.authority)
+      and has_records(datagram, 2, result.additional)
+  }
+
   claim terminates
 
   decoding.read_message(datagram)
@@ -21,7 +32,12 @@ export fn decode(datagram: [u8]) -> Message fails Malformed {
 
 // Reads just the header, so that a server can reply to a message that `decode` refused. Returns
 // none if the datagram is too short to have one.
-export fn decode_header(datagram: [u8]) -> Header? { decoding.read_header(datagram) }
+export fn decode_header(datagram: [u8]) -> Header? {
+  claim (result is none) == (datagram.size < 12)
+  claim if result is some(header) { has_header(datagram, header) }
+
+  decoding.read_header(datagram)
+}
 
 // Packs a reply into at most `limit` bytes, leaving out whole sets if it has to. Optional sets go
 // first, and the reply is marked as truncated if a required one goes too. An OPT record always

@@ -1,6 +1,8 @@
 // What a message's bytes mean to whoever reads them, by RFC 1035 and RFC 3597. It's only for
 // claims, and shares no code, limits or tables with the decoder or the packer.
 
+import ./message { Header, Question, Record }
+
 // ## Numbers
 
 // This is 0 beyond the end, so that a walk through a message that's cut short is still defined.
@@ -97,4 +99,142 @@ pub spec fn is_tail_size(type_code: Int, size: Int) -> Bool {
     24 | 30 => size >= 0  // SIG and NXT
     else => size == 0
   }
+}
+
+// ## Questions and records
+
+// The data of the record at `at`, with its names' pointers followed, or none if it's malformed.
+pub spec fn data_at(bytes: [u8], at: Int) -> List<u8>? {
+  fields = name_end(bytes, at)
+  (type_code, class_code) = (be16_at(bytes, fields), be16_at(bytes, fields + 2))
+  expand_data(bytes, fields + 10, record_end(bytes, at), type_code, class_code)
+}
+
+pub spec fn expand_data(
+  bytes: [u8],
+  start: Int,
+  end: Int,
+  type_code: Int,
+  class_code: Int,
+) -> List<u8>? {
+  if not 0 <= start <= end <= bytes.size { return none }
+  count = name_count(type_code, class_code, end - start)
+  if count == 0 { return bytes[start..end] }
+
+  first_at = start + head_size(type_code, bytes[start..end])
+  first = try name_at(bytes[..end], first_at)
+  second_at = name_end(bytes, first_at)
+  second: List<u8> = if count == 2 { try name_at(bytes[..end], second_at) } else { [] }
+  tail_at = if count == 2 { name_end(bytes, second_at) } else { second_at }
+  if tail_at > end or not is_tail_size(type_code, end - tail_at) { return none }
+  bytes[start..first_at] + first + second + bytes[tail_at..end]
+}
+
+pub spec fn record_end(bytes: [u8], at: Int) -> Int {
+  fields = name_end(bytes, at)
+  fields + 10 + be16_at(bytes, fields + 8)
+}
+
+pub spec fn is_question_at(bytes: [u8], at: Int, question: Question) -> Bool {
+  name_at(bytes, at) == question.name
+    and be16_at(bytes, name_end(bytes, at)) == question.type_code
+    and be16_at(bytes, name_end(bytes, at) + 2) == question.class_code
+}
+
+pub spec fn is_record_at(bytes: [u8], at: Int, record: Record) -> Bool {
+  name_at(bytes, at) == record.name
+    and be16_at(bytes, name_end(bytes, at)) == record.type_code
+    and be16_at(bytes, name_end(bytes, at) + 2) == record.class_code
+    and be32_at(bytes, name_end(bytes, at) + 4) == record.ttl
+    and data_at(bytes, at) == record.data
+}
+
+// ## Sections
+
+// Where the question with this index begins.
+pub spec fn question_start(bytes: [u8], index: Int) -> Int {
+  claim result >= 12
+
+  if index <= 0 { 12 } else { name_end(bytes, question_start(bytes, index - 1)) + 4 }
+}
+
+// Where the record with this index begins, in a section that begins at `start`.
+pub spec fn record_start(bytes: [u8], start: Int, index: Int) -> Int {
+  claim result >= start
+
+  if index <= 0 { start } else { record_end(bytes, record_start(bytes, start, index - 1)) }
+}
+
+pub spec fn question_count(bytes: [u8]) -> Int { be16_at(bytes, 4) }
+
+// The answers are section 0, the authority records are 1, and the additional records are 2.
+pub spec fn record_count(bytes: [u8], section: Int) -> Int { be16_at(bytes, 6 + 2 * section) }
+
+// For 3, it's where the last section ends.
+pub spec fn section_start(bytes: [u8], section: Int) -> Int {
+  claim result >= 12
+
+  if section <= 0 { return question_start(bytes, question_count(bytes)) }
+  record_start(bytes, section_start(bytes, section - 1), record_count(bytes, section - 1))
+}
+
+// Whether these are just the message's questions, in order.
+pub spec fn has_questions(bytes: [u8], questions: [Question]) -> Bool {
+  question_count(bytes) == questions.size and are_first_questions(bytes, questions)
+}
+
+pub spec fn are_first_questions(bytes: [u8], questions: [Question]) -> Bool {
+  every i, question in questions { is_question_at(bytes, question_start(bytes, i), question) }
+}
+
+// Whether these are just the section's records, in order.
+pub spec fn has_records(bytes: [u8], section: Int, records: [Record]) -> Bool {
+  record_count(bytes, section) == records.size
+    and are_records_at(bytes, section_start(bytes, section), records)
+}
+
+pub spec fn are_records_at(bytes: [u8], start: Int, records: [Record]) -> Bool {
+  every i, record in records { is_record_at(bytes, record_start(bytes, start, i), record) }
+}
+
+// ## Messages
+
+pub spec fn has_header(bytes: [u8], header: Header) -> Bool {
+  (high, low) = (byte_at(bytes, 2), byte_at(bytes, 3))
+  header.id == be16_at(bytes, 0)
+    and header.is_response == (high / 128 == 1)
+    and header.opcode == high / 8 % 16
+    and header.is_authoritative == (high / 4 % 2 == 1)
+    and header.is_truncated == (high / 2 % 2 == 1)
+    and header.recursion_desired == (high % 2 == 1)
+    and header.recursion_available == (low / 128 == 1)
+    and header.authentic_data == (low / 32 % 2 == 1)
+    and header.checking_disabled == (low / 16 % 2 == 1)
+    and header.response_code == low % 16
+}
+
+// Whether all that the counts promise can be read, and there's nothing after it.
+pub spec fn is_well_formed(bytes: [u8]) -> Bool {
+  bytes.size <= 65535
+    and section_start(bytes, 3) == bytes.size
+    and can_read_questions(bytes, question_count(bytes))
+    and can_read_records(bytes, section_start(bytes, 0), record_count(bytes, 0))
+    and can_read_records(bytes, section_start(bytes, 1), record_count(bytes, 1))
+    and can_read_records(bytes, section_start(bytes, 2), record_count(bytes, 2))
+}
+
+pub spec fn can_read_questions(bytes: [u8], count: Int) -> Bool {
+  every i in 0..count { can_read_question(bytes, question_start(bytes, i)) }
+}
+
+pub spec fn can_read_question(bytes: [u8], at: Int) -> Bool {
+  name_at(bytes, at) is not none and name_end(bytes, at) + 4 <= bytes.size
+}
+
+pub spec fn can_read_records(bytes: [u8], start: Int, count: Int) -> Bool {
+  every i in 0..count { can_read_record(bytes, record_start(bytes, start, i)) }
+}
+
+pub spec fn can_read_record(bytes: [u8], at: Int) -> Bool {
+  name_at(bytes, at) is not none and data_at(bytes, at) is not none
 }
