@@ -6,6 +6,7 @@ import ./src/message { Header, Message }
 import ./src/name { Name }
 import ./src/name_text
 import ./src/packing
+import ./src/pointers { has_no_bad_pointer, well_formed_has_no_bad_pointer }
 import ./src/reply { PackError, Packed, Reply }
 import ./src/rules { has_truncation_flag, is_in_optional_set, is_opt, is_required, is_same_set }
 import ./src/wire_format { has_header, has_questions, has_records, is_well_formed }
@@ -25,8 +26,12 @@ export fn decode(datagram: [u8]) -> Message fails Malformed {
       and has_records(datagram, 2, result.additional)
   }
 
+  // It refuses a message that has a pointer which loops or points forward, in any of its names.
+  claim if not has_no_bad_pointer(datagram) { fails }
+
   claim terminates
 
+  proof well_formed_has_no_bad_pointer(datagram)
   decoding.read_message(datagram)
 }
 

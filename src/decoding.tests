@@ -127,6 +127,31 @@ test "a bad pointer in a record's data is refused" {
   expect decoded_data(5, "c021") fails Malformed { flaw: :forward_pointer, offset: 31 }
 }
 
+fn refusal(bytes: [u8]) -> Malformed? {
+  _ = read_message(bytes) catch problem { return problem }
+  none
+}
+
+test "a bad pointer is refused in any name of any section" {
+  bytes = hex("""
+    0000 8000 0002 0001 0001 0001
+    016100 0001 0001
+    c00c 0001 0001
+    c00c 0005 0001 0000012c 0002 c00c
+    c00c 000e 0001 0000012c 0004 c00c c00c
+    c00c 0021 0001 0000012c 0008 0001 0002 0035 c00c
+    """)
+
+  expect refusal(bytes) is none
+
+  offset: Size = each(19, 25, 37, 39, 51, 53, 55, 73)
+  var damaged = copy bytes
+  damaged[offset + 1] = u8(offset)
+  expect refusal(damaged) == Malformed { flaw: :pointer_loop, offset }
+  damaged[offset + 1] = u8(offset + 2)
+  expect refusal(damaged) == Malformed { flaw: :forward_pointer, offset }
+}
+
 test "a record's fields have to fill its data exactly" {
   expect decoded_data(5, "0162") fails Malformed { flaw: :cut_short, offset: 33 }
   expect decoded_data(5, "c00c 00") fails Malformed { flaw: :bad_data_size, offset: 29 }

@@ -83,14 +83,10 @@ pub fn Input.name(edit self, edit out: List<u8>) fails Malformed {
   claim if succeeds and name_at(@bytes, old @position) is some(name) { out == old out + name }
   claim if succeeds { @position == name_end(@bytes, old @position) }
 
-  // So it refuses any name in which a plain reader would meet a forward pointer, or never finish.
-  claim if succeeds { reaches_root(@bytes, old @position, 256) }
-
   var at: Size = @position, run_start: Size = @position, visible = @bytes
   var size = 0, pointers = 0
   spec expected = expand(@bytes, @position, @position, 128)
   spec var labels: List<u8> = []
-  spec var steps = 0
   loop {
     invariant run_start <= at <= visible.size <= @bytes.size and visible == @bytes[..visible.size]
     invariant 0 <= pointers <= max_pointers and size == labels.size and size <= max_name_size
@@ -98,9 +94,6 @@ pub fn Input.name(edit self, edit out: List<u8>) fails Malformed {
     invariant expected == prepend(labels, expand(visible, at, run_start, 128 - pointers))
     invariant name_end(@bytes, old @position)
       == if pointers == 0 { name_end(@bytes, at) } else { @position }
-
-    invariant steps <= pointers + size / 2
-      and reaches_root(@bytes, old @position, 256) == reaches_root(@bytes, at, 256 - steps)
 
     byte = visible.get(at) else fail ran_out(at, pointers)
     if byte >= 0xc0 {
@@ -113,7 +106,6 @@ pub fn Input.name(edit self, edit out: List<u8>) fails Malformed {
       visible = visible[..run_start]
       (at, run_start) = (target, target)
       pointers += 1
-      spec steps += 1
       continue
     }
 
@@ -130,7 +122,6 @@ pub fn Input.name(edit self, edit out: List<u8>) fails Malformed {
     }
 
     spec labels += visible[at..end]
-    spec steps += 1
     at = end
   }
 }
@@ -145,18 +136,4 @@ fn pointer_flaw(target: Int, at: Size, run_start: Size) -> Flaw? {
 // After a pointer, labels can only run out by reaching the name that pointed to them.
 fn ran_out(offset: Size, pointers: Int) -> Malformed {
   Malformed { flaw: if pointers == 0 { :cut_short } else { :pointer_loop }, offset }
-}
-
-// The rest of this file is only for the proofs.
-
-// Whether following labels and pointers from `at` finds the root in so many steps, with each
-// pointer leading to an earlier byte.
-spec fn reaches_root(bytes: [u8], at: Int, steps: Int) -> Bool {
-  if steps <= 0 or not 0 <= at < bytes.size { return false }
-  byte = Int(bytes[at])
-  if byte == 0 { return true }
-  if byte < 192 { return reaches_root(bytes, at + 1 + byte, steps - 1) }
-  if at + 1 == bytes.size { return false }
-  target = (byte - 192) * 256 + Int(bytes[at + 1])
-  target < at and reaches_root(bytes, target, steps - 1)
 }
