@@ -3,6 +3,7 @@
 import ./layout { layout_of }
 import ./message { Question, Record }
 import ./name { Name }
+import ./plain_data { Split, is_good_question, is_good_record, shared_split, split_of }
 
 must not panic
 
@@ -14,11 +15,17 @@ pub data CheckedRecord { name: Name, type_code: u16, class_code: u16, ttl: u32, 
 pub data DataParts { head: [u8], first: Name? = none, second: Name? = none, tail: [u8] = [] }
 
 pub fn check_question(question: Question) -> CheckedQuestion? {
+  claim (result is not none) == is_good_question(question)
+  claim if result is some(checked) { checked.stands_for(question) }
+
   name = try Name.of(question.name)
   CheckedQuestion { name, type_code: question.type_code, class_code: question.class_code }
 }
 
 pub fn check_record(record: Record) -> CheckedRecord? {
+  claim (result is not none) == is_good_record(record)
+  claim if result is some(checked) { checked.stands_for(record) }
+
   CheckedRecord {
     name: try Name.of(record.name),
     type_code: record.type_code,
@@ -30,6 +37,9 @@ pub fn check_record(record: Record) -> CheckedRecord? {
 
 // The names that won't be compressed are checked too, since a client would follow a pointer there.
 fn split_data(record: Record) -> DataParts? {
+  claim (result is none) == (split_of(record) is none)
+  claim if result is some(parts) { parts.split() == shared_split(record) }
+
   data = record.data[..]
   if data.size > u16.max_value() { return none }
   whole = DataParts { head: data }
@@ -46,4 +56,28 @@ fn split_data(record: Record) -> DataParts? {
 
   if not layout.allows_tail(parts.tail.size) { return none }
   if layout.is_compressible { parts } else { whole }
+}
+
+// The rest of this file is only for the proofs.
+
+pub spec fn CheckedQuestion.stands_for(self, question: Question) -> Bool {
+  @name.bytes == question.name
+    and @type_code == question.type_code
+    and @class_code == question.class_code
+}
+
+pub spec fn CheckedRecord.stands_for(self, record: Record) -> Bool {
+  @name.bytes == record.name
+    and @type_code == record.type_code
+    and @class_code == record.class_code
+    and @ttl == record.ttl
+    and @data.split() == shared_split(record)
+}
+
+pub spec fn DataParts.split(self) -> Split {
+  Split { head: @head, first: bytes_of(@first), second: bytes_of(@second), tail: @tail }
+}
+
+spec fn bytes_of(name: Name?) -> List<u8> {
+  if name is some(found) { found.bytes } else { [] }
 }

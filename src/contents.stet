@@ -1,20 +1,33 @@
 // All that a reply could hold, checked once so that any selection of it can be written.
 
 import ./checked { CheckedQuestion, CheckedRecord, check_question, check_record }
+import ./message { Question }
+import ./plain_data { is_good_question, is_good_record }
 import ./reply { Entry, PackError, Reply, Section }
 import ./writer { Limit, Writer }
 
 must not panic
 
-// `records` has the checked form of each entry.
+// `questions` has the checked form of each that was asked, and `records` of each entry.
 pub type Contents {
+  pub readonly asked: ProofOnly<List<Question>>,
   questions: List<CheckedQuestion>,
   pub readonly entries: [Entry],
   pub readonly records: List<CheckedRecord>,
 } where records.size == entries.size
+  claim @questions.size == @asked.size
+    and every i in 0..@asked.size { @questions[i].stands_for(@asked[i]) }
+  claim every i in 0..@entries.size { @records[i].stands_for(@entries[i].record) }
 
 // Every entry is checked, so that a mistake in a zone doesn't only show up under some limits.
 pub fn Contents.new(reply: Reply) -> Contents fails PackError {
+  claim succeeds
+    == (reply.questions.all(question => is_good_question(question))
+      and reply.entries.all(entry => is_good_record(entry.record)))
+  claim if succeeds {
+    result.asked == reply.questions and result.entries == reply.entries
+  }
+
   questions = List.filled_by(reply.questions.size, index => {
     check_question(reply.questions[index]) else fail PackError.bad_question(index)
   })
@@ -23,7 +36,7 @@ pub fn Contents.new(reply: Reply) -> Contents fails PackError {
     check_record(reply.entries[index].record) else fail PackError.bad_entry(index)
   })
 
-  Contents { questions, entries: reply.entries, records }
+  Contents { asked: proof_only(reply.questions), questions, entries: reply.entries, records }
 }
 
 // A message, and whether it holds each entry. Only `write` makes one, so the two can't drift apart.

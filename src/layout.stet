@@ -21,6 +21,7 @@ pub fn layout_of(type_code: u16, class_code: u16, data: [u8]) -> Layout? {
   claim (result is none) == (name_count(type_code, class_code, data.size) == 0)
   claim if result is some(layout) {
     layout.has_two_names == (name_count(type_code, class_code, data.size) == 2)
+      and layout.is_compressible == (type_code <= 16)
       and layout.is_for(type_code, data)
   }
 

@@ -1,6 +1,8 @@
 // Names in wire form that have been checked.
 
 import ./message { max_label_size, max_name_size }
+import ./plain_data { leading_labels, leading_name }
+import ./wire_format { prepend }
 
 must not panic
 
@@ -22,11 +24,16 @@ pub fn Name.of(bytes: [u8]) -> Name? {
 
 // Returns the name that the bytes begin with, or none if they don't begin with one.
 pub fn Name.at_start(bytes: [u8]) -> Name? {
-  claim if result is some(name) { name.bytes.size <= bytes.size }
+  claim (result is none) == (leading_name(bytes) is none)
+  claim if result is some(name) {
+    name.bytes.size <= bytes.size and leading_name(bytes) == name.bytes
+  }
 
   var at = 0
   while at < min(bytes.size, max_name_size) {
     invariant every end in at..bytes.size + 1 { is_name(bytes[..end]) == is_name(bytes[at..end]) }
+    invariant leading_labels(bytes)
+      == if at <= bytes.size { prepend(bytes[..at], leading_labels(bytes[at..])) } else { none }
 
     size = bytes[at]
     if size == 0 { return Name { bytes: bytes[..at + 1] } }
