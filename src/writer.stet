@@ -3,6 +3,7 @@
 import ./checked { CheckedQuestion, CheckedRecord }
 import ./message { header_size, max_message_size }
 import ./name { Name }
+import ./plain_packer { Piece, data_piece, name_piece, with_key, with_value }
 
 must not panic
 
@@ -21,6 +22,8 @@ pub type Writer {
   claim @bytes.size >= header_size
 
 pub fn Writer.new(limit: Limit) -> Writer {
+  claim identical(result.body(), Piece { bytes: [], pointers: SpecMap() }) and result.limit == limit
+
   var bytes = List<u8>()
   bytes.reserve(512)
   bytes.grow_by(header_size, 0)
@@ -30,6 +33,11 @@ pub fn Writer.new(limit: Limit) -> Writer {
 // Returns false if the message is now over its limit.
 pub fn Writer.add_question(edit self, question: CheckedQuestion) -> Bool {
   from question
+  claim identical(
+    @body(),
+    with_key((old self).body(), question.name.bytes, question.type_code, question.class_code),
+  )
+  claim result == (@bytes.size <= @limit) and @has_header_of(old self)
 
   @put_name(question.name)
   @bytes.put_be16(question.type_code)
@@ -40,18 +48,27 @@ pub fn Writer.add_question(edit self, question: CheckedQuestion) -> Bool {
 // Returns false if the message is now over its limit.
 pub fn Writer.add_record(edit self, record: CheckedRecord) -> Bool {
   from record
+  spec keyed = with_key((old self).body(), record.name.bytes, record.type_code, record.class_code)
+  spec expected = with_value(keyed, record.ttl, record.data.split())
+
+  claim result == (expected.end() <= @limit) and @has_header_of(old self)
+  claim if result { identical(@body(), expected) }
 
   @put_name(record.name)
   @bytes.put_be16(record.type_code)
   @bytes.put_be16(record.class_code)
+  prove identical(@body(), keyed)
   @bytes.put_be32(record.ttl)
   @bytes.put_be16(0)  // The data's size isn't known until its names are compressed.
 
   start = @bytes.size
+  spec before = @bytes
   @bytes.extend(record.data.head)
   if record.data.first is some(name) { @put_name(name) }
   if record.data.second is some(name) { @put_name(name) }
   @bytes.extend(record.data.tail)
+  spec data = data_piece(keyed.pointers, start, record.data.split())
+  prove @bytes == before + data.bytes and identical(@body().pointers, data.pointers)
   if @bytes.size > @limit { return false }
 
   @bytes.store_be16(start - 2, u16(@bytes.size - start))
@@ -90,9 +107,18 @@ pub fn Writer.finish(take self, id: u16, flags: u16) -> List<u8> {
 // Writes labels until the rest of the name is one that a pointer can stand for.
 fn Writer.put_name(edit self, name: Name) {
   from name
+  spec piece = name_piece((old self).body().pointers, old @bytes.size, name.bytes)
+
+  claim @bytes == old @bytes + piece.bytes and identical(@body().pointers, piece.pointers)
+  claim @limit == old @limit
 
   var suffix = name
   while suffix.parent() is some(parent) {
+    spec rest = name_piece(@body().pointers, @bytes.size, suffix.bytes)
+
+    invariant @bytes + rest.bytes == old @bytes + piece.bytes
+      and identical(rest.pointers, piece.pointers)
+
     if @pointers.get(suffix.bytes) is some(pointer) {
       @bytes.put_be16(pointer)
       return
@@ -104,4 +130,14 @@ fn Writer.put_name(edit self, name: Name) {
   }
 
   @bytes.push(0)
+}
+
+// The rest of this file is only for the proofs.
+
+pub spec fn Writer.body(self) -> Piece {
+  Piece { bytes: @bytes[12..], pointers: SpecMap.of(@pointers) }
+}
+
+pub spec fn Writer.has_header_of(self, other: Writer) -> Bool {
+  @bytes[..12] == other.bytes[..12] and @limit == other.limit
 }
