@@ -3,7 +3,11 @@
 import ./checked { CheckedQuestion, CheckedRecord, check_question, check_record }
 import ./message { Question }
 import ./plain_data { is_good_question, is_good_record }
+import ./plain_packer {
+  Piece, is_packing_of, packed_size, questions_body, reply_body, with_records,
+}
 import ./reply { Entry, PackError, Reply, Section }
+import ./rules { kept_records }
 import ./writer { Limit, Writer }
 
 must not panic
@@ -48,28 +52,106 @@ pub fn Draft.into_writer(take self) -> Writer { take @writer }
 // don't fit.
 pub fn Contents.write(self, limit: Limit, take is_kept: List<Bool>) -> Draft? {
   require is_kept.size == @entries.size
+  claim (result is not none) == (packed_size(@asked, @entries, old is_kept) <= limit)
   claim if result is some(draft) {
-    draft.is_kept == old is_kept and draft.writer.bytes.size <= limit
+    draft.is_kept == old is_kept and draft.writer.bytes.size <= limit and @is_source_of(draft)
   }
 
   var writer = Writer(limit)
-  for question in @questions {
-    if not writer.add_question(question) { return none }
-  }
-
-  writer.set_count(0, u16(@questions.size))
-  for section in Section.all {
-    var count = 0
-    for index, entry in @entries {
-      invariant count <= writer.bytes.size <= limit and writer.limit == limit
-
-      if entry.role.section != section or not is_kept[index] { continue }
-      if not writer.add_record(@records[index]) { return none }
-      count += 1
+  if not @write_questions(edit writer) { return none }
+  for done, section in Section.all {
+    invariant writer.limit == limit and writer.bytes.size <= limit
+    invariant identical(writer.body(), reply_body(@asked, @entries, is_kept, done))
+    invariant writer.count(0) == @asked.size
+    invariant every earlier in 0..done {
+      writer.count(1 + earlier) == kept_records(@entries, is_kept, earlier).size
     }
 
-    writer.set_count(1 + Int(section), u16(count))
+    if not @write_section(edit writer, section, is_kept) { return none }
   }
 
   Draft { writer, is_kept }
+}
+
+// Returns false if they don't fit.
+fn Contents.write_questions(self, edit writer: Writer) -> Bool {
+  from self
+  proved require identical(writer.body(), questions_body([]))
+  claim result == (questions_body(@asked).end() <= writer.limit)
+    and writer.limit == old writer.limit
+  claim if result {
+    identical(writer.body(), questions_body(@asked)) and writer.count(0) == @asked.size
+  }
+
+  for index, question in @questions {
+    invariant identical(writer.body(), questions_body(@asked[..index]))
+    invariant index <= writer.bytes.size <= writer.limit and writer.limit == old writer.limit
+
+    proof questions_only_add(@asked, index + 1)
+    if not writer.add_question(question) { return false }
+  }
+
+  writer.set_count(0, u16(@questions.size))
+  true
+}
+
+// Returns false if the entries that are kept of this section don't fit.
+fn Contents.write_section(self, edit writer: Writer, section: Section, is_kept: [Bool]) -> Bool {
+  from self
+  require is_kept.size == @entries.size
+  proved require writer.bytes.size <= writer.limit
+
+  spec records = kept_records(@entries, is_kept, Int(section))
+  spec expected = with_records((old writer).body(), records)
+
+  claim result == (expected.end() <= writer.limit) and writer.limit == old writer.limit
+  claim if result { identical(writer.body(), expected) }
+  claim if result {
+    every position in 0..4 {
+      writer.count(position)
+        == if position == 1 + Int(section) { records.size } else { (old writer).count(position) }
+    }
+  }
+
+  var count = 0
+  for index, entry in @entries {
+    spec done = kept_records(@entries[..index], is_kept, Int(section))
+
+    invariant identical(writer.body(), with_records((old writer).body(), done))
+    invariant count == done.size and writer.has_header_of(old writer)
+    invariant count <= writer.bytes.size <= writer.limit
+
+    if entry.role.section != section or not is_kept[index] { continue }
+    proof entries_only_add((old writer).body(), @entries, is_kept, Int(section), index + 1)
+    if not writer.add_record(@records[index]) { return false }
+    count += 1
+  }
+
+  writer.set_count(1 + Int(section), u16(count))
+  true
+}
+
+// The rest of this file is only for the proofs.
+
+// Whether the draft's message has these questions, and just the entries that it says are kept.
+pub spec fn Contents.is_source_of(self, draft: Draft) -> Bool {
+  is_packing_of(draft.writer.bytes, @asked, @entries, draft.is_kept)
+}
+
+// These two say that once a message is over its limit, writing the rest of it can't help.
+proof fn questions_only_add(questions: [Question], count: Int) {
+  require 0 <= count <= questions.size
+  claim questions_body(questions[..count]).end() <= questions_body(questions).end()
+}
+
+proof fn entries_only_add(
+  body: Piece,
+  entries: [Entry],
+  is_kept: [Bool],
+  section: Int,
+  count: Int,
+) {
+  require 0 <= count <= entries.size
+  claim with_records(body, kept_records(entries[..count], is_kept, section)).end()
+    <= with_records(body, kept_records(entries, is_kept, section)).end()
 }

@@ -3,6 +3,9 @@
 
 import ./message { Question, Record }
 import ./plain_data { Split, shared_split }
+import ./reply { Entry }
+import ./rules { kept_records }
+import ./wire_format { question_count, record_count }
 
 // The pointer for each suffix that a later name may share.
 pub type Pointers = SpecMap<[u8], u16>
@@ -90,4 +93,36 @@ pub spec fn questions_body(questions: [Question]) -> Piece {
     last.type_code,
     last.class_code,
   )
+}
+
+// The questions, and the entries that are kept of the first few sections.
+pub spec fn reply_body(
+  questions: [Question],
+  entries: [Entry],
+  is_kept: [Bool],
+  sections: Int,
+) -> Piece {
+  if sections <= 0 { return questions_body(questions) }
+  earlier = reply_body(questions, entries, is_kept, sections - 1)
+  with_records(earlier, kept_records(entries, is_kept, sections - 1))
+}
+
+// The size of the message that has these questions, and the entries that are kept.
+pub spec fn packed_size(questions: [Question], entries: [Entry], is_kept: [Bool]) -> Int {
+  reply_body(questions, entries, is_kept, 3).end()
+}
+
+// Whether the bytes are that message, from its counts on.
+pub spec fn is_packing_of(
+  bytes: [u8],
+  questions: [Question],
+  entries: [Entry],
+  is_kept: [Bool],
+) -> Bool {
+  bytes.size >= 12
+    and bytes[12..] == reply_body(questions, entries, is_kept, 3).bytes
+    and question_count(bytes) == questions.size
+    and every section in 0..3 {
+      record_count(bytes, section) == kept_records(entries, is_kept, section).size
+    }
 }

@@ -1,5 +1,6 @@
 // The terms that `pack`'s claims use. They share no code with what they judge.
 
+import ./message { Record }
 import ./reply { Entry }
 
 // Whether two entries have the same name and type.
@@ -42,5 +43,26 @@ pub spec fn sheds_in_order(entries: [Entry], is_kept: [Bool]) -> Bool {
         if is_required(entries[i]) and is_in_optional_set(entries[j], entries) { not is_kept[j] }
       }
     }
+  }
+}
+
+// Sections are numbered as in a message: the answers, then authority, then additional.
+pub spec fn section_of(entry: Entry) -> Int {
+  match entry.role {
+    :answer => 0
+    :required_authority | :optional_authority => 1
+    :required_additional | :optional_additional => 2
+  }
+}
+
+// The records of a section's entries that are kept, in the order that they were given.
+pub spec fn kept_records(entries: [Entry], is_kept: [Bool], section: Int) -> List<Record> {
+  entry = entries.last() else return []
+  index = entries.size - 1
+  earlier = kept_records(entries[..index], is_kept, section)
+  if section_of(entry) == section and is_kept.get(index) == true {
+    earlier + [entry.record]
+  } else {
+    earlier
   }
 }

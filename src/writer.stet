@@ -4,6 +4,7 @@ import ./checked { CheckedQuestion, CheckedRecord }
 import ./message { header_size, max_message_size }
 import ./name { Name }
 import ./plain_packer { Piece, data_piece, name_piece, with_key, with_value }
+import ./wire_format { be16_at }
 
 must not panic
 
@@ -92,6 +93,10 @@ pub fn Writer.rewind(edit self, mark: Mark) {
 // Sets one of the header's four counts. The first is of the questions.
 pub fn Writer.set_count(edit self, position: Size, count: u16) {
   require position < 4
+  claim identical(@body(), (old self).body()) and @limit == old @limit
+  claim every other in 0..4 {
+    @count(other) == if other == position { Int(count) } else { (old self).count(other) }
+  }
 
   @bytes.store_be16(4 + 2 * position, count)
 }
@@ -138,6 +143,8 @@ pub spec fn Writer.body(self) -> Piece {
   Piece { bytes: @bytes[12..], pointers: SpecMap.of(@pointers) }
 }
 
+pub spec fn Writer.count(self, position: Int) -> Int { be16_at(@bytes, 4 + 2 * position) }
+
 pub spec fn Writer.has_header_of(self, other: Writer) -> Bool {
-  @bytes[..12] == other.bytes[..12] and @limit == other.limit
+  @limit == other.limit and every position in 0..4 { @count(position) == other.count(position) }
 }
