@@ -6,9 +6,12 @@ import ./src/message { Header, Message }
 import ./src/name { Name }
 import ./src/name_text
 import ./src/packing
+import ./src/plain_packer { is_packing_of }
 import ./src/pointers { has_no_bad_pointer, well_formed_has_no_bad_pointer }
 import ./src/reply { PackError, Packed, Reply }
-import ./src/rules { has_truncation_flag, is_in_optional_set, is_opt, is_required, is_same_set }
+import ./src/rules {
+  all_but, has_truncation_flag, is_in_optional_set, is_opt, is_required, is_same_set,
+}
 import ./src/wire_format { has_header, has_questions, has_records, is_well_formed }
 
 // A panic would end the server that calls this.
@@ -52,6 +55,25 @@ export fn pack(reply: Reply, limit: Int) -> Packed fails PackError {
 
   // A reply never exceeds its limit.
   claim if succeeds { result.bytes.size <= limit }
+
+  // It has the caller's header, but for the two flags that are set here.
+  claim if succeeds {
+    has_header(result.bytes, Header {
+      ..reply.header,
+      is_response: true,
+      is_truncated: result.is_truncated,
+    })
+  }
+
+  // The rest is what a plain packer makes of the questions and the entries that aren't omitted.
+  claim if succeeds {
+    is_packing_of(result.bytes, reply.questions, entries, all_but(result.omitted, entries))
+  }
+
+  // The omitted entries are listed once each, in rising order.
+  claim if succeeds {
+    every i in 1..result.omitted.size { result.omitted[i - 1] < result.omitted[i] }
+  }
 
   // It never omits just part of a set.
   claim if succeeds {

@@ -2,12 +2,23 @@
 
 import ./contents { Contents }
 import ./message { Header, header_size, max_message_size }
+import ./plain_packer { is_packing_of }
 import ./reply { PackError, Packed, Reply }
+import ./rules { all_but }
 import ./shedding { shed }
 
 must not panic
 
 pub fn pack_reply(reply: Reply, limit: Int) -> Packed fails PackError {
+  claim if succeeds {
+    is_packing_of(
+      result.bytes,
+      reply.questions,
+      reply.entries,
+      all_but(result.omitted, reply.entries),
+    )
+  }
+
   if limit < header_size { fail :limit_too_small }
   if limit > max_message_size { fail :limit_too_large }
   contents = Contents(reply)
@@ -17,6 +28,7 @@ pub fn pack_reply(reply: Reply, limit: Int) -> Packed fails PackError {
   draft = whole else shed(contents, limit) else fail :limit_too_small
 
   omitted = omitted_indexes(draft.is_kept)
+  prove all_but(omitted, reply.entries) == draft.is_kept
   is_truncated = omitted.any(index => reply.entries[index].role.is_required)
   header = Header { ..reply.header, is_response: true, is_truncated }
   flags = header.flags() else fail :bad_header
@@ -26,6 +38,7 @@ pub fn pack_reply(reply: Reply, limit: Int) -> Packed fails PackError {
 fn omitted_indexes(is_kept: [Bool]) -> List<Size> {
   claim every index in result { index < is_kept.size and not is_kept[index] }
   claim every index in 0..is_kept.size { is_kept[index] or result.has(index) }
+  claim every i in 1..result.size { result[i - 1] < result[i] }
 
   var omitted = List<Size>()
   for index, kept in is_kept {

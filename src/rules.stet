@@ -66,3 +66,8 @@ pub spec fn kept_records(entries: [Entry], is_kept: [Bool], section: Int) -> Lis
     earlier
   }
 }
+
+// Says for each entry whether it's missing from the list of those omitted.
+pub spec fn all_but(omitted: [Size], entries: [Entry]) -> List<Bool> {
+  range_list(0, entries.size).map(index => not omitted.any(other => other == index))
+}

@@ -14,6 +14,7 @@ pub fn shed(contents: Contents, limit: Limit) -> Draft? {
   }
 
   claim if result is some(draft) { sheds_in_order(contents.entries, draft.is_kept) }
+  claim if result is some(draft) { contents.is_source_of(draft) }
 
   sets = Sets(contents.entries)
   fill(contents, sets, limit, :optional) else fill(contents, sets, limit, :required)
@@ -25,6 +26,7 @@ fn fill(contents: Contents, sets: Sets, limit: Limit, level: Need) -> Draft? {
   require sets.set_of.size == contents.entries.size
   claim if result is some(draft) {
     draft.writer.bytes.size <= limit
+      and contents.is_source_of(draft)
       and follows_sets(draft.is_kept, sets)
       and is_cut_at(level, draft.is_kept, sets)
   }
