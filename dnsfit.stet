@@ -10,7 +10,7 @@ import ./src/plain_packer { is_packing_of }
 import ./src/pointers { has_no_bad_pointer, well_formed_has_no_bad_pointer }
 import ./src/reply { PackError, Packed, Reply }
 import ./src/rules {
-  all_but, has_truncation_flag, is_in_optional_set, is_opt, is_required, is_same_set,
+  all_but, has_truncation_flag, is_in_optional_set, is_opt, is_required, is_same_set, kept_records,
 }
 import ./src/wire_format { has_header, has_questions, has_records, is_well_formed }
 
@@ -68,6 +68,20 @@ export fn pack(reply: Reply, limit: Int) -> Packed fails PackError {
   // The rest is what a plain packer makes of the questions and the entries that aren't omitted.
   claim if succeeds {
     is_packing_of(result.bytes, reply.questions, entries, all_but(result.omitted, entries))
+  }
+
+  // So a client can read it, and finds the questions, and just those entries, each unchanged and in
+  // its own section. That makes the claims below about what a client gets.
+  claim if succeeds {
+    is_well_formed(result.bytes)
+      and has_questions(result.bytes, reply.questions)
+      and every section in 0..3 {
+        has_records(
+          result.bytes,
+          section,
+          kept_records(entries, all_but(result.omitted, entries), section),
+        )
+      }
   }
 
   // The omitted entries are listed once each, in rising order.

@@ -3,9 +3,11 @@
 import ./contents { Contents }
 import ./message { Header, header_size, max_message_size }
 import ./plain_packer { is_packing_of }
+import ./reading_back { packing_reads_back }
 import ./reply { PackError, Packed, Reply }
-import ./rules { all_but }
+import ./rules { all_but, kept_records }
 import ./shedding { shed }
+import ./wire_format { has_questions, has_records, is_well_formed }
 
 must not panic
 
@@ -17,6 +19,18 @@ pub fn pack_reply(reply: Reply, limit: Int) -> Packed fails PackError {
       reply.entries,
       all_but(result.omitted, reply.entries),
     )
+  }
+
+  claim if succeeds {
+    is_well_formed(result.bytes)
+      and has_questions(result.bytes, reply.questions)
+      and every section in 0..3 {
+        has_records(
+          result.bytes,
+          section,
+          kept_records(reply.entries, all_but(result.omitted, reply.entries), section),
+        )
+      }
   }
 
   if limit < header_size { fail :limit_too_small }
@@ -32,7 +46,9 @@ pub fn pack_reply(reply: Reply, limit: Int) -> Packed fails PackError {
   is_truncated = omitted.any(index => reply.entries[index].role.is_required)
   header = Header { ..reply.header, is_response: true, is_truncated }
   flags = header.flags() else fail :bad_header
-  Packed { bytes: draft.into_writer().finish(header.id, flags), omitted, is_truncated }
+  bytes = draft.into_writer().finish(header.id, flags)
+  proof packing_reads_back(bytes, reply.questions, reply.entries, all_but(omitted, reply.entries))
+  Packed { bytes, omitted, is_truncated }
 }
 
 fn omitted_indexes(is_kept: [Bool]) -> List<Size> {
