@@ -6,11 +6,13 @@ import ./src/message { Header, Message }
 import ./src/name { Name }
 import ./src/name_text
 import ./src/packing
-import ./src/plain_packer { is_packing_of }
+import ./src/plain_data { is_good_reply }
+import ./src/plain_packer { is_packing_of, packed_size }
 import ./src/pointers { has_no_bad_pointer, well_formed_has_no_bad_pointer }
 import ./src/reply { PackError, Packed, Reply }
 import ./src/rules {
   all_but, has_truncation_flag, is_in_optional_set, is_opt, is_required, is_same_set, kept_records,
+  opt_only, required_only,
 }
 import ./src/wire_format { has_header, has_questions, has_records, is_well_formed }
 
@@ -113,6 +115,23 @@ export fn pack(reply: Reply, limit: Int) -> Packed fails PackError {
 
   claim if succeeds {
     every i in result.omitted { not is_opt(entries[i]) }
+  }
+
+  // It's only truncated if the required sets don't fit, and omits nothing if everything fits.
+  claim if succeeds and packed_size(reply.questions, entries, required_only(entries)) <= limit {
+    not result.is_truncated
+  }
+
+  claim if succeeds and packed_size(reply.questions, entries, all_but([], entries)) <= limit {
+    result.omitted.is_empty()
+  }
+
+  // It refuses a bad header, question or entry. Otherwise there's a reply whenever the questions
+  // and any OPT record fit.
+  claim if succeeds { is_good_reply(reply) }
+  claim if is_good_reply(reply)
+      and packed_size(reply.questions, entries, opt_only(entries)) <= limit <= 65535 {
+    succeeds
   }
 
   claim terminates

@@ -52,7 +52,7 @@ pub fn Draft.into_writer(take self) -> Writer { take @writer }
 // don't fit.
 pub fn Contents.write(self, limit: Limit, take is_kept: List<Bool>) -> Draft? {
   require is_kept.size == @entries.size
-  claim (result is not none) == (packed_size(@asked, @entries, old is_kept) <= limit)
+  claim (result is not none) == @fits(old is_kept, limit)
   claim if result is some(draft) {
     draft.is_kept == old is_kept and draft.writer.bytes.size <= limit and @is_source_of(draft)
   }
@@ -132,6 +132,10 @@ fn Contents.write_section(self, edit writer: Writer, section: Section, is_kept: 
 }
 
 // The rest of this file is only for the proofs.
+
+pub spec fn Contents.fits(self, is_kept: [Bool], limit: Int) -> Bool {
+  packed_size(@asked, @entries, is_kept) <= limit
+}
 
 // Whether the draft's message has these questions, and just the entries that it says are kept.
 pub spec fn Contents.is_source_of(self, draft: Draft) -> Bool {

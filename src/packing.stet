@@ -38,6 +38,7 @@ pub fn pack_reply(reply: Reply, limit: Int) -> Packed fails PackError {
   contents = Contents(reply)
 
   // Most replies fit, and never need to be grouped into sets.
+  prove all_but([], reply.entries) == List.filled(reply.entries.size, true)
   whole = contents.write(limit, List.filled(reply.entries.size, true))
   draft = whole else shed(contents, limit) else fail :limit_too_small
 

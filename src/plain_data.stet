@@ -2,6 +2,7 @@
 // claims, and shares no code, limits or tables with the packer.
 
 import ./message { Question, Record }
+import ./reply { Reply }
 import ./wire_format { head_size, is_tail_size, name_count, prepend }
 
 // The name that the bytes begin with, or none if they don't begin with one.
@@ -58,4 +59,11 @@ pub spec fn is_good_question(question: Question) -> Bool {
 
 pub spec fn is_good_record(record: Record) -> Bool {
   leading_name(record.name) == record.name and split_of(record) is not none
+}
+
+pub spec fn is_good_reply(reply: Reply) -> Bool {
+  reply.header.opcode < 16
+    and reply.header.response_code < 16
+    and reply.questions.all(question => is_good_question(question))
+    and reply.entries.all(entry => is_good_record(entry.record))
 }

@@ -71,3 +71,10 @@ pub spec fn kept_records(entries: [Entry], is_kept: [Bool], section: Int) -> Lis
 pub spec fn all_but(omitted: [Size], entries: [Entry]) -> List<Bool> {
   range_list(0, entries.size).map(index => not omitted.any(other => other == index))
 }
+
+// Says for each entry whether it's an OPT record or in a required set.
+pub spec fn required_only(entries: [Entry]) -> List<Bool> {
+  entries.map(entry => not is_in_optional_set(entry, entries))
+}
+
+pub spec fn opt_only(entries: [Entry]) -> List<Bool> { entries.map(entry => is_opt(entry)) }

@@ -1,7 +1,7 @@
 // Groups a reply's entries into the sets that are kept or omitted together.
 
 import ./reply { Entry }
-import ./rules { is_in_optional_set, is_same_set }
+import ./rules { is_in_optional_set, is_opt, is_same_set }
 
 must not panic
 
@@ -45,6 +45,7 @@ pub fn Sets.new(entries: [Entry]) -> Sets {
     need = result.all[result.set_of[i]].need
     not need_of(entries[i]).is_above(need)
       and (need is :optional or not is_in_optional_set(entries[i], entries))
+      and (need is :essential) == is_opt(entries[i])
   }
 
   var all = List<RecordSet>(), set_of = List<Size>()
@@ -61,6 +62,10 @@ pub fn Sets.new(entries: [Entry]) -> Sets {
     invariant every p, set in all {
       set.need is :optional
         or any i in 0..index { set_of[i] == p and need_of(entries[i]) is not :optional }
+    }
+
+    invariant every p, set in all {
+      set.need is not :essential or any i in 0..index { set_of[i] == p and is_opt(entries[i]) }
     }
 
     position = positions.get_or_insert(key_of(entry), all.size)

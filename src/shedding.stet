@@ -1,7 +1,7 @@
 // Chooses which sets to leave out of a reply that's too large.
 
 import ./contents { Contents, Draft }
-import ./rules { keeps_whole_sets, sheds_in_order }
+import ./rules { is_required, keeps_whole_sets, opt_only, required_only, sheds_in_order }
 import ./sets { Need, Sets }
 import ./writer { Limit, Writer }
 
@@ -15,8 +15,15 @@ pub fn shed(contents: Contents, limit: Limit) -> Draft? {
 
   claim if result is some(draft) { sheds_in_order(contents.entries, draft.is_kept) }
   claim if result is some(draft) { contents.is_source_of(draft) }
+  claim if contents.fits(opt_only(contents.entries), limit) { result is not none }
+  claim if contents.fits(required_only(contents.entries), limit) {
+    result is some(draft)
+      and every i, entry in contents.entries { draft.is_kept[i] or not is_required(entry) }
+  }
 
   sets = Sets(contents.entries)
+  prove needed_above(:optional, sets) == required_only(contents.entries)
+  prove needed_above(:required, sets) == opt_only(contents.entries)
   fill(contents, sets, limit, :optional) else fill(contents, sets, limit, :required)
 }
 
@@ -24,6 +31,7 @@ pub fn shed(contents: Contents, limit: Limit) -> Draft? {
 // no others. Returns none if the first kind don't fit.
 fn fill(contents: Contents, sets: Sets, limit: Limit, level: Need) -> Draft? {
   require sets.set_of.size == contents.entries.size
+  claim (result is not none) == contents.fits(needed_above(level, sets), limit)
   claim if result is some(draft) {
     draft.writer.bytes.size <= limit
       and contents.is_source_of(draft)
@@ -52,6 +60,7 @@ fn fill(contents: Contents, sets: Sets, limit: Limit, level: Need) -> Draft? {
 fn select(sets: Sets, level: Need, extras: [Size]) -> List<Bool> {
   require every position in extras { position < sets.all.size }
   claim follows_sets(result, sets)
+  claim if extras.is_empty() { result == needed_above(level, sets) }
   claim if extras.all(position => sets.all[position].need == level) {
     is_cut_at(level, result, sets)
   }
@@ -92,6 +101,11 @@ fn choose_extras(contents: Contents, sets: Sets, level: Need, take writer: Write
   }
 
   extras
+}
+
+// Says for each entry whether its set is needed more than `level`.
+spec fn needed_above(level: Need, sets: Sets) -> List<Bool> {
+  sets.set_of.map(position => sets.all[position].need.is_above(level))
 }
 
 // Whether the entries of each set are all kept, or all omitted.
