@@ -12,8 +12,9 @@ import ./src/pointers { has_no_bad_pointer, well_formed_has_no_bad_pointer }
 import ./src/reply { PackError, Packed, Reply }
 import ./src/rules {
   all_but, has_truncation_flag, is_in_optional_set, is_opt, is_required, is_same_set, kept_records,
-  opt_only, required_only,
+  opt_only, required_only, unshared_size,
 }
+import ./src/sharing_saves { sharing_saves }
 import ./src/wire_format { has_header, has_questions, has_records, is_well_formed }
 
 // A panic would end the server that calls this.
@@ -126,6 +127,11 @@ export fn pack(reply: Reply, limit: Int) -> Packed fails PackError {
     result.omitted.is_empty()
   }
 
+  // So, without trusting the plain packer, it's never truncated if they'd fit with no name shared.
+  claim if succeeds and unshared_size(reply.questions, entries, required_only(entries)) <= limit {
+    not result.is_truncated
+  }
+
   // It refuses a bad header, question or entry. Otherwise there's a reply whenever the questions
   // and any OPT record fit.
   claim if succeeds { is_good_reply(reply) }
@@ -136,6 +142,7 @@ export fn pack(reply: Reply, limit: Int) -> Packed fails PackError {
 
   claim terminates
 
+  proof sharing_saves(reply.questions, entries, required_only(entries))
   packing.pack_reply(reply, limit)
 }
 

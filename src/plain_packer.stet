@@ -19,6 +19,7 @@ pub spec fn Piece.then(self, next: Piece) -> Piece {
 
 // A name that's written at `at`. One that's empty stands for no name.
 pub spec fn name_piece(pointers: Pointers, at: Int, name: [u8]) -> Piece {
+  claim result.bytes.size <= name.size
   decreases name.size
 
   if name.size == 0 or name[0] == 0 or name[0] >= name.size {

@@ -1,6 +1,6 @@
 // The terms that `pack`'s claims use. They share no code with what they judge.
 
-import ./message { Record }
+import ./message { Question, Record }
 import ./reply { Entry }
 
 // Whether two entries have the same name and type.
@@ -78,3 +78,12 @@ pub spec fn required_only(entries: [Entry]) -> List<Bool> {
 }
 
 pub spec fn opt_only(entries: [Entry]) -> List<Bool> { entries.map(entry => is_opt(entry)) }
+
+// The size that the questions and the kept entries would take if no name were shared.
+pub spec fn unshared_size(questions: [Question], entries: [Entry], is_kept: [Bool]) -> Int {
+  12 + questions.sum(question => question.name.size + 4) + range_list(0, entries.size).sum(i => {
+    if is_kept.get(i) == true { record_size(entries[i].record) } else { 0 }
+  })
+}
+
+pub spec fn record_size(record: Record) -> Int { record.name.size + 10 + record.data.size }
