@@ -12,10 +12,12 @@ import ./src/pointers { has_no_bad_pointer, well_formed_has_no_bad_pointer }
 import ./src/reply { PackError, Packed, Reply }
 import ./src/rules {
   all_but, has_truncation_flag, is_in_optional_set, is_opt, is_required, is_same_set, kept_records,
-  opt_only, required_only, unshared_size,
+  opt_only, reads_back, required_only, unshared_size,
 }
 import ./src/sharing_saves { sharing_saves }
-import ./src/wire_format { has_header, has_questions, has_records, is_well_formed }
+import ./src/wire_format {
+  has_header, has_questions, has_records, is_well_formed, suits_older_clients,
+}
 
 // A panic would end the server that calls this.
 must not panic
@@ -73,19 +75,14 @@ export fn pack(reply: Reply, limit: Int) -> Packed fails PackError {
     is_packing_of(result.bytes, reply.questions, entries, all_but(result.omitted, entries))
   }
 
-  // So a client can read it, and finds the questions, and just those entries, each unchanged and in
-  // its own section. That makes the claims below about what a client gets.
+  // A client finds just those questions and entries. So where the claims below speak of what's
+  // omitted, they're about what a client gets.
   claim if succeeds {
-    is_well_formed(result.bytes)
-      and has_questions(result.bytes, reply.questions)
-      and every section in 0..3 {
-        has_records(
-          result.bytes,
-          section,
-          kept_records(entries, all_but(result.omitted, entries), section),
-        )
-      }
+    reads_back(result.bytes, reply.questions, entries, all_but(result.omitted, entries))
   }
+
+  // No pointer is written in the data of a type that a client may not know.
+  claim if succeeds { suits_older_clients(result.bytes) }
 
   // The omitted entries are listed once each, in rising order.
   claim if succeeds {
@@ -118,18 +115,19 @@ export fn pack(reply: Reply, limit: Int) -> Packed fails PackError {
     every i in result.omitted { not is_opt(entries[i]) }
   }
 
-  // It's only truncated if the required sets don't fit, and omits nothing if everything fits.
+  // It's only truncated if the required sets don't fit.
   claim if succeeds and packed_size(reply.questions, entries, required_only(entries)) <= limit {
     not result.is_truncated
-  }
-
-  claim if succeeds and packed_size(reply.questions, entries, all_but([], entries)) <= limit {
-    result.omitted.is_empty()
   }
 
   // So, without trusting the plain packer, it's never truncated if they'd fit with no name shared.
   claim if succeeds and unshared_size(reply.questions, entries, required_only(entries)) <= limit {
     not result.is_truncated
+  }
+
+  // It omits nothing if everything fits.
+  claim if succeeds and packed_size(reply.questions, entries, all_but([], entries)) <= limit {
+    result.omitted.is_empty()
   }
 
   // It refuses a bad header, question or entry. Otherwise there's a reply whenever the questions
@@ -144,6 +142,20 @@ export fn pack(reply: Reply, limit: Int) -> Packed fails PackError {
 
   proof sharing_saves(reply.questions, entries, required_only(entries))
   packing.pack_reply(reply, limit)
+}
+
+// `decode` accepts every reply, and gives back all that wasn't omitted.
+pub proof fn decode_undoes_pack(reply: Reply, limit: Int) {
+  claim if pack(reply, limit) returns packed {
+    message = decode(packed.bytes)
+    is_kept = all_but(packed.omitted, reply.entries)
+    message.header
+        == Header { ..reply.header, is_response: true, is_truncated: packed.is_truncated }
+      and message.questions == reply.questions
+      and message.answers == kept_records(reply.entries, is_kept, 0)
+      and message.authority == kept_records(reply.entries, is_kept, 1)
+      and message.additional == kept_records(reply.entries, is_kept, 2)
+  }
 }
 
 // Returns the wire form of a name such as "www.example", which may have a zone file's escapes.

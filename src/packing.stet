@@ -2,35 +2,19 @@
 
 import ./contents { Contents }
 import ./message { Header, header_size, max_message_size }
-import ./plain_packer { is_packing_of }
 import ./reading_back { packing_reads_back }
 import ./reply { PackError, Packed, Reply }
-import ./rules { all_but, kept_records }
+import ./rules { all_but, reads_back }
 import ./shedding { shed }
-import ./wire_format { has_questions, has_records, is_well_formed }
+import ./wire_format { suits_older_clients }
 
 must not panic
 
 pub fn pack_reply(reply: Reply, limit: Int) -> Packed fails PackError {
   claim if succeeds {
-    is_packing_of(
-      result.bytes,
-      reply.questions,
-      reply.entries,
-      all_but(result.omitted, reply.entries),
-    )
-  }
-
-  claim if succeeds {
-    is_well_formed(result.bytes)
-      and has_questions(result.bytes, reply.questions)
-      and every section in 0..3 {
-        has_records(
-          result.bytes,
-          section,
-          kept_records(reply.entries, all_but(result.omitted, reply.entries), section),
-        )
-      }
+    is_kept = all_but(result.omitted, reply.entries)
+    reads_back(result.bytes, reply.questions, reply.entries, is_kept)
+      and suits_older_clients(result.bytes)
   }
 
   if limit < header_size { fail :limit_too_small }

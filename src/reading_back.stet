@@ -10,12 +10,12 @@ import ./plain_packer {
   with_record, with_records,
 }
 import ./reply { Entry }
-import ./rules { kept_records }
+import ./rules { kept_records, reads_back }
 import ./wire_format {
   are_first_questions, are_records_at, be16_at, be32_at, can_read_questions, can_read_records,
-  expand, expand_data, head_size, is_tail_size, has_questions, has_records, is_question_at,
-  is_record_at, is_well_formed, name_at, name_count, name_end, question_start, record_end,
-  record_start, section_start,
+  expand, expand_data, is_early_or_plain, later_data_is_plain, suits_older_clients, head_size,
+  is_tail_size, is_question_at, is_record_at, name_at, name_count, name_end, question_start,
+  record_end, record_start, section_start,
 }
 
 // ## Names
@@ -279,7 +279,7 @@ proof fn record_reads_back(bytes: [u8], body: Piece, record: Record) {
   require bytes.size <= 65535, is_good_record(record)
 
   claim is_record_at(bytes, body.end(), record) and record_end(bytes, body.end()) == after.end()
-  claim begins_with(bytes, after)
+  claim is_early_or_plain(bytes, body.end()) and begins_with(bytes, after)
 
   keyed = with_key(body, record.name, record.type_code, record.class_code)
   data = data_piece(keyed.pointers, keyed.end() + 6, shared_split(record))
@@ -324,6 +324,7 @@ proof fn records_read_back(bytes: [u8], body: Piece, records: [Record]) {
 
   claim are_records_at(bytes, body.end(), records)
     and can_read_records(bytes, body.end(), records.size)
+  claim later_data_is_plain(bytes, body.end(), records.size)
   claim record_start(bytes, body.end(), records.size) == after.end() and begins_with(bytes, after)
 
   if records.last() is some(last) {
@@ -352,10 +353,7 @@ pub proof fn packing_reads_back(
   require is_packing_of(bytes, questions, entries, is_kept), bytes.size <= 65535
   require every question in questions { is_good_question(question) }
   require every entry in entries { is_good_record(entry.record) }
-  claim is_well_formed(bytes) and has_questions(bytes, questions)
-  claim every section in 0..3 {
-    has_records(bytes, section, kept_records(entries, is_kept, section))
-  }
+  claim reads_back(bytes, questions, entries, is_kept) and suits_older_clients(bytes)
 
   answers = kept_records(entries, is_kept, 0)
   authority = kept_records(entries, is_kept, 1)

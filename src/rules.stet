@@ -2,6 +2,7 @@
 
 import ./message { Question, Record }
 import ./reply { Entry }
+import ./wire_format { has_questions, has_records, is_well_formed }
 
 // Whether two entries have the same name and type.
 pub spec fn is_same_set(a: Entry, b: Entry) -> Bool {
@@ -87,3 +88,16 @@ pub spec fn unshared_size(questions: [Question], entries: [Entry], is_kept: [Boo
 }
 
 pub spec fn record_size(record: Record) -> Int { record.name.size + 10 + record.data.size }
+
+// Whether a client can read the message, and finds these questions and just the entries that are
+// kept, each unchanged and in its own section.
+pub spec fn reads_back(
+  message: [u8],
+  questions: [Question],
+  entries: [Entry],
+  is_kept: [Bool],
+) -> Bool {
+  is_well_formed(message) and has_questions(message, questions) and every section in 0..3 {
+    has_records(message, section, kept_records(entries, is_kept, section))
+  }
+}

@@ -238,3 +238,22 @@ pub spec fn can_read_records(bytes: [u8], start: Int, count: Int) -> Bool {
 pub spec fn can_read_record(bytes: [u8], at: Int) -> Bool {
   name_at(bytes, at) is not none and data_at(bytes, at) is not none
 }
+
+// Whether a client that knows only the types of RFC 1035, and takes other data as it stands, gets
+// the same data as one that follows pointers there.
+pub spec fn suits_older_clients(bytes: [u8]) -> Bool {
+  every section in 0..3 {
+    later_data_is_plain(bytes, section_start(bytes, section), record_count(bytes, section))
+  }
+}
+
+pub spec fn later_data_is_plain(bytes: [u8], start: Int, count: Int) -> Bool {
+  every i in 0..count { is_early_or_plain(bytes, record_start(bytes, start, i)) }
+}
+
+pub spec fn is_early_or_plain(bytes: [u8], at: Int) -> Bool {
+  fields = name_end(bytes, at)
+  end = record_end(bytes, at)
+  be16_at(bytes, fields) <= 16
+    or (0 <= at and end <= bytes.size and data_at(bytes, at) == bytes[fields + 10..end])
+}
