@@ -34,9 +34,12 @@ Packing:
   reads back as it was given.
 - Names in a record's data are only shared for the types of RFC 1035, such as NS, CNAME, SOA and MX.
 - Records keep their order within a section, and duplicates aren't merged.
-- A pointer reaches only the first 16 KB. In a longer reply, a set that goes ahead of ones already
-  chosen can make them grow. The last sets chosen are then dropped: one, then two more, then four
-  more, until it fits. That may be more than had to go, but it never causes a truncation.
+- A pointer reaches only the first 16 KB. In a longer reply, each set is measured at the end of the
+  message, so one that goes ahead of those already chosen can make them grow. The last sets chosen
+  are then dropped: one, then two more, then four more, until it fits. That may be more than had to
+  go, but it never causes a truncation.
+- Unless everything fits, the required sets have to fit by themselves. So a reply over 16 KB is
+  truncated even if an optional record would have made room, by bringing a name within reach.
 - One bad question or entry fails the call, even if it would have been omitted.
 - The limit may be below 512, and can't be over 65,535. To add a TSIG record, take its size off the
   limit, and append it afterward.

@@ -79,22 +79,36 @@ fn expect_rules(samples: [Sample], limit: Int, packed: Packed) {
     })
 }
 
-// The size of a message under 16 KB, in which each different suffix is spelled out once.
+// The size of a message that has these entries in this order. Under 16 KB the order doesn't matter,
+// since each different suffix is spelled out once.
 fn model_size(samples: [Sample], kept: [Int]) -> Int {
-  var size = 12 + 4 + kept.sum(i => 10 + samples[i].other_bytes), seen = Set<Text>()
-  for name in [Text(asked)].list() + kept.flat_map(i => samples[i].shared_names) {
-    var rest = name[..]
-    while not rest.is_empty() and not seen.has(rest) {
-      seen.add(rest)
-      (label, after) = rest.cut('.')
-      size += 1 + label.size
-      rest = after else ""
-    }
+  var size = 12, seen = Set<Text>()
+  add_name(edit size, edit seen, asked)
+  size += 4
+  for i in kept {
+    sample = samples[i]
+    add_name(edit size, edit seen, sample.shared_names[0])
 
-    size += if rest.is_empty() { 1 } else { 2 }
+    // An MX record's other bytes come before its name, and an SOA record's come after.
+    head = if sample.entry.record.type_code == 15 { sample.other_bytes } else { 0 }
+    size += 10 + head
+    for name in sample.shared_names[1..] { add_name(edit size, edit seen, name) }
+    size += sample.other_bytes - head
   }
 
   size
+}
+
+fn add_name(edit size: Int, edit seen: Set<Text>, name: Str) {
+  var rest = name
+  while not rest.is_empty() and not seen.has(rest) {
+    if size < 16_384 { seen.add(rest) }
+    (label, after) = rest.cut('.')
+    size += 1 + label.size
+    rest = after else ""
+  }
+
+  size += if rest.is_empty() { 1 } else { 2 }
 }
 
 // Returns the indexes that are kept, by measuring the whole message again for each set.
@@ -136,12 +150,52 @@ test "under any limit, a reply keeps the rules and matches the model" (seed: Int
   expect pack_samples(samples, limit) fails :limit_too_small
 }
 
-test "replies that are beyond a pointer's reach keep the rules" (seed: Int) {
+fn in_sections(samples: [Sample], kept: [Int]) -> List<Int> {
+  kept.sorted_by(i => (Int(samples[i].entry.role.section), i))
+}
+
+// Returns the indexes that are kept of a reply that may be over 16 KB, as NOTES.md has it.
+fn long_model_choice(samples: [Sample], limit: Int) -> List<Int> {
+  indexes = List.filled_by(samples.size, i => i)
+  if model_size(samples, in_sections(samples, indexes)) <= limit { return indexes }
+
+  opt = indexes.filter(i => samples[i].entry.record.type_code == 41)
+  sets = indexes
+    .filter(i => not opt.has(i) and not indexes[..i].any(j => share_a_set(samples[i], samples[j])))
+    .map(i => indexes.filter(j => share_a_set(samples[i], samples[j])))
+
+  required = sets.filter(set => set.any(i => samples[i].entry.role.is_required))
+  needed = in_sections(samples, opt + required.flat_map(set => set))
+  is_truncated = model_size(samples, needed) > limit
+  base = if is_truncated { opt } else { needed }
+
+  var chosen = List<List<Int>>()
+  for set in sets.filter(set => required.has(set) == is_truncated) {
+    if model_size(samples, base + chosen.flat_map(other => other) + set) <= limit {
+      chosen.push(set)
+    } else if is_truncated {
+      break
+    }
+  }
+
+  for dropped in [0, 1, 3, 7, 15] {
+    kept = base + chosen[..max(0, chosen.size - dropped)].flat_map(set => set)
+    if model_size(samples, in_sections(samples, kept)) <= limit { return kept }
+  }
+
+  base
+}
+
+test "replies that are beyond a pointer's reach keep the rules and match the model" (seed: Int) {
   samples = draw_samples(seed, max_count: 24, max_text: 20_000)
   var limit = 65_535
   while limit > 16_000 {
     packed = pack_samples(samples, limit)
     expect_rules(samples, limit, packed)
+
+    kept = long_model_choice(samples, limit)
+    expect (kept + packed.omitted.map(i => Int(i))).sorted() == List.filled_by(samples.size, i => i)
+    expect packed.bytes.size == model_size(samples, in_sections(samples, kept))
 
     // No optional record is the cause of a truncation.
     needed = samples.filter(sample => {

@@ -89,6 +89,16 @@ test "optional sets are shed whole, and a later one can use the room that's left
   expect outcome(entries, 40) == ([0, 1, 2, 3], true)
 }
 
+test "all of a large set is measured, so that it doesn't take the place of one that fits" {
+  var entries = List.filled_by(200, host => {
+    Entry { role: :optional_additional, record: address("example", u8(host)) }
+  })
+
+  entries.push(Entry { role: :optional_additional, record: address("a.example", 1) })
+  expect outcome(entries, 25 + 200 * 16) == ([200], false)
+  expect outcome(entries, 25 + 200 * 16 - 1) == (List.filled_by(200, i => Size(i)), false)
+}
+
 test "a required record gets its room before an optional one in an earlier section" {
   entries = [
     Entry { role: :optional_authority, record: record("example", 2, wire("a.example")) },
@@ -173,6 +183,35 @@ fn dropped_sets(excess: Int) -> Int {
 test "sets that push a name out of reach are dropped one, two and four at a time" {
   expect List.filled_by(13, excess => dropped_sets(excess))
     == [0, 1, 3, 3, 7, 7, 7, 7, 12, 12, 12, 12, 12]
+}
+
+test "a truncated reply also drops just its last set, if that's the one that pushes a name too far" {
+  filler = List.filled(0x3fff - 25 - 12, u8(0))
+  var entries: List<Entry> = [Entry { role: :answer, record: record("example", 10, filler) }]
+  for host in 0..100 {
+    entries.push(Entry { role: :required_additional, record: address("far.example", u8(host)) })
+  }
+
+  entries.push(Entry { role: :required_authority, record: record("example", 16, [0]) })
+  expect outcome(entries, 0x3fff + 4 + 100 * 16 + 13) == ([101], true)
+}
+
+test "the required sets have to fit without the help of an optional one" {
+  var entries: List<Entry> = [
+    Entry { role: :optional_authority, record: record("far.example", 16, [0]) },
+    Entry { role: :required_authority, record: record("example", 10, List.filled(17_000, u8(0))) },
+  ]
+
+  for host in 0..100 {
+    entries.push(Entry { role: :required_additional, record: address("far.example", u8(host)) })
+  }
+
+  // Only the optional record puts the addresses' name within a pointer's reach.
+  limit = 25 + 17 + 17_012 + 100 * 16
+  expect outcome(entries, limit) == ([], false)
+
+  entries.push(Entry { role: :optional_additional, record: address("example", 1) })
+  expect outcome(entries, limit).1
 }
 
 // These tests compare with bytes that were worked out by hand, and don't use the decoder.
