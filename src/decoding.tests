@@ -82,7 +82,7 @@ test "a message may have 65,535 bytes" {
   expect read_message(concat([start, hex("ffe8"), List.filled(0xffe8, u8(0))])) succeeds
   expect read_message(concat([start, hex("ffe9"), List.filled(0xffe9, u8(0))])) fails Malformed {
     flaw: :message_too_long,
-    ..,
+    offset: 65535,
   }
 }
 

@@ -14,6 +14,19 @@ test "a label's dots, spaces and control bytes are escaped" {
   expect parse(`\a\.\\ \010\255`) == bytes
 }
 
+test "each byte is written so that a zone file can hold it" {
+  for byte in 0..256 {
+    text = formatted([1, u8(byte), 0])
+    if byte <= 32 or byte >= 127 {
+      expect text == "\\{byte.zero_pad(3)}."
+    } else if `"$().;@\`.has(u8(byte)) {
+      expect text.bytes == ['\\', u8(byte), '.']
+    } else {
+      expect text.bytes == [u8(byte), '.']
+    }
+  }
+}
+
 test "empty labels and bad escapes are refused" {
   expect parse(each("", "..", ".a", "a..b", `a\`, `\25`, `\25x`, `\256`)) is none
 }
