@@ -31,8 +31,13 @@ pub spec fn name_piece(pointers: Pointers, at: Int, name: [u8]) -> Piece {
   }
 
   size = 1 + Int(name[0])
-  known = if 0 <= at < 0x4000 { pointers.with_entry(name, u16(0xc000 + at)) } else { pointers }
+  known = with_pointer(pointers, at, name)
   Piece { bytes: name[..size], pointers: known }.then(name_piece(known, at + size, name[size..]))
+}
+
+// A pointer has 14 bits, so it only reaches the first 16 KB.
+pub spec fn with_pointer(pointers: Pointers, at: Int, name: [u8]) -> Pointers {
+  if 0 <= at < 0x4000 { pointers.with_entry(name, u16(0xc000 + at)) } else { pointers }
 }
 
 // The fields that a question has, and that a record begins with.

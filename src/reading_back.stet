@@ -7,7 +7,7 @@ import ./plain_data {
 }
 import ./plain_packer {
   Piece, Pointers, data_piece, is_packing_of, name_piece, questions_body, reply_body, with_key,
-  with_record, with_records,
+  with_pointer, with_record, with_records,
 }
 import ./reply { Entry }
 import ./rules { kept_records, reads_back }
@@ -87,7 +87,7 @@ proof fn suffix_reads_back(bytes: [u8], pointers: Pointers, start: Int, at: Int,
 
   if name[0] > 0 and pointers.get(name) is none {
     size = 1 + Int(name[0])
-    known = if at < 0x4000 { pointers.with_entry(name, u16(0xc000 + at)) } else { pointers }
+    known = with_pointer(pointers, at, name)
     suffix_reads_back(bytes, known, start, at + size, name[size..])
     prove bytes[..end][at..at + size] == name[..size]
     more_room(bytes, at + size, end, start, name[size..].size / 2, end, start, name.size / 2)

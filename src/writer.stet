@@ -3,7 +3,7 @@
 import ./checked { CheckedQuestion, CheckedRecord }
 import ./message { header_size, max_message_size }
 import ./name { Name }
-import ./plain_packer { Piece, data_piece, name_piece, with_key, with_value }
+import ./plain_packer { Piece, data_piece, name_piece, with_key, with_pointer, with_value }
 import ./wire_format { be16_at }
 
 must not panic
@@ -119,7 +119,8 @@ fn Writer.put_name(edit self, name: Name) {
 
   var suffix = name
   while suffix.parent() is some(parent) {
-    spec rest = name_piece(@body().pointers, @bytes.size, suffix.bytes)
+    spec known = SpecMap.of(@pointers)
+    spec rest = name_piece(known, @bytes.size, suffix.bytes)
 
     invariant @bytes + rest.bytes == old @bytes + piece.bytes
       and identical(rest.pointers, piece.pointers)
@@ -130,6 +131,9 @@ fn Writer.put_name(edit self, name: Name) {
     }
 
     if @bytes.size <= max_target { @pointers.put(suffix.bytes, u16(0xc000 + @bytes.size)) }
+
+    // This spares the prover a long search.
+    prove identical(SpecMap.of(@pointers), with_pointer(known, @bytes.size, suffix.bytes))
     @bytes.extend(suffix.first_label())
     suffix = parent
   }
