@@ -60,12 +60,8 @@ pub fn Contents.write(self, limit: Limit, take is_kept: List<Bool>) -> Draft? {
   var writer = Writer(limit)
   if not @write_questions(edit writer) { return none }
   for done, section in Section.all {
-    invariant writer.limit == limit and writer.bytes.size <= limit
     invariant identical(writer.body(), reply_body(@asked, @entries, is_kept, done))
     invariant writer.count(0) == @asked.size
-    invariant every earlier in 0..done {
-      writer.count(1 + earlier) == kept_records(@entries, is_kept, earlier).size
-    }
 
     if not @write_section(edit writer, section, is_kept) { return none }
   }

@@ -61,8 +61,6 @@ fn read_questions(edit input: Input, count: u16) -> List<Question> fails Malform
   var questions = List<Question>()
   for done in 0..count {
     invariant input.bytes == old input.bytes and input.position == question_start(input.bytes, done)
-    invariant questions.size == done and are_first_questions(input.bytes, questions)
-    invariant can_read_questions(input.bytes, done)
 
     questions.push(read_question(edit input))
   }
@@ -84,8 +82,6 @@ fn read_records(edit input: Input, count: u16) -> List<Record> fails Malformed {
   var records = List<Record>()
   for done in 0..count {
     invariant input.bytes == bytes and input.position == record_start(bytes, start, done)
-    invariant records.size == done and are_records_at(bytes, start, records)
-    invariant can_read_records(bytes, start, done)
 
     records.push(read_record(edit input))
   }
@@ -141,7 +137,6 @@ fn read_data(edit input: Input, type_code: u16, class_code: u16) -> List<u8> fai
   start = layout.names_start(raw) else fail bad_size
 
   var data = copy raw[..start], rest = input.last_bytes(raw.size - start)
-  prove rest.bytes == bytes[..end]
   proof name_ends_alike(bytes, end, rest.position)
   rest.name(edit data)
   proof name_ends_alike(bytes, end, rest.position)

@@ -58,7 +58,6 @@ pub fn Layout.names_start(self, data: [u8]) -> Size? {
   var at = Int(@fixed_size)
   for done in 0..@string_count {
     invariant at == @head_end(data, done)
-    invariant every later in done..=@string_count { at <= @head_end(data, later) }
 
     at += 1 + Int(try data.get(at))
   }

@@ -51,21 +51,7 @@ pub proof fn well_formed_has_no_bad_pointer(bytes: [u8]) {
 
   prove every at: Int {
     if can_read_record(bytes, at) { names_reach_root(bytes, at) }
-  } by {
-    record_reaches_root(bytes, at)
   }
-}
-
-proof fn record_reaches_root(bytes: [u8], at: Int) {
-  require can_read_record(bytes, at)
-  claim names_reach_root(bytes, at)
-
-  fields = name_end(bytes, at)
-  end = record_end(bytes, at)
-  first = fields + 10 + head_size(be16_at(bytes, fields), bytes[fields + 10..end])
-  name_reaches_root(bytes, bytes.size, at)
-  name_reaches_root(bytes, end, first)
-  name_reaches_root(bytes, end, name_end(bytes, first))
 }
 
 proof fn name_reaches_root(bytes: [u8], end: Int, at: Int) {

@@ -120,7 +120,6 @@ proof fn labels_read_back(bytes: [u8], start: Int, at: Int, name: [u8], visible:
   size = 1 + Int(name[0])
   if size > 1 {
     labels_read_back(bytes, start, at + size, name[size..], visible)
-    prove bytes[..visible][at..at + size] == name[..size]
   }
 }
 
@@ -147,13 +146,10 @@ proof fn data_reads_back(bytes: [u8], pointers: Pointers, at: Int, record: Recor
     if record.type_code <= 16 {
       shared_data_reads_back(bytes, pointers, at, record, split)
     } else {
-      prove piece.bytes == record.data and identical(piece.pointers, pointers)
       full_data_reads_back(bytes, at, record, split)
       still_sound(bytes, at, end, pointers)
     }
   } else {
-    prove piece.bytes == record.data and identical(piece.pointers, pointers)
-    prove bytes[at..end] == record.data
     still_sound(bytes, at, end, pointers)
   }
 }
@@ -175,7 +171,6 @@ proof fn split_suits(record: Record, split: Split) {
   claim suits(record, split)
 
   leading_name_is_whole(record.data[split.head.size..])
-  leading_name_is_whole(record.data[split.head.size..][split.first.size..])
 }
 
 proof fn shared_data_reads_back(
@@ -198,20 +193,12 @@ proof fn shared_data_reads_back(
   first_at = at + split.head.size
   first = name_piece(pointers, first_at, split.first)
   second_at = first_at + first.bytes.size
-  second = name_piece(first.pointers, second_at, split.second)
-  tail_at = second_at + second.bytes.size
-  parts_appear(bytes, at, split.head, first.bytes, second.bytes, split.tail)
 
   still_sound(bytes, at, first_at, pointers)
   name_reads_back(bytes, pointers, first_at, split.first, end)
   if split.second != [] {
     name_reads_back(bytes, first.pointers, second_at, split.second, end)
   }
-
-  still_sound(bytes, tail_at, end, second.pointers)
-  prove name_count(record.type_code, record.class_code, end - at)
-    == name_count(record.type_code, record.class_code, record.data.size)
-  prove head_size(record.type_code, bytes[at..end]) == split.head.size
 }
 
 proof fn full_data_reads_back(bytes: [u8], at: Int, record: Record, split: Split) {
@@ -224,8 +211,6 @@ proof fn full_data_reads_back(bytes: [u8], at: Int, record: Record, split: Split
 
   first_at = at + split.head.size
   second_at = first_at + split.first.size
-  prove bytes[at..end] == record.data
-  parts_appear(bytes, at, split.head, split.first, split.second, split.tail)
   labels_read_back(bytes, first_at, first_at, split.first, end)
   if split.second != [] {
     labels_read_back(bytes, second_at, second_at, split.second, end)
@@ -260,14 +245,6 @@ proof fn key_reads_back(bytes: [u8], body: Piece, name: [u8], type_code: u16, cl
   claim begins_with(bytes, after)
 
   owner = name_piece(body.pointers, body.end(), name)
-  parts_appear(
-    bytes,
-    12,
-    body.bytes,
-    owner.bytes,
-    big_endian_bytes(Int(type_code), 2),
-    big_endian_bytes(Int(class_code), 2),
-  )
   name_reads_back(bytes, body.pointers, body.end(), name, bytes.size)
   still_sound(bytes, fields, fields + 4, owner.pointers)
 }
@@ -362,18 +339,21 @@ pub proof fn packing_reads_back(
   answered = with_records(asked, answers)
   supported = with_records(answered, authority)
   prove identical(reply_body(questions, entries, is_kept, 3), with_records(supported, additional))
+
+  // Each of these bodies is the start of the next, so they're all in the message.
   earlier_body_appears(bytes, supported, additional)
   earlier_body_appears(bytes, answered, authority)
   earlier_body_appears(bytes, asked, answers)
-  kept_records_are_good(entries, is_kept, 0)
-  kept_records_are_good(entries, is_kept, 1)
-  kept_records_are_good(entries, is_kept, 2)
+
+  // Each section's records come from the entries.
+  prove every section in 0..3 {
+    every record in kept_records(entries, is_kept, section) { is_good_record(record) }
+  } by {
+    kept_records_are_good(entries, is_kept, section)
+  }
 
   questions_read_back(bytes, questions)
   records_read_back(bytes, asked, answers)
   records_read_back(bytes, answered, authority)
   records_read_back(bytes, supported, additional)
-  prove section_start(bytes, 0) == asked.end()
-  prove section_start(bytes, 1) == answered.end()
-  prove section_start(bytes, 2) == supported.end()
 }

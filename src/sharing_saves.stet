@@ -10,6 +10,8 @@ pub proof fn sharing_saves(questions: [Question], entries: [Entry], is_kept: [Bo
   claim packed_size(questions, entries, is_kept) <= unshared_size(questions, entries, is_kept)
 
   questions_shrink(questions)
+
+  // Each section takes no more than its records would in full.
   records_shrink(reply_body(questions, entries, is_kept, 0), kept_records(entries, is_kept, 0))
   records_shrink(reply_body(questions, entries, is_kept, 1), kept_records(entries, is_kept, 1))
   records_shrink(reply_body(questions, entries, is_kept, 2), kept_records(entries, is_kept, 2))
@@ -20,20 +22,10 @@ proof fn questions_shrink(questions: [Question]) {
   claim questions_body(questions).bytes.size <= questions.sum(question => question.name.size + 4)
 }
 
-proof fn record_shrinks(body: Piece, record: Record) {
-  claim with_record(body, record).end() <= body.end() + record_size(record)
-
-  split = shared_split(record)
-  prove split.head.size + split.first.size + split.second.size + split.tail.size == record.data.size
-}
-
 proof fn records_shrink(body: Piece, records: [Record]) {
   claim with_records(body, records).end() <= body.end() + records.sum(record_size)
 
-  if records.last() is some(last) {
-    records_shrink(body, records[..records.size - 1])
-    record_shrinks(with_records(body, records[..records.size - 1]), last)
-  }
+  if records.last() is some(last) { records_shrink(body, records[..records.size - 1]) }
 }
 
 proof fn sections_add_up(entries: [Entry], is_kept: [Bool], count: Int) {
