@@ -11,10 +11,12 @@
 1. A reply never exceeds its limit.
 2. A reply never holds part of a set of records with the same name and type.
 3. The truncation flag is set exactly when required records were omitted.
-4. Optional records are shed first: none takes the room that a required one needs.
+4. Optional records are shed first: none takes the room that a required one needs. A reply is only
+   truncated if its required sets don't fit.
 5. A client reads back every record that I passed, unchanged, except those listed as omitted.
 6. Pointers that loop or point forward are refused.
 7. No datagram can crash my server or hang it.
+8. No pointer is written in the data of a type that a client may not know.
 
 ## Other rules
 Decoding:
