@@ -1,4 +1,4 @@
-import ./samples { address, edns, hex, question, wire }
+import ./samples { address, edns, hex, question, unlisted_types, wire }
 
 // It has an answer for www.example, an authority record for example, and an EDNS record.
 fn sample_reply() -> List<u8> {
@@ -125,6 +125,15 @@ test "data that has no names is left as it is" {
 test "a bad pointer in a record's data is refused" {
   expect decoded_data(5, "c01f") fails Malformed { flaw: :pointer_loop, offset: 31 }
   expect decoded_data(5, "c021") fails Malformed { flaw: :forward_pointer, offset: 31 }
+}
+
+test "a pointer in a type such as TSIG or HTTPS is followed, or refused if it's bad" {
+  sample = unlisted_types[each(0..unlisted_types.size)]
+  (type_code, head, tail) = (sample.type_code, sample.head, sample.tail)
+  itself = (0xc000 + 31 + hex(head).size).hex(4)
+  expect decoded_data(type_code, head + itself + tail) fails Malformed { flaw: :pointer_loop, .. }
+  expect decoded_data(type_code, "{head}ffff{tail}") fails Malformed { flaw: :forward_pointer, .. }
+  expect decoded_data(type_code, "{head} c00c {tail}") == hex("{head} 016100 {tail}")
 }
 
 fn refusal(bytes: [u8]) -> Malformed? {

@@ -28,3 +28,20 @@ pub fn address(name: Str, last_byte: u8) -> Record { record(name, 1, [192, 0, 2,
 pub fn edns() -> Record {
   Record { name: [0], type_code: 41, class_code: 1232, ttl: 0, data: [] }
 }
+
+// A type, and the hex digits of the data that comes before and after a name.
+pub data AroundName { type_code: u16, head: Text = "", tail: Text = "" }
+
+// These types have names too, though RFC 3597 doesn't list them.
+pub const unlisted_types: List<AroundName> = [
+  AroundName { type_code: 23 },                                                     // NSAP-PTR
+  AroundName { type_code: 46, head: "0001 0801 0000012c 00000002 00000001 0007" },  // RRSIG
+  AroundName { type_code: 47, tail: "000140" },                                     // NSEC
+  AroundName { type_code: 58, head: "016200" },                                     // TALINK
+  AroundName { type_code: 64, head: "0000" },                                       // SVCB
+  AroundName { type_code: 65, head: "0001", tail: "0003 0002 c00c" },               // HTTPS
+  AroundName { type_code: 66, head: "003b 01 0035" },                               // DSYNC
+  AroundName { type_code: 107, head: "000a" },                                      // LP
+  AroundName { type_code: 249, tail: "00000001 00000002 0003 0000 0000 0000" },     // TKEY
+  AroundName { type_code: 250, tail: "000000000001 012c 0000 0007 0000 0000" },     // TSIG
+]
