@@ -69,10 +69,12 @@ pub spec fn name_count(type_code: Int, class_code: Int, data_size: Int) -> Int {
   // An update's record of the class NONE or ANY may be empty.
   if data_size == 0 and class_code is 254 | 255 { return 0 }
   match type_code {
-    // SOA, MINFO, RP and PX
-    6 | 14 | 17 | 26 => 2
+    // SOA, MINFO, RP, PX and TALINK
+    6 | 14 | 17 | 26 | 58 => 2
     // NS, MD, MF, CNAME, MB, MG, MR, PTR, MX, AFSDB, RT, SIG, NXT, SRV, NAPTR, KX and DNAME
     2 | 3 | 4 | 5 | 7 | 8 | 9 | 12 | 15 | 18 | 21 | 24 | 30 | 33 | 35 | 36 | 39 => 1
+    // NSAP-PTR, RRSIG, NSEC, SVCB, HTTPS, DSYNC, LP, TKEY and TSIG
+    23 | 46 | 47 | 64 | 65 | 66 | 107 | 249 | 250 => 1
     else => 0
   }
 }
@@ -83,8 +85,10 @@ pub spec fn head_size(type_code: Int, data: [u8]) -> Int {
 
   match type_code {
     15 | 18 | 21 | 26 | 36 => 2                                    // MX, AFSDB, RT, PX and KX
+    64 | 65 | 107 => 2                                             // SVCB, HTTPS and LP
+    66 => 5                                                        // DSYNC
     33 => 6                                                        // SRV
-    24 => 18                                                       // SIG
+    24 | 46 => 18                                                  // SIG and RRSIG
     35 => string_end(data, string_end(data, string_end(data, 4)))  // NAPTR
     else => 0
   }
@@ -95,8 +99,9 @@ pub spec fn string_end(data: [u8], at: Int) -> Int { at + 1 + byte_at(data, at) 
 // Whether so many bytes may come after the names.
 pub spec fn is_tail_size(type_code: Int, size: Int) -> Bool {
   match type_code {
-    6 => size == 20       // SOA
-    24 | 30 => size >= 0  // SIG and NXT
+    6 => size == 20                   // SOA
+    24 | 30 | 46 | 47 => size >= 0    // SIG, NXT, RRSIG and NSEC
+    64 | 65 | 249 | 250 => size >= 0  // SVCB, HTTPS, TKEY and TSIG
     else => size == 0
   }
 }

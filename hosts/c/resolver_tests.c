@@ -5,6 +5,7 @@
 #include "expect.h"
 
 enum { MAX_ENTRIES = 24, MAX_DATA = 9000, ROUNDS = 4000 };
+enum { SVCB = 64, HTTPS = 65, DSYNC = 66 };
 
 // Each letter is a field: N is a name, S is a string, * is any bytes, and a digit is so many bytes.
 static const struct { uint16_t type; const char *fields; } shapes[] = {
@@ -14,6 +15,9 @@ static const struct { uint16_t type; const char *fields; } shapes[] = {
     {ns_t_mx, "2N"},     {ns_t_txt, "SS"},   {ns_t_rp, "NN"},         {ns_t_afsdb, "2N"},
     {ns_t_rt, "2N"},     {ns_t_px, "2NN"},   {ns_t_sig, "2114442N*"}, {ns_t_nxt, "N*"},
     {ns_t_srv, "222N"},  {ns_t_kx, "2N"},    {ns_t_naptr, "22SSSN"},  {ns_t_dname, "N"},
+    {ns_t_nsec, "N*"},   {ns_t_lp, "2N"},    {ns_t_nsap_ptr, "N"},    {ns_t_rrsig, "2114442N*"},
+    {ns_t_talink, "NN"}, {ns_t_tkey, "N*"},  {ns_t_tsig, "N*"},       {SVCB, "2N*"},
+    {HTTPS, "2N*"},      {DSYNC, "212N"},
 };
 
 // There are few names, so that records often share a set or a suffix.
