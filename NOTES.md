@@ -26,8 +26,10 @@ Decoding:
   each label that it could have.
 - A message is refused whole if it's cut short, even with its truncation flag set, or has bytes after
   its last record, or is over 65,535 bytes.
-- Pointers are followed in the data of the types that RFC 3597 lists, and of KX and DNAME. That data
-  has to have its type's exact shape, though an update's record of class NONE or ANY may have none.
+- Pointers are followed in the data of the types that RFC 3597 lists, and of NSAP-PTR, KX, DNAME,
+  RRSIG, NSEC, TALINK, SVCB, HTTPS, DSYNC, LP, TKEY and TSIG. That data has to have its type's shape,
+  though an update's record of class NONE or ANY may have none. Where what follows the name varies
+  in size, as in TSIG, that part isn't checked.
 - Other data isn't looked into, in either direction, so an A record of 5 bytes is passed on. An OPT
   record is decoded like any other.
 

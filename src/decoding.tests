@@ -119,7 +119,7 @@ test "pointers are found among a record's other fields" {
 }
 
 test "data that has no names is left as it is" {
-  expect decoded_data(each(1, 16, 46, 65280), "c00c c0ff") == hex("c00c c0ff")
+  expect decoded_data(each(1, 16, 48, 65280), "c00c c0ff") == hex("c00c c0ff")
 }
 
 test "a bad pointer in a record's data is refused" {

@@ -36,14 +36,16 @@ fn layout_of_type(type_code: u16) -> Layout? {
     7 | 8 | 9 => Layout { is_compressible: true }  // MB, MG, MR
     14 => Layout { has_two_names: true, is_compressible: true }  // MINFO
     15 => Layout { fixed_size: 2, is_compressible: true }  // MX
-    17 => Layout { has_two_names: true }  // RP
-    18 | 21 | 36 => Layout { fixed_size: 2 }  // AFSDB, RT, KX
-    24 => Layout { fixed_size: 18, tail_size: none }  // SIG
+    17 | 58 => Layout { has_two_names: true }  // RP, TALINK
+    18 | 21 | 36 | 107 => Layout { fixed_size: 2 }  // AFSDB, RT, KX, LP
+    23 | 39 => Layout {}  // NSAP-PTR, DNAME
+    24 | 46 => Layout { fixed_size: 18, tail_size: none }  // SIG, RRSIG
     26 => Layout { fixed_size: 2, has_two_names: true }  // PX
-    30 => Layout { tail_size: none }  // NXT
+    30 | 47 | 249 | 250 => Layout { tail_size: none }  // NXT, NSEC, TKEY, TSIG
     33 => Layout { fixed_size: 6 }  // SRV
     35 => Layout { fixed_size: 4, string_count: 3 }  // NAPTR
-    39 => Layout {}  // DNAME
+    64 | 65 => Layout { fixed_size: 2, tail_size: none }  // SVCB, HTTPS
+    66 => Layout { fixed_size: 5 }  // DSYNC
     else => none
   }
 }

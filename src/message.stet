@@ -36,7 +36,8 @@ pub data Header {
 
 pub data Question { name: List<u8>, type_code: u16, class_code: u16 }
 
-// The names inside `data`, such as an MX record's host, have no pointers either.
+// The names inside `data`, such as an MX record's host, have no pointers either. But the data of
+// A6, IPSECKEY, HIP, AMTRELAY and unknown types is passed on as it is, so check a name there.
 pub data Record { name: List<u8>, type_code: u16, class_code: u16, ttl: u32, data: List<u8> }
 
 pub data Message {
