@@ -110,6 +110,19 @@ test "a required record gets its room before an optional one in an earlier secti
   expect outcome(entries, 42) == ([0, 1], true)
 }
 
+test "optional copies of the answers are shed together, and the answers stay" {
+  entries = [
+    Entry { role: :answer, record: address("example", 1) },
+    Entry { role: :answer, record: address("example", 2) },
+    Entry { role: :optional_additional, record: address("example", 1) },
+    Entry { role: :optional_additional, record: address("example", 2) },
+  ]
+
+  expect outcome(entries, 89) == ([], false)
+  expect outcome(entries, each(88, 57)) == ([2, 3], false)
+  expect outcome(entries, 56) == ([0, 1, 2, 3], true)
+}
+
 test "a truncated reply has the first required sets, and no optional one" {
   entries = [
     Entry { role: :answer, record: record("example", 5, wire("a.example")) },
