@@ -115,7 +115,7 @@ export fn pack(reply: Reply, limit: Int) -> Packed fails PackError {
     every i in result.omitted { not is_opt(entries[i]) }
   }
 
-  // It's only truncated if the required sets don't fit.
+  // It's only truncated if the required sets and any OPT record don't fit, without spare copies.
   claim if succeeds and packed_size(reply.questions, entries, required_only(entries)) <= limit {
     not result.is_truncated
   }

@@ -150,6 +150,26 @@ test "under any limit, a reply keeps the rules and matches the model" (seed: Int
   expect pack_samples(samples, limit) fails :limit_too_small
 }
 
+test "optional copies of required records never cost a required record" (seed: Int) {
+  var rng = random.new(seed)
+  needed =
+    draw_samples(seed, max_count: 12, max_text: 40).filter(sample => sample.entry.role.is_required)
+  copies = needed
+    .filter(sample => sample.entry.record.type_code != 41 and rng.below(2) == 0)
+    .map(sample => {
+      Sample { ..sample, entry: Entry { ..sample.entry, role: :optional_additional } }
+    })
+
+  var limit = 16_000
+  while limit >= model_size(needed, model_choice(needed, 0)) {
+    alone = pack_samples(needed, limit)
+    packed = pack_samples(needed + copies, limit)
+    expect packed.omitted.filter(i => i < needed.size) == alone.omitted
+    expect packed.is_truncated == alone.is_truncated
+    limit = packed.bytes.size - 1
+  }
+}
+
 fn in_sections(samples: [Sample], kept: [Int]) -> List<Int> {
   kept.sorted_by(i => (Int(samples[i].entry.role.section), i))
 }

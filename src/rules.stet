@@ -10,14 +10,35 @@ pub spec fn is_same_set(a: Entry, b: Entry) -> Bool {
     and a.record.name.lower_ascii() == b.record.name.lower_ascii()
 }
 
+// Whether they have the same class and data too. Their TTLs may differ (RFC 2181, 5).
+pub spec fn is_same_record(a: Entry, b: Entry) -> Bool {
+  is_same_set(a, b)
+    and a.record.class_code == b.record.class_code
+    and a.record.data == b.record.data
+}
+
 pub spec fn is_required(entry: Entry) -> Bool {
   entry.role is :answer | :required_authority | :required_additional
 }
 
 pub spec fn is_opt(entry: Entry) -> Bool { entry.record.type_code == 41 }
 
-// Whether neither this entry nor any other in its set is required, or an OPT record.
+// Whether some required entry has this entry's record.
+pub spec fn is_among_required(entry: Entry, entries: [Entry]) -> Bool {
+  any other in entries { is_required(other) and is_same_record(entry, other) }
+}
+
+// Whether this entry is optional, and the required entries hold all of its set by themselves.
+pub spec fn is_spare(entry: Entry, entries: [Entry]) -> Bool {
+  not is_required(entry) and not is_opt(entry) and every other in entries {
+    if is_same_set(entry, other) { is_among_required(other, entries) }
+  }
+}
+
+// Whether a reply can do without this entry: it's a spare copy, or nothing in its set is required
+// or an OPT record.
 pub spec fn is_in_optional_set(entry: Entry, entries: [Entry]) -> Bool {
+  if is_spare(entry, entries) { return true }
   not is_opt(entry)
     and every other in entries { not (is_same_set(entry, other) and is_required(other)) }
 }
