@@ -2,8 +2,8 @@
 
 ## Open questions
 - **Does a set span sections?** SPEC.md says that a set is the records with the same name and type,
-  so it does here. If an answer is repeated as an optional supporting record, the copy becomes
-  required too, and can cause a truncation. A server shouldn't pass such copies (RFC 2181, 5.5).
+  so it does here. An optional record that adds new data to a required set becomes required, with
+  the rest of that set, and can cause a truncation. The alternative is a set for each section.
 - **Should signatures follow the set that they sign?** SPEC.md doesn't mention DNSSEC, so all of a
   name's RRSIG records are one set of their own. A server that signs its zones would want more.
 
@@ -36,6 +36,8 @@ Decoding:
 Packing:
 - Sets ignore ASCII case and class. Suffixes are only shared if their case matches, so that each name
   reads back as it was given.
+- An optional record repeats a required one of its set if it has the same class, and the same data
+  byte for byte. Its TTL may differ.
 - Names in a record's data are only shared for the types of RFC 1035, such as NS, CNAME, SOA and MX.
 - Records keep their order within a section, and duplicates aren't merged.
 - A pointer reaches only the first 16 KB. In a longer reply, each set is measured at the end of the

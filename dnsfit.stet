@@ -11,8 +11,8 @@ import ./src/plain_packer { is_packing_of, packed_size }
 import ./src/pointers { has_no_bad_pointer, well_formed_has_no_bad_pointer }
 import ./src/reply { PackError, Packed, Reply }
 import ./src/rules {
-  all_but, has_truncation_flag, is_in_optional_set, is_opt, is_required, is_same_set, kept_records,
-  opt_only, reads_back, required_only, unshared_size,
+  all_but, has_no_partial_set, has_truncation_flag, is_in_optional_set, is_opt, is_required,
+  keeps_whole_sets, kept_records, opt_only, reads_back, required_only, unshared_size,
 }
 import ./src/sharing_saves { sharing_saves }
 import ./src/wire_format {
@@ -85,18 +85,18 @@ export fn pack(reply: Reply, limit: Int) -> Packed fails PackError {
   claim if succeeds { suits_older_clients(result.bytes) }
 
   // The omitted entries are listed once each, in rising order.
+  claim if succeeds { result.omitted.all(i => i < entries.size) }
   claim if succeeds {
     every i in 1..result.omitted.size { result.omitted[i - 1] < result.omitted[i] }
   }
 
-  // It never omits just part of a set.
+  // A reply that has one record of a set has every record of it.
   claim if succeeds {
-    every i in result.omitted {
-      i < entries.size and every j in 0..entries.size {
-        if is_same_set(entries[i], entries[j]) { result.omitted.has(j) }
-      }
-    }
+    has_no_partial_set(entries, all_but(result.omitted, entries))
   }
+
+  // A set's entries are omitted together, except that its spare copies may all go without the rest.
+  claim if succeeds { keeps_whole_sets(entries, all_but(result.omitted, entries)) }
 
   // The truncation flag is set exactly when required records were omitted.
   claim if succeeds {

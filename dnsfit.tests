@@ -60,14 +60,28 @@ fn share_a_set(a: Sample, b: Sample) -> Bool {
     and a.entry.record.name.equals_no_case_ascii(b.entry.record.name)
 }
 
+fn share_a_record(a: Sample, b: Sample) -> Bool {
+  share_a_set(a, b) and a.entry.record.data == b.entry.record.data
+}
+
+// Returns the indexes of the entries that are kept or omitted with this one.
+fn model_set(samples: [Sample], index: Int) -> List<Int> {
+  set = List.filled_by(samples.size, i => i).filter(i => share_a_set(samples[index], samples[i]))
+  required = set.filter(i => samples[i].entry.role.is_required)
+  if not set.all(i => required.any(j => share_a_record(samples[i], samples[j]))) { return set }
+  set.filter(i => required.has(i) == required.has(index))
+}
+
 // Checks what a client would get, without regard to how the sets were chosen.
 fn expect_rules(samples: [Sample], limit: Int, packed: Packed) {
   expect packed.bytes.size <= limit
 
   kept = List.filled_by(samples.size, i => i).filter(i => not packed.omitted.has(i))
   expect kept.size + packed.omitted.size == samples.size
+  lost = packed.omitted.filter(i => not kept.any(j => share_a_record(samples[i], samples[j])))
   for i in kept {
-    expect not packed.omitted.any(j => share_a_set(samples[i], samples[j]))
+    expect model_set(samples, i).all(j => kept.has(j))
+    expect not lost.any(j => share_a_set(samples[i], samples[j]))
   }
 
   message = decode(packed.bytes)
@@ -117,7 +131,7 @@ fn model_choice(samples: [Sample], limit: Int) -> List<Int> {
   var kept = indexes.filter(i => samples[i].entry.record.type_code == 41)
   for is_required in [true, false] {
     for i in indexes {
-      set = indexes.filter(j => share_a_set(samples[i], samples[j]))
+      set = model_set(samples, i)
       if kept.has(i) or set.any(j => samples[j].entry.role.is_required) != is_required { continue }
 
       if model_size(samples, kept + set) <= limit {
@@ -181,8 +195,8 @@ fn long_model_choice(samples: [Sample], limit: Int) -> List<Int> {
 
   opt = indexes.filter(i => samples[i].entry.record.type_code == 41)
   sets = indexes
-    .filter(i => not opt.has(i) and not indexes[..i].any(j => share_a_set(samples[i], samples[j])))
-    .map(i => indexes.filter(j => share_a_set(samples[i], samples[j])))
+    .filter(i => not opt.has(i) and model_set(samples, i)[0] == i)
+    .map(i => model_set(samples, i))
 
   required = sets.filter(set => set.any(i => samples[i].entry.role.is_required))
   needed = in_sections(samples, opt + required.flat_map(set => set))
@@ -218,9 +232,9 @@ test "replies that are beyond a pointer's reach keep the rules and match the mod
     expect packed.bytes.size == model_size(samples, in_sections(samples, kept))
 
     // No optional record is the cause of a truncation.
-    needed = samples.filter(sample => {
-      sample.entry.record.type_code == 41
-        or samples.any(other => share_a_set(sample, other) and other.entry.role.is_required)
+    needed = List.filled_by(samples.size, i => i).filter_map(i => {
+      is_required = model_set(samples, i).any(j => samples[j].entry.role.is_required)
+      if is_required or samples[i].entry.record.type_code == 41 { samples[i] } else { none }
     })
 
     if packed.is_truncated { expect pack_samples(needed, limit).bytes == packed.bytes }

@@ -3,8 +3,8 @@
 import ./contents { Contents }
 import ./message { Header, header_size, max_message_size }
 import ./reading_back { packing_reads_back }
-import ./reply { PackError, Packed, Reply }
-import ./rules { all_but, reads_back }
+import ./reply { Entry, PackError, Packed, Reply }
+import ./rules { all_but, has_no_partial_set, keeps_whole_sets, reads_back, sheds_in_order }
 import ./shedding { shed }
 import ./wire_format { suits_older_clients }
 
@@ -15,6 +15,8 @@ pub fn pack_reply(reply: Reply, limit: Int) -> Packed fails PackError {
     is_kept = all_but(result.omitted, reply.entries)
     reads_back(result.bytes, reply.questions, reply.entries, is_kept)
       and suits_older_clients(result.bytes)
+      and keeps_whole_sets(reply.entries, is_kept)
+      and has_no_partial_set(reply.entries, is_kept)
   }
 
   if limit < header_size { fail :limit_too_small }
@@ -28,6 +30,7 @@ pub fn pack_reply(reply: Reply, limit: Int) -> Packed fails PackError {
 
   omitted = omitted_indexes(draft.is_kept)
   prove all_but(omitted, reply.entries) == draft.is_kept
+  proof no_set_is_partial(reply.entries, all_but(omitted, reply.entries))
   is_truncated = omitted.any(index => reply.entries[index].role.is_required)
   header = Header { ..reply.header, is_response: true, is_truncated }
   flags = header.flags() else fail :bad_header
@@ -47,4 +50,10 @@ fn omitted_indexes(is_kept: [Bool]) -> List<Size> {
   }
 
   omitted
+}
+
+// Spare copies are shed first, so they never stay without the rest of their set.
+proof fn no_set_is_partial(entries: [Entry], is_kept: [Bool]) {
+  require keeps_whole_sets(entries, is_kept), sheds_in_order(entries, is_kept)
+  claim has_no_partial_set(entries, is_kept)
 }

@@ -48,11 +48,27 @@ pub spec fn has_truncation_flag(message: [u8]) -> Bool {
   message.size >= 12 and Int(message[2]) / 2 % 2 == 1
 }
 
-// Whether each set is kept whole or not at all.
+// Whether the entries that are kept have all of a set's records, if they have any.
+pub spec fn has_no_partial_set(entries: [Entry], is_kept: [Bool]) -> Bool {
+  is_kept.size == entries.size and every i in 0..entries.size {
+    every j in 0..entries.size {
+      if is_kept[i] and not is_kept[j] and is_same_set(entries[i], entries[j]) {
+        any k in 0..entries.size { is_kept[k] and is_same_record(entries[j], entries[k]) }
+      }
+    }
+  }
+}
+
+// Whether two entries are in one set, and both or neither are spare.
+pub spec fn go_together(a: Entry, b: Entry, entries: [Entry]) -> Bool {
+  is_same_set(a, b) and is_spare(a, entries) == is_spare(b, entries)
+}
+
+// Whether each set is kept whole or not at all, and so are its spare copies.
 pub spec fn keeps_whole_sets(entries: [Entry], is_kept: [Bool]) -> Bool {
   is_kept.size == entries.size and every i in 0..entries.size {
     every j in 0..entries.size {
-      if is_same_set(entries[i], entries[j]) { is_kept[i] == is_kept[j] }
+      if go_together(entries[i], entries[j], entries) { is_kept[i] == is_kept[j] }
     }
   }
 }

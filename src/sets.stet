@@ -1,7 +1,7 @@
 // Groups a reply's entries into the sets that are kept or omitted together.
 
 import ./reply { Entry }
-import ./rules { is_in_optional_set, is_opt, is_same_set }
+import ./rules { go_together, is_among_required, is_in_optional_set, is_opt, is_same_set, is_spare }
 
 must not panic
 
@@ -32,12 +32,13 @@ pub type Sets {
     every index in set.members { index < @set_of.size }
   }
 
-// Records are in one set if they have the same name and type, whatever their case and section.
+// Records are in one set if they have the same name and type, whatever their case and section. But
+// if a set's optional records only repeat its required ones, they're a set of their own.
 pub fn Sets.new(entries: [Entry]) -> Sets {
   claim result.set_of.size == entries.size
   claim every i in 0..entries.size {
     every j in 0..entries.size {
-      (result.set_of[i] == result.set_of[j]) == is_same_set(entries[i], entries[j])
+      (result.set_of[i] == result.set_of[j]) == go_together(entries[i], entries[j], entries)
     }
   }
 
@@ -48,8 +49,11 @@ pub fn Sets.new(entries: [Entry]) -> Sets {
       and (need is :essential) == is_opt(entries[i])
   }
 
+  groups = group_by_name_and_type(entries)
+  spares = find_spares(entries, groups)
+
   var all = List<RecordSet>(), set_of = List<Size>()
-  var positions = Map<(List<u8>, u16), Size>()
+  var positions = Map<(Size, Bool), Size>()
   for index, entry in entries {
     invariant set_of.size == index
     invariant every key, position in positions {
@@ -57,7 +61,7 @@ pub fn Sets.new(entries: [Entry]) -> Sets {
         and every other, other_position in positions { position != other_position or key == other }
     }
 
-    invariant every i in 0..index { positions.get(key_of(entries[i])) == set_of[i] }
+    invariant every i in 0..index { positions.get((groups[i], spares[i])) == set_of[i] }
     invariant every i in 0..index { not need_of(entries[i]).is_above(all[set_of[i]].need) }
     invariant every p, set in all {
       set.need is :optional
@@ -68,7 +72,7 @@ pub fn Sets.new(entries: [Entry]) -> Sets {
       set.need is not :essential or any i in 0..index { set_of[i] == p and is_opt(entries[i]) }
     }
 
-    position = positions.get_or_insert(key_of(entry), all.size)
+    position = positions.get_or_insert((groups[index], spares[index]), all.size)
     if position == all.size { all.push(RecordSet { need: :optional, members: [] }) }
 
     edit set = all[position]
@@ -80,7 +84,74 @@ pub fn Sets.new(entries: [Entry]) -> Sets {
   Sets { all, set_of }
 }
 
+// Gives each entry a group, which is the index of the first entry that has its name and type.
+fn group_by_name_and_type(entries: [Entry]) -> List<Size> {
+  claim are_groups_of(result, entries)
+
+  var groups = List<Size>(), firsts = Map<(List<u8>, u16), Size>()
+  for index, entry in entries {
+    invariant groups.size == index
+    invariant every key, first in firsts { first < index and key == key_of(entries[first]) }
+    invariant every i in 0..index { firsts.get(key_of(entries[i])) == groups[i] }
+
+    groups.push(firsts.get_or_insert(key_of(entry), index))
+  }
+
+  groups
+}
+
 // A label's length is below 'A', so lowering the whole name changes only its letters.
 fn key_of(entry: Entry) -> (List<u8>, u16) {
   (entry.record.name.lower_ascii(), entry.record.type_code)
+}
+
+// Says for each entry whether it's optional, and in a group that the required entries hold all of.
+fn find_spares(entries: [Entry], groups: [Size]) -> List<Bool> {
+  proved require are_groups_of(groups, entries)
+  claim result.size == entries.size
+  claim every i, entry in entries { result[i] == is_spare(entry, entries) }
+
+  is_held = find_among_required(entries, groups)
+  var is_group_held = List.filled(entries.size, true)
+  for index, group in groups {
+    invariant is_group_held.size == entries.size
+    invariant every g, held in is_group_held {
+      held == every i in 0..index { groups[i] != g or is_held[i] }
+    }
+
+    if not is_held[index] { is_group_held[group] = false }
+  }
+
+  List.filled_by(entries.size, i => need_of(entries[i]) is :optional and is_group_held[groups[i]])
+}
+
+// Says for each entry whether some required entry has its record.
+fn find_among_required(entries: [Entry], groups: [Size]) -> List<Bool> {
+  proved require are_groups_of(groups, entries)
+  claim result.size == entries.size
+  claim every i, entry in entries { result[i] == is_among_required(entry, entries) }
+
+  keys = List.filled_by(entries.size, i => {
+    (groups[i], entries[i].record.class_code, entries[i].record.data[..])
+  })
+
+  var required = Set<(Size, u16, [u8])>()
+  for index, entry in entries {
+    invariant every key in keys {
+      required.has(key) == any i in 0..index { entries[i].role.is_required and keys[i] == key }
+    }
+
+    if entry.role.is_required { required.add(keys[index]) }
+  }
+
+  keys.map(key => required.has(key))
+}
+
+// Whether two entries have the same group just when they have the same name and type.
+spec fn are_groups_of(groups: [Size], entries: [Entry]) -> Bool {
+  groups.size == entries.size and every i in 0..entries.size {
+    groups[i] < entries.size and every j in 0..entries.size {
+      (groups[i] == groups[j]) == is_same_set(entries[i], entries[j])
+    }
+  }
 }

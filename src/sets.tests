@@ -26,3 +26,29 @@ test "a set is needed as much as its most needed record" {
 
   expect sets.all.map(set => set.need) == [:required, :optional, :essential]
 }
+
+test "optional records that only repeat required ones are a set of their own" {
+  var repeated = address("A", 2)
+  repeated.ttl = 60
+  sets = Sets([
+    Entry { role: :optional_additional, record: repeated },
+    Entry { role: :answer, record: address("a", 1) },
+    Entry { role: :required_additional, record: address("a", 2) },
+    Entry { role: :optional_authority, record: address("a", 1) },
+  ])
+
+  expect sets.set_of == [0, 1, 1, 0]
+  expect sets.all.map(set => set.need) == [:optional, :required]
+}
+
+test "they stay with the required ones if any has other data, or another class" {
+  var other_class = address("a", 1)
+  other_class.class_code = 3
+  sets = Sets([
+    Entry { role: :answer, record: address("a", 1) },
+    Entry { role: :optional_additional, record: address("a", 1) },
+    Entry { role: :optional_additional, record: each(address("a", 2), other_class) },
+  ])
+
+  expect sets.all == [RecordSet { need: :required, members: [0, 1, 2] }]
+}
