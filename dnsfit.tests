@@ -3,7 +3,7 @@
 import random
 import ./src/message { Record }
 import ./src/reply { Entry, Role, Section }
-import ./src/samples { edns, question, record, wire }
+import ./src/samples { edns, hex, question, record, wire }
 
 // There are few names and types, so that records often share a set or a suffix.
 const names: List<Text> = ["", "net", "example", "a.example", "A.example", "b.a.example", "a.net"]
@@ -258,4 +258,21 @@ test "a damaged reply is refused, or decodes to records that can be packed" (see
     again = pack(Reply { header: message.header, questions: message.questions, entries }, 65_535)
     expect decode(again.bytes).answers == records
   }
+}
+
+test "a name of any size is parsed back from its text" (seed: Int) {
+  var rng = random.new(seed), name = List<u8>()
+  max_label = each(1, 63)
+  while name.size < 253 {
+    size = 1 + rng.below(min(max_label, 253 - name.size))
+    name.push(u8(size))
+    for _ in 0..size { name.push(u8(rng.below(256))) }
+
+    whole = name + [0]
+    expect parse_name(try format_name(whole)) == whole
+  }
+}
+
+test "only exactly one name in wire form has a text" {
+  expect format_name(hex(each("", "0161", "016100 00", "0161 c00c"))) is none
 }

@@ -59,10 +59,14 @@ test "a label of a reserved kind is refused" {
 test "a name may have 255 bytes, counting those that it points to" {
   longest = labels([63, 63, 63, 61, 0])
   expect read_name(longest, 12) == (longest, 12 + 255)
-  expect read_name(labels([63, 63, 63, 62, 0]), 12) fails Malformed { flaw: :name_too_long, .. }
+  expect read_name(labels([63, 63, 63, 62, 0]), 12) fails Malformed {
+    flaw: :name_too_long,
+    offset: 12 + 255,
+  }
+
   expect read_name(concat([longest, [1, 'a', 0xc0, 12]]), 12 + 255) fails Malformed {
     flaw: :name_too_long,
-    ..,
+    offset: 12 + 192,
   }
 }
 
@@ -72,5 +76,5 @@ test "a name may go through 128 pointers" {
 
   last = 12 + body.size - 2
   expect read_name(body, last - 2) == ([1, 'a', 0], last)
-  expect read_name(body, last) fails Malformed { flaw: :too_many_pointers, .. }
+  expect read_name(body, last) fails Malformed { flaw: :too_many_pointers, offset: 15 }
 }

@@ -1,6 +1,6 @@
 import ./decoding { read_message }
 import ./message { Question, Record }
-import ./reply { Entry }
+import ./reply { Entry, Role }
 import ./samples { address, edns, hex, question, record, wire }
 
 // The header and this question take 25 bytes.
@@ -99,6 +99,18 @@ test "all of a large set is measured, so that it doesn't take the place of one t
   expect outcome(entries, 25 + 200 * 16 - 1) == (List.filled_by(200, i => Size(i)), false)
 }
 
+test "however many sets come first, an optional one fills a gap and a required one doesn't" {
+  role: Role = each(:optional_additional, :answer)
+  var entries =
+    List.filled_by(303, i => Entry { role, record: record("example", u16(1000 + i), []) })
+
+  // Each of the others takes 12 bytes.
+  for index in [300, 301] { entries[index].record.data = List.filled(100, u8(0)) }
+  (omitted, is_truncated) = outcome(entries, 25 + 301 * 12)
+  expect is_truncated == role.is_required
+  if is_truncated { expect omitted == [300, 301, 302] } else { expect omitted == [300, 301] }
+}
+
 test "a required record gets its room before an optional one in an earlier section" {
   entries = [
     Entry { role: :optional_authority, record: record("example", 2, wire("a.example")) },
@@ -154,6 +166,18 @@ test "a set that was taken back leaves no name behind to point to" {
 
   // The second takes 21 bytes with its own label. If it seemed to take 16, it would beat the third.
   expect outcome(entries, 45) == ([0, 1], false)
+}
+
+test "a set that was taken back leaves no suffix of even the longest name" {
+  name = "a.".repeat(each(1..=127))
+  entries = [
+    Entry { role: :optional_additional, record: record("a.".repeat(127), 10, [u8(0); 100]) },
+    Entry { role: :optional_additional, record: record(name, 16, [u8(0); 2]) },
+    Entry { role: :optional_additional, record: record("", 16, [0]) },
+  ]
+
+  expect outcome(entries, 25 + wire(name).size + 12) == ([0, 2], false)
+  expect outcome(entries, 25 + wire(name).size + 11) == ([0, 1], false)
 }
 
 test "an optional set goes if it would push a shared name beyond a pointer's reach" {

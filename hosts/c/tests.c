@@ -45,8 +45,9 @@ static void test_a_bad_entry_is_a_failure_and_not_a_crash(void) {
 }
 
 #define QUERY(question) BYTES("\0\7\1\0\0\1\0\0\0\0\0\0" question "\0\1")
-#define EDNS_QUERY(question, version) \
-  BYTES("\0\7\1\0\0\1\0\0\0\0\0\1" question "\0\1" "\0\0\51\20\0\0" version "\0\0\0\0")
+#define SIZED_QUERY(question, size, version) \
+  BYTES("\0\7\1\0\0\1\0\0\0\0\0\1" question "\0\1" "\0\0\51" size "\0" version "\0\0\0\0")
+#define EDNS_QUERY(question, version) SIZED_QUERY(question, "\20\0", version)
 
 // Asks the zone, and compares a summary of what a client would see in its reply.
 static bool gets_reply(dnsfit_Bytes query, const char *expected) {
@@ -84,6 +85,23 @@ static void test_the_zone_says_why_it_has_no_answer(void) {
   EXPECT(!answer_query(BYTES("\0\7\200\0\0\0\0\0\0\0\0\0"), &packed));
 }
 
+static void test_the_zone_keeps_to_the_size_that_a_client_accepts(void) {
+  // The pool's addresses and an OPT record take 681 bytes. A size below 512 counts as 512.
+  EXPECT(gets_reply(SIZED_QUERY("\4pool\7example\0\0\1", "\2\251", "\0"),
+                    "code 0, records 40/0/1, omitted 1"));
+  EXPECT(gets_reply(SIZED_QUERY("\4pool\7example\0\0\1", "\2\250", "\0"),
+                    "code 0, records 0/0/1, omitted 41, truncated"));
+  EXPECT(gets_reply(SIZED_QUERY("\7example\0\0\17", "\0\0", "\0"), "code 0, records 2/1/2, omitted 40"));
+}
+
+static void test_a_later_version_of_edns_gets_badvers(void) {
+  dnsfit_Packed packed;
+  EXPECT(answer_query(EDNS_QUERY("\7example\0\0\17", "\1"), &packed));
+  EXPECT(is_equal(packed.bytes, BYTES(
+      "\0\7\201\0\0\1\0\0\0\0\0\1" "\7example\0\0\17\0\1" "\0\0\51\4\320" "\1\0\0\0" "\0\0")));
+  dnsfit_drop_Packed(&packed);
+}
+
 int main(void) {
   test_a_message_is_decoded();
   test_a_loop_is_refused();
@@ -93,5 +111,7 @@ int main(void) {
   load_zone();
   test_the_zone_sheds_and_truncates();
   test_the_zone_says_why_it_has_no_answer();
+  test_the_zone_keeps_to_the_size_that_a_client_accepts();
+  test_a_later_version_of_edns_gets_badvers();
   puts("The C tests passed.");
 }
