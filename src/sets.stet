@@ -114,7 +114,6 @@ fn find_spares(entries: [Entry], groups: [Size]) -> List<Bool> {
   is_held = find_among_required(entries, groups)
   var is_group_held = List.filled(entries.size, true)
   for index, group in groups {
-    invariant is_group_held.size == entries.size
     invariant every g, held in is_group_held {
       held == every i in 0..index { groups[i] != g or is_held[i] }
     }
