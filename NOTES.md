@@ -5,14 +5,26 @@
   so it does here. An optional record that adds new data to a required set becomes required, with
   the rest of that set, and can cause a truncation. The alternative is a set for each section.
 - **Should signatures follow the set that they sign?** SPEC.md doesn't mention DNSSEC, so all of a
-  name's RRSIG records are one set of their own. A server that signs its zones would want more.
+  name's RRSIG records are one set of their own. So an optional NS set's signature becomes required
+  along with an answer's, and can cause a truncation. The alternative is to group each with its set.
+- **Should an OPT record that's marked optional be shed?** It never is, as RFC 6891 asks, so it can
+  take an answer's room. SPEC.md makes no exception for it.
+- **Should suffixes be shared whatever their case?** They aren't, so a question for `eXample` costs
+  the reply another copy of the name, which can truncate it. If they were, a record's name could
+  read back in the question's case.
+- **Does the choice of sets have to be exact over 16 KB?** By the rules under Packing, such a reply
+  can omit sets that would fit, and at worst all of the optional ones. An exact choice would write
+  the message again for each set.
+- **Should the names in A6, IPSECKEY, HIP and AMTRELAY data be checked?** They aren't, since their
+  place or number depends on other fields. No pointer belongs there, but one is passed on as data,
+  even if it loops. The same goes for an A record of the class CH.
 
 ## Rules that must always hold
 1. A reply never exceeds its limit.
 2. A reply never holds part of a set of records with the same name and type.
 3. The truncation flag is set exactly when required records were omitted.
-4. Optional records are shed first: none takes the room that a required one needs. A reply is only
-   truncated if its required sets don't fit.
+4. Optional records are shed first: no optional set or spare copy takes the room that a required
+   record needs. A reply is only truncated if its required sets and any OPT record don't fit.
 5. A client reads back every record that I passed, unchanged, except those listed as omitted.
 6. Pointers that loop or point forward are refused.
 7. No datagram can crash my server or hang it.
@@ -49,3 +61,8 @@ Packing:
 - One bad question or entry fails the call, even if it would have been omitted.
 - The limit may be below 512, and can't be over 65,535. To add a TSIG record, take its size off the
   limit, and append it afterward.
+- OPT records aren't counted, and their name and section aren't checked.
+
+The server in hosts/c:
+- It answers a query for ANY or AXFR as one for a type that the name doesn't have, and ignores a
+  second OPT record.

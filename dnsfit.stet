@@ -48,6 +48,7 @@ export fn decode(datagram: [u8]) -> Message fails Malformed {
 export fn decode_header(datagram: [u8]) -> Header? {
   claim (result is none) == (datagram.size < 12)
   claim if result is some(header) { has_header(datagram, header) }
+  claim terminates
 
   decoding.read_header(datagram)
 }
