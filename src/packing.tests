@@ -157,6 +157,14 @@ test "an OPT record stays, even at the cost of an answer" {
   expect pack_entries(entries, 35) fails :limit_too_small
 }
 
+test "a record that has the question's own spelling saves a copy of the name" {
+  expect outcome([Entry { role: :answer, record: address("example", 1) }], 41) == ([], false)
+
+  other_case = [Entry { role: :answer, record: address("eXample", 1) }]
+  expect outcome(other_case, 48) == ([], false)
+  expect outcome(other_case, 47) == ([0], true)
+}
+
 test "a set that was taken back leaves no name behind to point to" {
   entries = [
     Entry { role: :optional_additional, record: record("long.example", 16, [u8(0); 100]) },
