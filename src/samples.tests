@@ -24,6 +24,13 @@ pub fn record(name: Str, type_code: u16, data: [u8]) -> Record {
 
 pub fn address(name: Str, last_byte: u8) -> Record { record(name, 1, [192, 0, 2, last_byte]) }
 
+// An RRSIG record that covers a type of this name. Its data has 287 bytes, unless `size` is given.
+pub fn signature(name: Str, covered: u16, size: Size = 256) -> Record {
+  fields = hex("08 02 0000012c 00000002 00000001 0007")
+  data = concat([covered.be_bytes(), fields, wire("example.com"), List.filled(size, u8(0x5a))])
+  record(name, 46, data)
+}
+
 // An EDNS record, whose class is the largest reply that its sender accepts.
 pub fn edns() -> Record {
   Record { name: [0], type_code: 41, class_code: 1232, ttl: 0, data: [] }
