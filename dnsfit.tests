@@ -3,7 +3,7 @@
 import random
 import ./src/message { Record }
 import ./src/reply { Entry, Role, Section }
-import ./src/samples { edns, hex, question, record, wire }
+import ./src/samples { edns, hex, question, record, signature, wire }
 
 // There are few names and types, so that records often share a set or a suffix.
 const names: List<Text> = ["", "net", "example", "a.example", "A.example", "b.a.example", "a.net"]
@@ -47,7 +47,40 @@ fn draw_samples(seed: Int, max_count: Int, max_text: Int) -> List<Sample> {
     })
   }
 
+  if rng.below(2) == 0 { samples } else { with_signatures(samples, edit rng) }
+}
+
+// Adds signatures and copies, with any role and in any place. A set may get several of each, and so
+// may a signature.
+fn with_signatures(take samples: List<Sample>, edit rng: random.Rng) -> List<Sample> {
+  for _ in 0..samples.size {
+    original = samples[rng.below(samples.size)]
+    var sample = if rng.below(3) == 0 { original } else { draw_signature(edit rng, original) }
+    sample.entry.role = Role.all[rng.below(Role.all.size)]
+    samples.insert(rng.below(samples.size + 1), sample)
+  }
+
   samples
+}
+
+// It's usually for this sample's set. But it may be for another type, be a SIG, or have no data.
+fn draw_signature(edit rng: random.Rng, signed: Sample) -> Sample {
+  name = signed.shared_names[0]
+  owner = if rng.below(4) == 0 { name.upper_ascii() } else { name }
+  covered = signed.entry.record.type_code
+  var item = signature(owner, covered, size: rng.below(20))
+  match rng.below(10) {
+    0 => item = signature(owner, [u16(0), 1, 41, 46, covered ^ 0x100][rng.below(5)], size: 0)
+    1 => item.type_code = 24
+    2 => item = Record { ..item, class_code: 255, data: [] }
+    else => {}
+  }
+
+  Sample {
+    entry: Entry { ..signed.entry, record: item },
+    shared_names: [owner],
+    other_bytes: item.data.size,
+  }
 }
 
 fn pack_samples(samples: [Sample], limit: Int) -> Packed {
@@ -56,8 +89,10 @@ fn pack_samples(samples: [Sample], limit: Int) -> Packed {
 }
 
 fn share_a_set(a: Sample, b: Sample) -> Bool {
-  a.entry.record.type_code == b.entry.record.type_code
-    and a.entry.record.name.equals_no_case_ascii(b.entry.record.name)
+  (first, second) = (a.entry.record, b.entry.record)
+  first.type_code == second.type_code
+    and first.name.equals_no_case_ascii(second.name)
+    and (first.type_code != 46 or first.data.first_items(2) == second.data.first_items(2))
 }
 
 fn share_a_record(a: Sample, b: Sample) -> Bool {
@@ -184,6 +219,29 @@ test "optional copies of required records never cost a required record" (seed: I
   }
 }
 
+// Whether it's an optional signature that adds nothing to the required ones, since there are none
+// of its name and covered type, or they have all of those records.
+fn is_extra_signature(sample: Sample, samples: [Sample]) -> Bool {
+  if sample.entry.record.type_code != 46 or sample.entry.role.is_required { return false }
+  alike = samples.filter(other => share_a_set(sample, other))
+  required = alike.filter(other => other.entry.role.is_required)
+  required.is_empty() or alike.all(one => required.any(other => share_a_record(one, other)))
+}
+
+test "an optional signature never truncates a reply, unless it adds to required ones" (seed: Int) {
+  offered = draw_samples(seed, max_count: 12, max_text: 40)
+  others = offered.filter(sample => not is_extra_signature(sample, offered))
+
+  var limit = 16_000
+  while limit >= model_size(offered, model_choice(offered, 0)) {
+    packed = pack_samples(offered, limit)
+    without = pack_samples(others, limit)
+    expect packed.is_truncated == without.is_truncated
+    if packed.is_truncated { expect packed.bytes == without.bytes }
+    limit = packed.bytes.size - 1
+  }
+}
+
 fn in_sections(samples: [Sample], kept: [Int]) -> List<Int> {
   kept.sorted_by(i => (Int(samples[i].entry.role.section), i))
 }
@@ -212,7 +270,7 @@ fn long_model_choice(samples: [Sample], limit: Int) -> List<Int> {
     }
   }
 
-  for dropped in [0, 1, 3, 7, 15] {
+  for dropped in [0, 1, 3, 7, 15, 31] {
     kept = base + chosen[..max(0, chosen.size - dropped)].flat_map(set => set)
     if model_size(samples, in_sections(samples, kept)) <= limit { return kept }
   }

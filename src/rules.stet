@@ -2,12 +2,23 @@
 
 import ./message { Question, Record }
 import ./reply { Entry }
-import ./wire_format { has_questions, has_records, is_well_formed }
+import ./wire_format { be16_at, has_questions, has_records, is_well_formed }
 
-// Whether two entries have the same name and type.
+// Whether two entries have the same name and type, and if they're signatures, cover the same type.
 pub spec fn is_same_set(a: Entry, b: Entry) -> Bool {
   a.record.type_code == b.record.type_code
-    and a.record.name.lower_ascii() == b.record.name.lower_ascii()
+    and is_same_name(a, b)
+    and covered_type(a) == covered_type(b)
+}
+
+spec fn is_same_name(a: Entry, b: Entry) -> Bool {
+  a.record.name.lower_ascii() == b.record.name.lower_ascii()
+}
+
+// The type that an RRSIG record covers. It's none for other records, and for one that has no data.
+spec fn covered_type(entry: Entry) -> Int? {
+  data = entry.record.data
+  if entry.record.type_code == 46 and data.size >= 2 { be16_at(data, 0) } else { none }
 }
 
 // Whether they have the same class and data too. Their TTLs may differ (RFC 2181, 5).
