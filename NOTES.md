@@ -1,13 +1,12 @@
 # Notes
 
 ## Open questions
-- **Should signatures follow the set that they sign?** SPEC.md doesn't mention DNSSEC, so all of a
-  name's RRSIG records are one set of their own. So an optional NS set's signature becomes required
-  along with an answer's, and can cause a truncation. The alternative is to group each with its set.
+- **Should signatures follow the set that they sign?** They're still shed apart from it.
 
 ## Rules that must always hold
 1. A reply never exceeds its limit.
-2. A reply never holds part of a set of records with the same name and type.
+2. A reply never holds part of a set of records with the same name and type. A name's RRSIG records
+   are one set for each type that they cover.
 3. The truncation flag is set exactly when required records were omitted.
 4. Optional records are shed first: no optional set or spare copy takes the room that a required
    record needs. A reply is only truncated if its required sets and any OPT record don't fit.
@@ -15,6 +14,8 @@
 6. Pointers that loop or point forward are refused.
 7. No datagram can crash my server or hang it.
 8. No pointer is written in the data of a type that a client may not know.
+9. A signature that I offer as optional never truncates a reply, unless it adds to required
+   signatures of the same name and covered type.
 
 ## Other rules
 Decoding:
@@ -39,6 +40,8 @@ Packing:
   optional records only repeat its required ones, they're spare copies, and are shed first.
 - An optional record repeats a required one of its set if it has the same class, and the same data
   byte for byte. Its TTL may differ.
+- A signature is an RRSIG record, and covers the type in the first two bytes of its data. A name's
+  RRSIG records that have no data are one set. The older SIG is a type like any other.
 - An OPT record is never shed, whatever its role, so it can take an answer's room.
 - Suffixes are only shared if their case matches, so that each name reads back as it was given.
 - Names in a record's data are only shared for the types of RFC 1035, such as NS, CNAME, SOA and MX.

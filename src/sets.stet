@@ -8,6 +8,9 @@ must not panic
 // The type of EDNS's record, which even a truncated reply has to hold (RFC 6891, 7).
 const opt_type = 41
 
+// The type of DNSSEC's signatures, whose data begins with the type that they cover (RFC 4034, 3.1).
+const rrsig_type = 46
+
 // How much a reply needs a record, from least to most.
 pub type Need = optional | required | essential
 
@@ -32,8 +35,9 @@ pub type Sets {
     every index in set.members { index < @set_of.size }
   }
 
-// Records are in one set if they have the same name and type, whatever their case and section. But
-// if a set's optional records only repeat its required ones, they're a set of their own.
+// Records are in one set if they have the same name and type, whatever their case and section, and
+// signatures have to cover the same type too. But if a set's optional records only repeat its
+// required ones, they're a set of their own.
 pub fn Sets.new(entries: [Entry]) -> Sets {
   claim result.set_of.size == entries.size
   claim every i in 0..entries.size {
@@ -88,7 +92,7 @@ pub fn Sets.new(entries: [Entry]) -> Sets {
 fn group_by_name_and_type(entries: [Entry]) -> List<Size> {
   claim are_groups_of(result, entries)
 
-  var groups = List<Size>(), firsts = Map<(List<u8>, u16), Size>()
+  var groups = List<Size>(), firsts = Map<(List<u8>, u16, u16?), Size>()
   for index, entry in entries {
     invariant groups.size == index
     invariant every key, first in firsts { first < index and key == key_of(entries[first]) }
@@ -101,8 +105,10 @@ fn group_by_name_and_type(entries: [Entry]) -> List<Size> {
 }
 
 // A label's length is below 'A', so lowering the whole name changes only its letters.
-fn key_of(entry: Entry) -> (List<u8>, u16) {
-  (entry.record.name.lower_ascii(), entry.record.type_code)
+fn key_of(entry: Entry) -> (List<u8>, u16, u16?) {
+  record = entry.record
+  covered = if record.type_code == rrsig_type { record.data.be16(0) } else { none }
+  (record.name.lower_ascii(), record.type_code, covered)
 }
 
 // Says for each entry whether it's optional, and in a group that the required entries hold all of.

@@ -1,4 +1,5 @@
-import ./samples { address, edns, record }
+import ./message { Record }
+import ./samples { address, edns, record, signature }
 
 test "a set is a name and a type, whatever the case, class or section" {
   var other_class = address("a.b", 3)
@@ -13,6 +14,34 @@ test "a set is a name and a type, whatever the case, class or section" {
 
   expect sets.set_of == [0, 1, 2, 0, 0]
   expect sets.all.map(set => set.members) == [[0, 3, 4], [1], [2]]
+}
+
+test "a name's signatures are a set for each type that they cover, and one for those with no data" {
+  var empty = record("a", 46, [])
+  empty.class_code = 255
+  records = [
+    signature("a", 1),
+    signature("a", 257),
+    signature("A", 1, size: 64),
+    signature("b", 1),
+    empty,
+    signature("a", 0),
+    signature("a", 46),
+    Record { ..empty, class_code: 254 },
+  ]
+
+  sets = Sets(records.map(item => Entry { role: :answer, record: item }))
+  expect sets.set_of == [0, 1, 0, 2, 3, 4, 5, 3]
+}
+
+test "a name's SIG records are one set, whatever they cover" {
+  sets = Sets([
+    Entry { role: :answer, record: Record { ..signature("a", 1), type_code: 24 } },
+    Entry { role: :optional_authority, record: Record { ..signature("a", 2), type_code: 24 } },
+    Entry { role: :answer, record: address("a", 1) },
+  ])
+
+  expect sets.set_of == [0, 0, 1]
 }
 
 test "a set is needed as much as its most needed record" {
