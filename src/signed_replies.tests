@@ -35,8 +35,67 @@ fn outcome(items: [(Role, Record)], limit: Int) -> Outcome {
 }
 
 test "an optional set's signature doesn't truncate a signed answer" {
-  expect not outcome(signed_reply, each(360, 512)).is_truncated
-  expect outcome(signed_reply, 359).is_truncated
+  expect outcome(signed_reply, each(360, 512)) == Outcome { size: 360, omitted: [2, 3, 4, 5] }
+}
+
+test "an answer that has no room for its signature goes with it" {
+  expect outcome(signed_reply, 359)
+    == Outcome { size: 40, omitted: [0, 1, 2, 3, 4, 5], is_truncated: true }
+}
+
+test "an optional set is kept just if its optional signature is" {
+  expect outcome(signed_reply, 675) == Outcome { size: 675, omitted: [2, 3] }
+  expect outcome(signed_reply, each(676, 990)) == Outcome { size: 676, omitted: [4, 5] }
+  expect outcome(signed_reply, 991) == Outcome { size: 991, omitted: [] }
+}
+
+test "a set and its signature are matched whatever their case" {
+  shouted = signature("MAIL.example.com", 1)
+  expect outcome([(:answer, mx), (:optional_additional, a), (:optional_additional, shouted)], 300)
+    == Outcome { size: 50, omitted: [1, 2] }
+}
+
+test "spare copies of a set and of its signature go together" {
+  copies: List<(Role, Record)> = [(:optional_additional, mx), (:optional_additional, sig_mx)]
+  expect outcome(signed_reply[..2] + copies, 512) == Outcome { size: 349, omitted: [2, 3] }
+}
+
+test "spare copies of one go with the other, if that's optional" {
+  expect outcome([(:answer, mx), (:optional_additional, mx), (:optional_authority, sig_mx)], 349)
+    == Outcome { size: 50, omitted: [1, 2] }
+  expect outcome([(:answer, sig_ns), (:optional_authority, ns), (:optional_authority, sig_ns)], 512)
+    == Outcome { size: 328, omitted: [1, 2] }
+}
+
+test "a set and its signature take the turn of whichever comes first" {
+  items: List<(Role, Record)> = [
+    (:answer, mx),
+    (:optional_additional, sig_a),
+    (:optional_authority, ns),
+    (:optional_additional, a),
+  ]
+
+  expect outcome(items, 365) == Outcome { size: 365, omitted: [2] }
+  expect outcome(items, 364) == Outcome { size: 67, omitted: [1, 3] }
+}
+
+test "if just one of the two is required, the other stays optional" {
+  expect outcome([(:answer, mx), (:required_additional, a), (:optional_additional, sig_a)], 300)
+    == Outcome { size: 66, omitted: [2] }
+  expect outcome([(:answer, sig_ns), (:optional_authority, ns)], 328)
+    == Outcome { size: 328, omitted: [1] }
+}
+
+test "a signature goes by itself if it covers OPT or RRSIG, and so does one with no data" {
+  expect outcome([(:required_additional, edns()), (:answer, signature("", 41))], 300)
+    == Outcome { size: 40, omitted: [1], is_truncated: true }
+
+  empty = Record { ..sig_mx, class_code: 255, data: [] }
+  other = each(signature("example.com", 46), signature("example.com", 0))
+  expect outcome([(:answer, empty), (:answer, other)], 300)
+    == Outcome { size: 41, omitted: [1], is_truncated: true }
+  expect outcome([(:answer, sig_mx), (:answer, other)], 512)
+    == Outcome { size: 328, omitted: [1], is_truncated: true }
 }
 
 test "signatures that cover different types are different sets" {
