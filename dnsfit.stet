@@ -12,7 +12,8 @@ import ./src/pointers { has_no_bad_pointer, well_formed_has_no_bad_pointer }
 import ./src/reply { PackError, Packed, Reply }
 import ./src/rules {
   all_but, has_no_partial_set, has_truncation_flag, is_in_optional_set, is_opt, is_required,
-  keeps_whole_sets, kept_records, opt_only, reads_back, required_only, unshared_size,
+  keeps_signatures_with_sets, keeps_whole_sets, kept_records, opt_only, reads_back, required_only,
+  unshared_size,
 }
 import ./src/sharing_saves { sharing_saves }
 import ./src/wire_format {
@@ -97,7 +98,14 @@ export fn pack(reply: Reply, limit: Int) -> Packed fails PackError {
   }
 
   // A set's entries are omitted together, except that its spare copies may all go without the rest.
+  // Its signatures go with it if both are required or both are optional, as spare copies are.
   claim if succeeds { keeps_whole_sets(entries, all_but(result.omitted, entries)) }
+
+  // A reply never holds a set without its signatures, or those without the set, unless just one of
+  // the two is required.
+  claim if succeeds {
+    keeps_signatures_with_sets(entries, all_but(result.omitted, entries))
+  }
 
   // The truncation flag is set exactly when required records were omitted.
   claim if succeeds {

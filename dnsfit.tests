@@ -99,12 +99,36 @@ fn share_a_record(a: Sample, b: Sample) -> Bool {
   share_a_set(a, b) and a.entry.record.data == b.entry.record.data
 }
 
-// Returns the indexes of the entries that are kept or omitted with this one.
-fn model_set(samples: [Sample], index: Int) -> List<Int> {
+// Returns the indexes of this entry's set, or of just its spare copies, or of the rest.
+fn model_part(samples: [Sample], index: Int) -> List<Int> {
   set = List.filled_by(samples.size, i => i).filter(i => share_a_set(samples[index], samples[i]))
   required = set.filter(i => samples[i].entry.role.is_required)
   if not set.all(i => required.any(j => share_a_record(samples[i], samples[j]))) { return set }
   set.filter(i => required.has(i) == required.has(index))
+}
+
+fn is_signature_for(rrsig: Record, item: Record) -> Bool {
+  rrsig.type_code == 46
+    and item.type_code is not 41 | 46
+    and rrsig.data.starts_with(item.type_code.be_bytes())
+    and rrsig.name.equals_no_case_ascii(item.name)
+}
+
+// Returns the indexes of the entries that are kept or omitted with this one, in rising order.
+fn model_set(samples: [Sample], index: Int) -> List<Int> {
+  part = model_part(samples, index)
+  own = samples[index].entry.record
+  partners = List.filled_by(samples.size, i => i).filter(i => {
+    other = samples[i].entry.record
+    (is_signature_for(own, other) or is_signature_for(other, own))
+      and any_required(samples, model_part(samples, i)) == any_required(samples, part)
+  })
+
+  (part + partners).sorted()
+}
+
+fn any_required(samples: [Sample], indexes: [Int]) -> Bool {
+  indexes.any(i => samples[i].entry.role.is_required)
 }
 
 // Checks what a client would get, without regard to how the sets were chosen.
@@ -126,6 +150,21 @@ fn expect_rules(samples: [Sample], limit: Int, packed: Packed) {
     == Section.all.map(section => {
       kept.filter(i => samples[i].entry.role.section == section).map(i => samples[i].entry.record)
     })
+
+  // A client gets a set just if it gets its signatures, unless just one of the two is required.
+  for one in samples {
+    for other in samples {
+      if is_signature_for(one.entry.record, other.entry.record)
+          and is_set_required(one, samples) == is_set_required(other, samples) {
+        expect kept.any(i => share_a_set(one, samples[i]))
+          == kept.any(i => share_a_set(other, samples[i]))
+      }
+    }
+  }
+}
+
+fn is_set_required(sample: Sample, samples: [Sample]) -> Bool {
+  samples.any(other => share_a_set(sample, other) and other.entry.role.is_required)
 }
 
 // The size of a message that has these entries in this order. Under 16 KB the order doesn't matter,
@@ -167,7 +206,7 @@ fn model_choice(samples: [Sample], limit: Int) -> List<Int> {
   for is_required in [true, false] {
     for i in indexes {
       set = model_set(samples, i)
-      if kept.has(i) or set.any(j => samples[j].entry.role.is_required) != is_required { continue }
+      if kept.has(i) or any_required(samples, set) != is_required { continue }
 
       if model_size(samples, kept + set) <= limit {
         kept += set
@@ -256,7 +295,7 @@ fn long_model_choice(samples: [Sample], limit: Int) -> List<Int> {
     .filter(i => not opt.has(i) and model_set(samples, i)[0] == i)
     .map(i => model_set(samples, i))
 
-  required = sets.filter(set => set.any(i => samples[i].entry.role.is_required))
+  required = sets.filter(set => any_required(samples, set))
   needed = in_sections(samples, opt + required.flat_map(set => set))
   is_truncated = model_size(samples, needed) > limit
   base = if is_truncated { opt } else { needed }
@@ -291,7 +330,7 @@ test "replies that are beyond a pointer's reach keep the rules and match the mod
 
     // No optional record is the cause of a truncation.
     needed = List.filled_by(samples.size, i => i).filter_map(i => {
-      is_required = model_set(samples, i).any(j => samples[j].entry.role.is_required)
+      is_required = any_required(samples, model_set(samples, i))
       if is_required or samples[i].entry.record.type_code == 41 { samples[i] } else { none }
     })
 

@@ -70,12 +70,44 @@ pub spec fn has_no_partial_set(entries: [Entry], is_kept: [Bool]) -> Bool {
   }
 }
 
-// Whether two entries are in one set, and both or neither are spare.
-pub spec fn go_together(a: Entry, b: Entry, entries: [Entry]) -> Bool {
-  is_same_set(a, b) and is_spare(a, entries) == is_spare(b, entries)
+// Whether the first entry is a signature for the other's set. OPT and RRSIG records have none.
+pub spec fn signs(signature: Entry, entry: Entry) -> Bool {
+  entry.record.type_code is not 41 | 46
+    and covered_type(signature) == Int(entry.record.type_code)
+    and is_same_name(signature, entry)
 }
 
-// Whether each set is kept whole or not at all, and so are its spare copies.
+// Whether the entries that are kept have a set just if they have its signatures, unless the caller
+// made just one of the two required.
+pub spec fn keeps_signatures_with_sets(entries: [Entry], is_kept: [Bool]) -> Bool {
+  is_kept.size == entries.size and every signature in entries {
+    every entry in entries {
+      if signs(signature, entry)
+          and requires_set_of(signature, entries) == requires_set_of(entry, entries) {
+        holds_set_of(signature, entries, is_kept) == holds_set_of(entry, entries, is_kept)
+      }
+    }
+  }
+}
+
+// Whether the caller gave a required role to any record of this entry's set.
+pub spec fn requires_set_of(entry: Entry, entries: [Entry]) -> Bool {
+  any other in entries { is_same_set(entry, other) and is_required(other) }
+}
+
+// Whether any record of this entry's set is kept.
+pub spec fn holds_set_of(entry: Entry, entries: [Entry], is_kept: [Bool]) -> Bool {
+  any i in 0..entries.size { is_same_set(entry, entries[i]) and is_kept.get(i) == true }
+}
+
+// Whether two entries are in one set, or one signs the other, and a reply can do without both or
+// neither.
+pub spec fn go_together(a: Entry, b: Entry, entries: [Entry]) -> Bool {
+  (is_same_set(a, b) or signs(a, b) or signs(b, a))
+    and is_in_optional_set(a, entries) == is_in_optional_set(b, entries)
+}
+
+// Whether the entries that go together are all kept, or all omitted.
 pub spec fn keeps_whole_sets(entries: [Entry], is_kept: [Bool]) -> Bool {
   is_kept.size == entries.size and every i in 0..entries.size {
     every j in 0..entries.size {
