@@ -1,7 +1,10 @@
 # Notes
 
 ## Open questions
-- **Should signatures follow the set that they sign?** They're still shed apart from it.
+- **Does rule 9 outrank the rules for sets?** They clash in two places, where signatures are treated
+  as any other set is. If one optional signature adds to required ones, then optional copies of those
+  become required with it, though the copies add nothing. And over 16 KB, any optional record can end
+  the case in which everything fits, and so truncate a reply whose required sets don't fit alone.
 
 ## Rules that must always hold
 1. A reply never exceeds its limit.
@@ -16,6 +19,8 @@
 8. No pointer is written in the data of a type that a client may not know.
 9. A signature that I offer as optional never truncates a reply, unless it adds to required
    signatures of the same name and covered type.
+10. A reply never holds a set without the signatures that I gave for it, or those without the set,
+    unless I made just one of the two required.
 
 ## Other rules
 Decoding:
@@ -42,6 +47,11 @@ Packing:
   byte for byte. Its TTL may differ.
 - A signature is an RRSIG record, and covers the type in the first two bytes of its data. A name's
   RRSIG records that have no data are one set. The older SIG is a type like any other.
+- Signatures go by themselves if their set isn't among the entries, if they cover OPT or RRSIG, or
+  if they have no data.
+- Spare copies of a set go with its signatures if those are optional or spare too, and the reverse.
+- A set and the signatures that go with it take the turn of the first entry among them, and count as
+  one set in the rules for replies over 16 KB.
 - An OPT record is never shed, whatever its role, so it can take an answer's room.
 - Suffixes are only shared if their case matches, so that each name reads back as it was given.
 - Names in a record's data are only shared for the types of RFC 1035, such as NS, CNAME, SOA and MX.

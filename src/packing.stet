@@ -4,7 +4,10 @@ import ./contents { Contents }
 import ./message { Header, header_size, max_message_size }
 import ./reading_back { packing_reads_back }
 import ./reply { Entry, PackError, Packed, Reply }
-import ./rules { all_but, has_no_partial_set, keeps_whole_sets, reads_back, sheds_in_order }
+import ./rules {
+  all_but, has_no_partial_set, keeps_signatures_with_sets, keeps_whole_sets, reads_back,
+  sheds_in_order,
+}
 import ./shedding { shed }
 import ./wire_format { suits_older_clients }
 
@@ -17,6 +20,7 @@ pub fn pack_reply(reply: Reply, limit: Int) -> Packed fails PackError {
       and suits_older_clients(result.bytes)
       and keeps_whole_sets(reply.entries, is_kept)
       and has_no_partial_set(reply.entries, is_kept)
+      and keeps_signatures_with_sets(reply.entries, is_kept)
   }
 
   if limit < header_size { fail :limit_too_small }
@@ -31,6 +35,7 @@ pub fn pack_reply(reply: Reply, limit: Int) -> Packed fails PackError {
   omitted = omitted_indexes(draft.is_kept)
   prove all_but(omitted, reply.entries) == draft.is_kept
   proof no_set_is_partial(reply.entries, all_but(omitted, reply.entries))
+  proof no_signature_strays(reply.entries, all_but(omitted, reply.entries))
   is_truncated = omitted.any(index => reply.entries[index].role.is_required)
   header = Header { ..reply.header, is_response: true, is_truncated }
   flags = header.flags() else fail :bad_header
@@ -56,4 +61,10 @@ fn omitted_indexes(is_kept: [Bool]) -> List<Size> {
 proof fn no_set_is_partial(entries: [Entry], is_kept: [Bool]) {
   require keeps_whole_sets(entries, is_kept), sheds_in_order(entries, is_kept)
   claim has_no_partial_set(entries, is_kept)
+}
+
+// Nor do they stay without the signatures of that set, or without the set that they sign.
+proof fn no_signature_strays(entries: [Entry], is_kept: [Bool]) {
+  require keeps_whole_sets(entries, is_kept), sheds_in_order(entries, is_kept)
+  claim keeps_signatures_with_sets(entries, is_kept)
 }

@@ -23,7 +23,8 @@ pub data Reply {
   header: Header,
   questions: [Question],
   // The answers and the supporting records. Each section has its records in this order, and
-  // earlier sets have the first call on the room.
+  // earlier sets have the first call on the room. A set and its RRSIG records are kept or omitted
+  // together, unless just one of the two is required.
   entries: [Entry],
 }
 

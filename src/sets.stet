@@ -21,7 +21,7 @@ pub fn need_of(entry: Entry) -> Need {
   if entry.role.is_required { :required } else { :optional }
 }
 
-// `members` has the indexes of its entries, and `need` is the greatest of theirs.
+// A set, with any signatures that go with it. `members` has the indexes of the entries.
 pub data RecordSet { need: Need, members: List<Size> }
 
 pub type Sets {
@@ -35,9 +35,9 @@ pub type Sets {
     every index in set.members { index < @set_of.size }
   }
 
-// Records are in one set if they have the same name and type, whatever their case and section, and
-// signatures have to cover the same type too. But if a set's optional records only repeat its
-// required ones, they're a set of their own.
+// Entries go together if they have the same subject, and their sets are needed as much. So a set is
+// joined by its signatures if both are required or both are optional, and is apart from its spare
+// copies.
 pub fn Sets.new(entries: [Entry]) -> Sets {
   claim result.set_of.size == entries.size
   claim every i in 0..entries.size {
@@ -47,68 +47,87 @@ pub fn Sets.new(entries: [Entry]) -> Sets {
   }
 
   claim every i in 0..entries.size {
-    need = result.all[result.set_of[i]].need
-    not need_of(entries[i]).is_above(need)
-      and (need is :optional or not is_in_optional_set(entries[i], entries))
-      and (need is :essential) == is_opt(entries[i])
+    is_need_of(result.all[result.set_of[i]].need, entries[i], entries)
   }
 
-  groups = group_by_name_and_type(entries)
-  spares = find_spares(entries, groups)
+  subjects = group_by_subject(entries)
+
+  // A subject has up to two groups: the records, and their signatures.
+  groups = List.filled_by(entries.size, i => Size(2 * subjects[i] + Int(is_signature(entries[i]))))
+  needs = find_needs(entries, groups)
 
   var all = List<RecordSet>(), set_of = List<Size>()
-  var positions = Map<(Size, Bool), Size>()
-  for index, entry in entries {
+  var positions = Map<(Size, Need), Size>()
+  for index, need in needs {
     invariant set_of.size == index
     invariant every key, position in positions {
       position < all.size
+        and all[position].need == key.1
         and every other, other_position in positions { position != other_position or key == other }
     }
 
-    invariant every i in 0..index { positions.get((groups[i], spares[i])) == set_of[i] }
-    invariant every i in 0..index { not need_of(entries[i]).is_above(all[set_of[i]].need) }
-    invariant every p, set in all {
-      set.need is :optional
-        or any i in 0..index { set_of[i] == p and need_of(entries[i]) is not :optional }
-    }
+    invariant every i in 0..index { positions.get((subjects[i], needs[i])) == set_of[i] }
 
-    invariant every p, set in all {
-      set.need is not :essential or any i in 0..index { set_of[i] == p and is_opt(entries[i]) }
-    }
+    position = positions.get_or_insert((subjects[index], need), all.size)
+    if position == all.size { all.push(RecordSet { need, members: [] }) }
 
-    position = positions.get_or_insert((groups[index], spares[index]), all.size)
-    if position == all.size { all.push(RecordSet { need: :optional, members: [] }) }
-
-    edit set = all[position]
-    if need_of(entry).is_above(set.need) { set.need = need_of(entry) }
-    set.members.push(index)
+    all[position].members.push(index)
     set_of.push(position)
   }
 
   Sets { all, set_of }
 }
 
-// Gives each entry a group, which is the index of the first entry that has its name and type.
-fn group_by_name_and_type(entries: [Entry]) -> List<Size> {
-  claim are_groups_of(result, entries)
-
-  var groups = List<Size>(), firsts = Map<(List<u8>, u16, u16?), Size>()
-  for index, entry in entries {
-    invariant groups.size == index
-    invariant every key, first in firsts { first < index and key == key_of(entries[first]) }
-    invariant every i in 0..index { firsts.get(key_of(entries[i])) == groups[i] }
-
-    groups.push(firsts.get_or_insert(key_of(entry), index))
+// Gives each entry the index of the first entry that has its subject.
+fn group_by_subject(entries: [Entry]) -> List<Size> {
+  claim result.size == entries.size and every i in 0..entries.size {
+    result[i] < entries.size and every j in 0..entries.size {
+      (result[i] == result[j]) == (subject_of(entries[i]) == subject_of(entries[j]))
+    }
   }
 
-  groups
+  var subjects = List<Size>(), firsts = Map<(List<u8>, u16?), Size>()
+  for index, entry in entries {
+    invariant subjects.size == index
+    invariant every key, first in firsts { first < index and key == subject_of(entries[first]) }
+    invariant every i in 0..index { firsts.get(subject_of(entries[i])) == subjects[i] }
+
+    subjects.push(firsts.get_or_insert(subject_of(entry), index))
+  }
+
+  subjects
 }
 
-// A label's length is below 'A', so lowering the whole name changes only its letters.
-fn key_of(entry: Entry) -> (List<u8>, u16, u16?) {
-  record = entry.record
-  covered = if record.type_code == rrsig_type { record.data.be16(0) } else { none }
-  (record.name.lower_ascii(), record.type_code, covered)
+// A record's subject is its name, in any case, and its type. A signature's has the type that it
+// covers instead, which is none if it has no data. So no other record has the subject of one that
+// covers RRSIG, and one that covers OPT is never needed as much as an OPT record.
+fn subject_of(entry: Entry) -> (List<u8>, u16?) {
+  // A label's length is below 'A', so lowering the whole name changes only its letters.
+  name = entry.record.name.lower_ascii()
+  (name, if is_signature(entry) { entry.record.data.be16(0) } else { entry.record.type_code })
+}
+
+fn is_signature(entry: Entry) -> Bool { entry.record.type_code == rrsig_type }
+
+// An entry is needed as much as the most needed of its group, unless it's a spare copy.
+fn find_needs(entries: [Entry], groups: [Size]) -> List<Need> {
+  proved require are_groups_of(groups, entries)
+  claim result.size == entries.size
+  claim every i, entry in entries { is_need_of(result[i], entry, entries) }
+
+  var group_needs = List.filled(2 * entries.size, Need.optional)
+  for index, group in groups {
+    invariant every i in 0..index { not need_of(entries[i]).is_above(group_needs[groups[i]]) }
+    invariant every g, need in group_needs {
+      need is :optional or any i in 0..index { groups[i] == g and need_of(entries[i]) == need }
+    }
+
+    need = need_of(entries[index])
+    if need.is_above(group_needs[group]) { group_needs[group] = need }
+  }
+
+  spares = find_spares(entries, groups)
+  List.filled_by(entries.size, i => if spares[i] { :optional } else { group_needs[groups[i]] })
 }
 
 // Says for each entry whether it's optional, and in a group that the required entries hold all of.
@@ -118,7 +137,7 @@ fn find_spares(entries: [Entry], groups: [Size]) -> List<Bool> {
   claim every i, entry in entries { result[i] == is_spare(entry, entries) }
 
   is_held = find_among_required(entries, groups)
-  var is_group_held = List.filled(entries.size, true)
+  var is_group_held = List.filled(2 * entries.size, true)
   for index, group in groups {
     invariant every g, held in is_group_held {
       held == every i in 0..index { groups[i] != g or is_held[i] }
@@ -152,11 +171,16 @@ fn find_among_required(entries: [Entry], groups: [Size]) -> List<Bool> {
   keys.map(key => required.has(key))
 }
 
-// Whether two entries have the same group just when they have the same name and type.
+// Whether two entries have the same group just when they're of the same set.
 spec fn are_groups_of(groups: [Size], entries: [Entry]) -> Bool {
   groups.size == entries.size and every i in 0..entries.size {
-    groups[i] < entries.size and every j in 0..entries.size {
+    groups[i] < 2 * entries.size and every j in 0..entries.size {
       (groups[i] == groups[j]) == is_same_set(entries[i], entries[j])
     }
   }
+}
+
+spec fn is_need_of(need: Need, entry: Entry, entries: [Entry]) -> Bool {
+  (need is :optional) == is_in_optional_set(entry, entries)
+    and (need is :essential) == is_opt(entry)
 }

@@ -57,6 +57,17 @@ static dnsfit_Reply addresses(int count, int set_size, int answer_count) {
   return (dnsfit_Reply){.questions = {&question, 1}, .entries = {entries, count}};
 }
 
+// Makes optional addresses for hosts in "example", each followed by a signature of 20 bytes.
+static dnsfit_Reply signed_addresses(int count) {
+  static uint8_t signature[20] = {0, 1};
+  dnsfit_Reply reply = addresses(count, 2, 0);
+  for (int i = 1; i < count; i += 2) {
+    entries[i].record.type_code = 46;
+    entries[i].record.data = (dnsfit_U8List){signature, sizeof signature, 0};
+  }
+  return reply;
+}
+
 static void time_pack(const char *what, dnsfit_Reply reply, int limit, int rounds, size_t kept) {
   dnsfit_PackedOrPackError result;
   double start = now();
@@ -88,6 +99,10 @@ int main(void) {
   time_pack("pack 65,535 optional sets into 64 KB", addresses(MANY, 1, 0), 65535, 3, 2848);
   time_pack("pack 65,535 required sets into 64 KB", addresses(MANY, 1, MANY), 65535, 3, 2848);
   time_pack("omit one set of 65,535 records", addresses(MANY, MANY, MANY), 65535, 3, 0);
+
+  // The first 298 signed addresses take 55 bytes each, and later ones 62, since their names are out
+  // of a pointer's reach. That leaves 61, which is room for either record of the next one alone.
+  time_pack("pack 32,767 signed sets into 64 KB", signed_addresses(MANY - 1), 65518, 3, 2 * (298 + 791));
 
   // Each of these sets belongs ahead of the required ones, so it moves them all.
   dnsfit_Reply reply = addresses(MANY, 1, 0);
