@@ -85,6 +85,27 @@ static void test_the_zone_says_why_it_has_no_answer(void) {
   EXPECT(!answer_query(BYTES("\0\7\200\0\0\0\0\0\0\0\0\0"), &packed));
 }
 
+static void test_any_gets_all_of_the_records_of_a_name(void) {
+  dnsfit_Packed packed;
+  EXPECT(answer_query(QUERY("\4mail\7example\0\0\377"), &packed));
+  EXPECT(is_equal(packed.bytes, BYTES(
+      "\0\7\205\0\0\1\0\1\0\1\0\0" "\4mail\7example\0\0\377\0\1"
+      "\300\14" "\0\1\0\1\0\0\16\20" "\0\4" "\300\0\2\31"
+      "\300\21" "\0\2\0\1\0\0\16\20" "\0\5" "\2ns\300\21")));
+  dnsfit_drop_Packed(&packed);
+
+  // The NS record is an answer here, so it isn't given again as authority.
+  EXPECT(gets_reply(QUERY("\7example\0\0\377"), "code 0, records 4/0/2, omitted 40"));
+  EXPECT(gets_reply(EDNS_QUERY("\7example\0\0\377", "\0"), "code 0, records 4/0/43, omitted 0"));
+  EXPECT(gets_reply(QUERY("\4pool\7example\0\0\377"), "code 0, records 0/0/0, omitted 41, truncated"));
+  EXPECT(gets_reply(QUERY("\2no\7example\0\0\377"), "code 3, records 0/1/0, omitted 0"));
+}
+
+static void test_a_transfer_is_not_implemented(void) {
+  EXPECT(gets_reply(QUERY("\7example\0\0\374"), "code 4, records 0/0/0, omitted 0"));
+  EXPECT(gets_reply(EDNS_QUERY("\7example\0\0\373", "\0"), "code 4, records 0/0/1, omitted 0"));
+}
+
 static void test_the_zone_keeps_to_the_size_that_a_client_accepts(void) {
   // The pool's addresses and an OPT record take 681 bytes. A size below 512 counts as 512.
   EXPECT(gets_reply(SIZED_QUERY("\4pool\7example\0\0\1", "\2\251", "\0"),
@@ -111,6 +132,8 @@ int main(void) {
   load_zone();
   test_the_zone_sheds_and_truncates();
   test_the_zone_says_why_it_has_no_answer();
+  test_any_gets_all_of_the_records_of_a_name();
+  test_a_transfer_is_not_implemented();
   test_the_zone_keeps_to_the_size_that_a_client_accepts();
   test_a_later_version_of_edns_gets_badvers();
   puts("The C tests passed.");
