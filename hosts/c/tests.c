@@ -106,6 +106,59 @@ static void test_a_transfer_is_not_implemented(void) {
   EXPECT(gets_reply(EDNS_QUERY("\7example\0\0\373", "\0"), "code 4, records 0/0/1, omitted 0"));
 }
 
+enum { A = 1, NS = 2, SOA = 6, MX = 15, IXFR = 251, AXFR = 252, ANY = 255 };
+enum { NOERROR = 0, NXDOMAIN = 3, NOTIMP = 4, REFUSED = 5 };
+
+// What's true of a name: its response code, and how many records it has of each type.
+typedef struct {
+  const char *name;
+  int code;
+  size_t counts[MX + 1];
+} Facts;
+
+static void expect_true_reply(const Facts *facts, int type) {
+  // The query offers EDNS, so that there's room for every answer.
+  uint8_t query[64] = {0, 7, 0, 0, 0, 1, 0, 0, 0, 0, 0, 1};
+  uint8_t rest[] = {type >> 8, type & 0xff, 0, 1, 0, 0, 41, 16, 0, 0, 0, 0, 0, 0, 0};
+  size_t name_size = strlen(facts->name) + 1;
+  memcpy(query + 12, facts->name, name_size);
+  memcpy(query + 12 + name_size, rest, sizeof rest);
+
+  dnsfit_Packed packed;
+  EXPECT(answer_query((dnsfit_Bytes){query, 12 + name_size + sizeof rest}, &packed));
+  dnsfit_MessageOrMalformed reply = dnsfit_decode((dnsfit_Bytes){packed.bytes.data, packed.bytes.size});
+  EXPECT(reply.kind == dnsfit_MessageOrMalformed_ok);
+
+  int code = type == AXFR || type == IXFR ? NOTIMP : facts->code;
+  EXPECT(reply.ok.header.response_code == code);
+  EXPECT(reply.ok.header.is_authoritative == (code == NOERROR || code == NXDOMAIN));
+
+  size_t counts[MX + 1] = {0};
+  for (size_t i = 0; i < reply.ok.answers.size; i++) {
+    EXPECT(reply.ok.answers.data[i].type_code <= MX);
+    counts[reply.ok.answers.data[i].type_code]++;
+  }
+  for (int held = 0; held <= MX; held++) {
+    EXPECT(counts[held] == (type == held || type == ANY ? facts->counts[held] : 0));
+  }
+  dnsfit_drop_Message(&reply.ok);
+  dnsfit_drop_Packed(&packed);
+}
+
+static void test_the_zone_tells_the_truth_about_every_type(void) {
+  static const Facts names[] = {
+      {"\7example", NOERROR, {[SOA] = 1, [NS] = 1, [MX] = 2}},
+      {"\2ns\7example", NOERROR, {[A] = 1}},
+      {"\4MAIL\7example", NOERROR, {[A] = 1}},
+      {"\4pool\7example", NOERROR, {[A] = 40}},
+      {"\2no\7example", NXDOMAIN, {0}},
+      {"\3net", REFUSED, {0}},
+  };
+  for (size_t i = 0; i < sizeof names / sizeof *names; i++) {
+    for (int type = 0; type <= 0xffff; type++) expect_true_reply(&names[i], type);
+  }
+}
+
 static void test_the_zone_keeps_to_the_size_that_a_client_accepts(void) {
   // The pool's addresses and an OPT record take 681 bytes. A size below 512 counts as 512.
   EXPECT(gets_reply(SIZED_QUERY("\4pool\7example\0\0\1", "\2\251", "\0"),
@@ -132,6 +185,7 @@ int main(void) {
   load_zone();
   test_the_zone_sheds_and_truncates();
   test_the_zone_says_why_it_has_no_answer();
+  test_the_zone_tells_the_truth_about_every_type();
   test_any_gets_all_of_the_records_of_a_name();
   test_a_transfer_is_not_implemented();
   test_the_zone_keeps_to_the_size_that_a_client_accepts();
