@@ -68,5 +68,7 @@ Packing:
 - OPT records aren't counted, and their name and section aren't checked.
 
 The server in hosts/c:
-- It answers a query for ANY or AXFR as one for a type that the name doesn't have, and ignores a
-  second OPT record.
+- A query for ANY gets all of the name's records as answers, with the usual supporting records, or
+  NXDOMAIN if there's no such name. The NS set isn't repeated as authority if it's an answer.
+- A query for AXFR or IXFR gets NOTIMP, whatever its name and class.
+- It ignores a second OPT record.

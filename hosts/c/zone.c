@@ -3,7 +3,7 @@
 #include <ctype.h>
 #include <string.h>
 
-enum { A = 1, NS = 2, SOA = 6, MX = 15, OPT = 41, CLASS_IN = 1 };
+enum { A = 1, NS = 2, SOA = 6, MX = 15, OPT = 41, IXFR = 251, AXFR = 252, ANY = 255, CLASS_IN = 1 };
 enum { NOERROR = 0, FORMERR = 1, NXDOMAIN = 3, NOTIMP = 4, REFUSED = 5, BADVERS = 16 };
 enum { PLAIN_LIMIT = 512, EDNS_LIMIT = 1232, POOL_SIZE = 40, MAX_RECORDS = 64 };
 
@@ -67,15 +67,24 @@ typedef struct {
   size_t size;
 } Entries;
 
+// Adds the name's records of this type, or all of them for ANY.
 static void add_set(Entries *entries, dnsfit_U8List name, uint16_t type, dnsfit_Role role) {
   for (size_t i = 0; i < zone_size; i++) {
-    if (zone[i].type_code != type || !is_same_name(zone[i].name, name)) continue;
+    if ((type != ANY && zone[i].type_code != type) || !is_same_name(zone[i].name, name)) continue;
     entries->items[entries->size++] = (dnsfit_Entry){.role = role, .record = zone[i]};
   }
 }
 
+static bool has_type(const Entries *entries, uint16_t type) {
+  for (size_t i = 0; i < entries->size; i++) {
+    if (entries->items[i].record.type_code == type) return true;
+  }
+  return false;
+}
+
 // Adds the answers and their supporting records, and returns the response code.
 static int look_up(const dnsfit_Question *question, Entries *entries) {
+  if (question->type_code == AXFR || question->type_code == IXFR) return NOTIMP;
   if (question->class_code != CLASS_IN || !is_in_zone(question->name)) return REFUSED;
 
   add_set(entries, question->name, question->type_code, dnsfit_Role_answer);
@@ -85,7 +94,7 @@ static int look_up(const dnsfit_Question *question, Entries *entries) {
     return has_name(question->name) ? NOERROR : NXDOMAIN;
   }
 
-  if (question->type_code != NS) add_set(entries, APEX, NS, dnsfit_Role_optional_authority);
+  if (!has_type(entries, NS)) add_set(entries, APEX, NS, dnsfit_Role_optional_authority);
   for (size_t i = 0; i < answer_count; i++) {
     dnsfit_Record answer = entries->items[i].record;
     if (answer.type_code != NS && answer.type_code != MX) continue;
