@@ -176,6 +176,15 @@ static void test_a_later_version_of_edns_gets_badvers(void) {
   dnsfit_drop_Packed(&packed);
 }
 
+static void test_two_opt_records_get_formerr(void) {
+  dnsfit_Packed packed;
+  EXPECT(answer_query(BYTES("\0\7\1\0\0\1\0\0\0\0\0\2" "\4mail\7example\0\0\1\0\1"
+                            "\0\0\51\20\0" "\0\0\0\0" "\0\0" "\0\0\51\20\0" "\0\0\0\0" "\0\0"), &packed));
+  EXPECT(is_equal(packed.bytes, BYTES(
+      "\0\7\201\1\0\1\0\0\0\0\0\1" "\4mail\7example\0\0\1\0\1" "\0\0\51\4\320" "\0\0\0\0" "\0\0")));
+  dnsfit_drop_Packed(&packed);
+}
+
 int main(void) {
   test_a_message_is_decoded();
   test_a_loop_is_refused();
@@ -190,5 +199,6 @@ int main(void) {
   test_a_transfer_is_not_implemented();
   test_the_zone_keeps_to_the_size_that_a_client_accepts();
   test_a_later_version_of_edns_gets_badvers();
+  test_two_opt_records_get_formerr();
   puts("The C tests passed.");
 }
