@@ -185,6 +185,33 @@ static void test_two_opt_records_get_formerr(void) {
   dnsfit_drop_Packed(&packed);
 }
 
+// Each query has four records, cut into three sections in every way. Each of them is an OPT record
+// or an empty TXT record, and the OPT records are of this version.
+static void test_a_query_gets_formerr_just_if_it_has_several_opt_records(uint8_t version) {
+  for (int opts = 0; opts < 16; opts++) {
+    for (int answers = 0; answers <= 4; answers++) {
+      for (int authority = 0; answers + authority <= 4; authority++) {
+        uint8_t query[17 + 4 * 11] = {0, 7, 0, 0, 0, 1, 0, answers, 0, authority, 0, 4 - answers - authority,
+                                      0, 0, A, 0, 1};
+        int opt_count = 0;
+        for (int i = 0; i < 4; i++) {
+          bool is_opt = opts >> i & 1;
+          memcpy(query + 17 + 11 * i, (uint8_t[11]){0, 0, is_opt ? 41 : 16, 16, 0, 0, version}, 11);
+          opt_count += is_opt;
+        }
+
+        // The question is for the root, so it's otherwise refused. BADVERS has 0 in the header.
+        bool has_edns = opts >> (answers + authority) != 0;
+        const char *expected = opt_count > 1 ? "code 1, records 0/0/1, omitted 0"
+                               : !has_edns   ? "code 5, records 0/0/0, omitted 0"
+                               : version > 0 ? "code 0, records 0/0/1, omitted 0"
+                                             : "code 5, records 0/0/1, omitted 0";
+        EXPECT(gets_reply((dnsfit_Bytes){query, sizeof query}, expected));
+      }
+    }
+  }
+}
+
 int main(void) {
   test_a_message_is_decoded();
   test_a_loop_is_refused();
@@ -199,6 +226,8 @@ int main(void) {
   test_a_transfer_is_not_implemented();
   test_the_zone_keeps_to_the_size_that_a_client_accepts();
   test_a_later_version_of_edns_gets_badvers();
+  test_a_query_gets_formerr_just_if_it_has_several_opt_records(0);
+  test_a_query_gets_formerr_just_if_it_has_several_opt_records(1);
   test_two_opt_records_get_formerr();
   puts("The C tests passed.");
 }
