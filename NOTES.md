@@ -71,4 +71,6 @@ The server in hosts/c:
 - A query for ANY gets all of the name's records as answers, with the usual supporting records, or
   NXDOMAIN if there's no such name. The NS set isn't repeated as authority if it's an answer.
 - A query for AXFR or IXFR gets NOTIMP, whatever its name and class.
-- It ignores a second OPT record.
+- A query that has more than one OPT record, in any sections, gets FORMERR with one OPT record.
+- If several apply, an unknown opcode's NOTIMP comes first, then FORMERR, BADVERS, a transfer's
+  NOTIMP, and REFUSED.

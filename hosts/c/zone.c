@@ -111,6 +111,17 @@ static const dnsfit_Record *find_opt(const dnsfit_Message *query) {
   return NULL;
 }
 
+static size_t count_opts(dnsfit_RecordList section) {
+  size_t count = 0;
+  for (size_t i = 0; i < section.size; i++) count += section.data[i].type_code == OPT;
+  return count;
+}
+
+// A message may have only one (RFC 6891, 6.1.1).
+static bool has_several_opts(const dnsfit_Message *query) {
+  return count_opts(query->answers) + count_opts(query->authority) + count_opts(query->additional) > 1;
+}
+
 // An OPT record's class is the largest reply that its sender accepts.
 static int reply_limit(const dnsfit_Record *opt) {
   if (!opt || opt->class_code < PLAIN_LIMIT) return PLAIN_LIMIT;
@@ -120,16 +131,17 @@ static int reply_limit(const dnsfit_Record *opt) {
 static bool reply_to(const dnsfit_Message *query, dnsfit_Packed *packed) {
   const dnsfit_Record *opt = find_opt(query);
   bool has_one_question = query->questions.size == 1;
+  bool has_extra_opt = has_several_opts(query);
   Entries entries;
   entries.size = 0;
 
   int code;
   if (query->header.opcode != 0) code = NOTIMP;
-  else if (!has_one_question) code = FORMERR;
+  else if (!has_one_question || has_extra_opt) code = FORMERR;
   else if (opt && (opt->ttl >> 16 & 0xff) != 0) code = BADVERS;
   else code = look_up(query->questions.data, &entries);
 
-  if (opt) {
+  if (opt || has_extra_opt) {
     entries.items[entries.size++] = (dnsfit_Entry){
         .role = dnsfit_Role_required_additional,
         .record = {.name = LIST("\0"), .type_code = OPT, .class_code = EDNS_LIMIT,
