@@ -1,7 +1,7 @@
 import ./decoding { read_message }
 import ./message { Question, Record }
 import ./reply { Entry, Role }
-import ./samples { address, edns, hex, question, record, wire }
+import ./samples { address, edns, hex, question, record, signature, wire }
 
 // The header and this question take 25 bytes.
 fn pack_entries(entries: [Entry], limit: Int) -> Packed {
@@ -255,7 +255,8 @@ test "the required sets have to fit without the help of an optional one" {
   limit = 25 + 17 + 17_012 + 100 * 16
   expect outcome(entries, limit) == ([], false)
 
-  entries.push(Entry { role: :optional_additional, record: address("example", 1) })
+  extra = each(address("example", 1), signature("example", 1))
+  entries.push(Entry { role: :optional_additional, record: extra })
   expect outcome(entries, limit).1
 }
 

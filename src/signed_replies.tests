@@ -86,6 +86,15 @@ test "if just one of the two is required, the other stays optional" {
     == Outcome { size: 328, omitted: [1] }
 }
 
+test "an optional signature that adds to required ones is required, and so is a copy beside it" {
+  second = signature("example.com", 15, size: 64)  // It takes 107 bytes.
+  items: List<(Role, Record)> = [(:answer, mx), (:answer, sig_mx), (:optional_authority, second)]
+  expect outcome(items, 456) == Outcome { size: 456, omitted: [] }
+  expect outcome(items, 455) == Outcome { size: 29, omitted: [0, 1, 2], is_truncated: true }
+  expect outcome(items + [(:optional_additional, sig_mx)], 456)
+    == Outcome { size: 29, omitted: [0, 1, 2, 3], is_truncated: true }
+}
+
 test "a signature goes by itself if it covers OPT or RRSIG, and so does one with no data" {
   expect outcome([(:required_additional, edns()), (:answer, signature("", 41))], 300)
     == Outcome { size: 40, omitted: [1], is_truncated: true }
