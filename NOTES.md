@@ -1,12 +1,11 @@
 # Notes
 
 ## Open questions
-- **Does rule 9 outrank the rules for sets?** They clash in two places, where signatures are treated
-  as any other set is. If one optional signature adds to required ones, then optional copies of those
-  become required with it, though the copies add nothing. And over 16 KB, any optional record can end
-  the case in which everything fits, and so truncate a reply whose required sets don't fit alone.
+None.
 
 ## Rules that must always hold
+For a series, the reply in these rules is all of its messages together, and the limit is for each.
+
 1. A reply never exceeds its limit.
 2. A reply never holds part of a set of records with the same name and type. A name's RRSIG records
    are one set for each type that they cover.
@@ -18,9 +17,16 @@
 7. No datagram can crash my server or hang it.
 8. No pointer is written in the data of a type that a client may not know.
 9. A signature that I offer as optional never truncates a reply, unless it adds to required
-   signatures of the same name and covered type.
+   signatures of the same name and covered type. The rules for sets come first in two corners. If
+   one optional signature adds to required ones, optional copies of those become required with it.
+   And over 16 KB, any optional record can end the case in which everything fits, and so truncate a
+   reply whose required sets don't fit alone.
 10. A reply never holds a set without the signatures that I gave for it, or those without the set,
     unless I made just one of the two required.
+11. A client that reads a series in order gets every required record other than OPT exactly once,
+    unchanged, in its section and in order.
+12. No message of a series exceeds the limit, and each can be read without the others.
+13. A group is never split between messages if it would fit in one of its own.
 
 ## Other rules
 Decoding:
@@ -66,6 +72,27 @@ Packing:
 - The limit may be below 512, and can't be over 65,535. To add a TSIG record, take its size off the
   limit, and append it afterward.
 - OPT records aren't counted, and their name and section aren't checked.
+
+Packing a series:
+- There's at least one message, and no cap on messages or entries. Each has the header, the
+  questions and any OPT record, and is byte for byte what `pack` makes of those and its own entries.
+  None is marked as truncated.
+- The rules for sets, signatures and spare copies, applied to the whole reply, say what's required.
+- Required records go out by section, and within a section in the order given. A set's records are
+  never gathered up.
+- A group is a run of neighbours in that order that `pack` keeps together: records of one set, and
+  its signatures. It may span sections. An OPT record is in no group, and doesn't interrupt one.
+- A message takes the next group if all of it fits. But once it holds all or part of a group and has
+  16,384 bytes or more, counting any OPT record, it takes no further group.
+- A group that isn't taken begins a new message. If it doesn't fit there, it's split between
+  records, and each message takes as many as fit in the limit. More groups may follow its last part.
+- Optional sets and spare copies never add a message or move a required record. They're tried in the
+  last message only, by `pack`'s rules, up to its limit, and those left out are listed.
+- Whatever `pack` refuses is refused in the same way, and that comes first. Otherwise the call fails
+  with `entry_too_large` if a required record can't fit with just the header, the questions and any
+  OPT record, and gives the first such entry to go out. A call that fails returns no messages.
+- That's so even if the record would fit behind another, which brings its names within reach.
+- Time and memory grow in step with the reply's size, even when one set is huge.
 
 The server in hosts/c:
 - A query for ANY gets all of the name's records as answers, with the usual supporting records, or
