@@ -78,6 +78,13 @@ pub fn Sets.new(entries: [Entry]) -> Sets {
   Sets { all, set_of }
 }
 
+// How much the reply needs the entry at this index.
+pub fn Sets.need_at(self, index: Size) -> Need {
+  require index < @set_of.size
+
+  @all[@set_of[index]].need
+}
+
 // Gives each entry the index of the first entry that has its subject.
 fn group_by_subject(entries: [Entry]) -> List<Size> {
   claim result.size == entries.size and every i in 0..entries.size {
