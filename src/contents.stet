@@ -69,6 +69,23 @@ pub fn Contents.write(self, limit: Limit, take is_kept: List<Bool>) -> Draft? {
   Draft { writer, is_kept }
 }
 
+// Writes the questions, the entries at these indexes, and the header's counts. Returns none if they
+// don't fit. The indexes have to be in a message's order. Unlike `write`, it never looks at the
+// other entries, so its time doesn't depend on how many there are.
+pub fn Contents.write_listed(self, limit: Limit, indexes: [Size]) -> Writer? {
+  var writer = Writer(limit)
+  if not @write_questions(edit writer) { return none }
+
+  var counts = [0; 3]
+  for index in indexes {
+    if not writer.add_record(@records[index]) { return none }
+    counts[Int(@entries[index].role.section)] += 1
+  }
+
+  for section, count in counts { writer.set_count(1 + section, u16(count)) }
+  writer
+}
+
 // Returns false if they don't fit.
 fn Contents.write_questions(self, edit writer: Writer) -> Bool {
   from self
