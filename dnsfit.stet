@@ -9,12 +9,13 @@ import ./src/packing
 import ./src/plain_data { is_good_reply }
 import ./src/plain_packer { is_packing_of, packed_size }
 import ./src/pointers { has_no_bad_pointer, well_formed_has_no_bad_pointer }
-import ./src/reply { PackError, Packed, Reply }
+import ./src/reply { PackError, Packed, Reply, Series }
 import ./src/rules {
   all_but, has_no_partial_set, has_truncation_flag, is_in_optional_set, is_opt, is_required,
   keeps_signatures_with_sets, keeps_whole_sets, kept_records, opt_only, reads_back, required_only,
   unshared_size,
 }
+import ./src/series
 import ./src/sharing_saves { sharing_saves }
 import ./src/wire_format {
   has_header, has_questions, has_records, is_well_formed, suits_older_clients,
@@ -165,6 +166,15 @@ pub proof fn decode_undoes_pack(reply: Reply, limit: Int) {
       and message.authority == kept_records(reply.entries, is_kept, 1)
       and message.additional == kept_records(reply.entries, is_kept, 2)
   }
+}
+
+// Packs a reply as a series of messages, as for a zone transfer. Each has at most `limit` bytes,
+// and the header, the questions and any OPT record. The required records go out by section, in the
+// order given. Optional sets only take the room that's left in the last message.
+export fn pack_series(reply: Reply, limit: Int) -> Series fails PackError {
+  claim terminates
+
+  series.pack_messages(reply, limit)
 }
 
 // Returns the wire form of a name such as "www.example", which may have a zone file's escapes.

@@ -20,6 +20,12 @@ pub fn Lineup.new(entries: [Entry], sets: Sets) -> Lineup {
   Lineup { order, group_ends, opts: in_sections(entries, sets, :essential) }
 }
 
+pub fn Lineup.begins_group(self, position: Size) -> Bool {
+  require position <= @order.size
+
+  position == 0 or @group_ends[position - 1] == position
+}
+
 // Returns the indexes of the OPT records and the entries from `start` to `end`, in the order that
 // one message has them.
 pub fn Lineup.with_opts(self, entries: [Entry], start: Size, end: Size) -> List<Size> {

@@ -44,7 +44,7 @@ pub fn pack_reply(reply: Reply, limit: Int) -> Packed fails PackError {
   Packed { bytes, omitted, is_truncated }
 }
 
-fn omitted_indexes(is_kept: [Bool]) -> List<Size> {
+pub fn omitted_indexes(is_kept: [Bool]) -> List<Size> {
   claim every index in result { index < is_kept.size and not is_kept[index] }
   claim every index in 0..is_kept.size { is_kept[index] or result.has(index) }
   claim every i in 1..result.size { result[i - 1] < result[i] }

@@ -1,4 +1,4 @@
-// What a caller gives to `pack`, and what it gets back.
+// What a caller gives to `pack` or `pack_series`, and what it gets back.
 
 import ./message { Header, Question, Record }
 
@@ -37,6 +37,13 @@ pub data Packed {
   is_truncated: Bool,
 }
 
+pub data Series {
+  // The messages to send, in order. There's at least one.
+  messages: List<List<u8>>,
+  // The indexes of the entries that were left out, in rising order. None of them is required.
+  omitted: List<Size>,
+}
+
 pub type PackError =
   // The header, the questions and any OPT record don't fit, so there's no reply to send.
   | limit_too_small
@@ -48,3 +55,6 @@ pub type PackError =
   | bad_question(Size)
   // The entry at this index has a name that isn't in wire form, or data that doesn't suit its type.
   | bad_entry(Size)
+  // The entry at this index is required, and doesn't fit in a message with just the header, the
+  // questions and any OPT record. Only `pack_series` fails with this.
+  | entry_too_large(Size)

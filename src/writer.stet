@@ -11,7 +11,7 @@ must not panic
 pub type Limit = Int where header_size <= it <= max_message_size
 
 // A pointer has 14 bits, so it can't reach a name that comes later than this.
-const max_target = 0x3fff
+pub const max_target = 0x3fff
 
 pub type Writer {
   pub readonly bytes: List<u8>,

@@ -1,0 +1,119 @@
+// Series whose sizes were worked out by hand.
+
+import ./decoding { read_message }
+import ./message { Question, Record }
+import ./reply { Entry }
+import ./samples { address, edns, hex, question, record, wire }
+
+fn answer(item: Record) -> Entry { Entry { role: :answer, record: item } }
+
+// Each has a different address.
+fn hosts(label: Str, count: Size = 1) -> List<Entry> {
+  List.filled_by(count, i => answer(address("{label}.example", u8(i))))
+}
+
+fn big(size: Size) -> Entry { answer(record("a.example", 10, List.filled(size, u8(0)))) }
+
+const soa = answer(record("example", 6, wire("ns.example") + wire("admin.example") + [u8(0); 20]))
+const opt = Entry { role: :required_additional, record: edns() }
+
+// The header and this question take 25 bytes.
+fn transfer(entries: [Entry], limit: Int) -> Series {
+  questions = [question("example", 252)]
+  pack_messages(Reply { header: Header { id: 7 }, questions, entries }, limit)
+}
+
+// Checks that each message is what `pack` makes of these entries, and that just the others are
+// omitted. Returns the messages' sizes.
+fn sizes(entries: [Entry], limit: Int, parts: [List<Int>]) -> List<Int> {
+  series = transfer(entries, limit)
+  questions = [question("example", 252)]
+  expect series.messages == parts.map(part => {
+    own = part.map(i => entries[i])
+    pack_reply(Reply { header: Header { id: 7 }, questions, entries: own }, limit).bytes
+  })
+
+  sent = Set.of(parts.flat_map(part => part))
+  expect series.omitted == List.filled_by(entries.size, i => Size(i)).filter(i => not sent.has(i))
+  series.messages.map(message => Int(message.size))
+}
+
+test "a message takes each group that fits whole" {
+  entries = [soa] + hosts("a") + hosts("b", 2) + [soa]
+  expect sizes(entries, 158, [[0, 1, 2, 3, 4]]) == [158]
+  expect sizes(entries, 157, [[0, 1, 2, 3], [4]]) == [122, 70]
+  expect sizes(entries, 121, [[0, 1], [2, 3, 4]]) == [88, 104]
+  expect sizes(entries, 70, [[0], [1], [2, 3], [4]]) == [70, 43, 59, 70]
+  expect transfer(entries, 69) fails :entry_too_large(0)
+  expect transfer(entries, 24) fails :limit_too_small
+}
+
+test "a set and its signature are only parted if they can't share a message" {
+  fields = hex("0001 08 02 0000012c 00000002 00000001 0007")
+  sig = answer(record("A.example", 46, fields + wire("example") + [u8(0x5a); 64]))
+  entries = [soa] + hosts("a", 2) + [sig, soa]
+  expect sizes(entries, 209, [[0, 1, 2, 3], [4]]) == [209, 70]
+  expect sizes(entries, 208, [[0], [1, 2, 3], [4]]) == [70, 164, 70]
+  expect sizes(entries, 163, [[0], [1, 2], [3], [4]]) == [70, 59, 130, 70]
+  expect transfer(entries, 129) fails :entry_too_large(3)
+}
+
+test "a large group is split, others follow its last part, and each message has the OPT record" {
+  entries = [soa] + hosts("p", 10) + hosts("z") + [opt]
+  expect sizes(entries, 100, [[0, 12], [1, 2, 3, 12], [4, 5, 6, 12], [7, 8, 9, 12], [10, 11, 12]])
+    == [81, 86, 86, 86, 72]
+}
+
+test "there's always a message" {
+  expect sizes([opt], 100, [[0]]) == [36]
+  expect sizes([], 25, [[]]) == [25]
+}
+
+test "a message that has 16,384 bytes takes no further group" {
+  rest = hosts("b") + hosts("c")
+  expect sizes([big(16_344)] + rest, 65_535, [[0, 1], [2]]) == [16_401, 43]
+  expect sizes([big(16_345)] + rest, 65_535, [[0], [1, 2]]) == [16_384, 61]
+  expect sizes([big(16_345), big(20_000)] + hosts("c"), 65_535, [[0, 1], [2]]) == [36_396, 43]
+}
+
+test "a record may fill a message, but not overfill it" {
+  expect sizes([soa, big(473)], 512, [[0], [1]]) == [70, 512]
+  expect transfer([soa, big(474)], 512) fails :entry_too_large(1)
+  expect sizes([soa, Entry { ..big(474), role: :optional_additional }], 512, [[0]]) == [70]
+}
+
+test "a zone of 10,000 hosts takes 14 messages" {
+  zone = List.filled_by(10_000, i => answer(address("h{i.zero_pad(4)}.example", 1)))
+  series = transfer([soa] + zone + [soa], 65_535)
+  expect series.omitted.is_empty()
+  expect series.messages.map(message => (read_message(message).answers.size, message.size))
+    == [(743, 16_394)] + List.filled(12, (744, 16_393)) + [(331, 7330)]
+  expect series.messages.flat_map(message => read_message(message).answers)
+    == ([soa] + zone + [soa]).map(entry => entry.record)
+}
+
+test "the record that's named is the first to go out of those that are too large" {
+  late = Entry { ..big(474), role: :required_authority }
+  expect transfer([late, soa, big(500), big(474)], 512) fails :entry_too_large(2)
+
+  // An optional record that adds to a required set has to go out too.
+  added = Entry { ..big(474), role: :optional_additional }
+  expect transfer([added, big(1)], 512) fails :entry_too_large(0)
+}
+
+test "whatever pack refuses is refused in the same way, and comes first" {
+  header = Header { id: 7, opcode: each(0, 16) }
+  asked = each(question("example", 252), Question { name: [1], type_code: 252, class_code: 1 })
+  extra = each(opt, answer(record("example", 2, [0xc0, 12])))
+  reply = Reply { header, questions: [asked], entries: [big(65_535), extra] }
+  limit = each(-1, 11, 24, 35, 36, 65_535, 65_536)
+
+  var expected = PackError.entry_too_large(0)
+  _ = pack_reply(reply, limit) catch e { expected = e }
+  _ = pack_messages(reply, limit) catch e {
+    expect e == expected
+    return
+  }
+
+  expect false
+}
