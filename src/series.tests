@@ -14,6 +14,10 @@ fn hosts(label: Str, count: Size = 1) -> List<Entry> {
 
 fn big(size: Size) -> Entry { answer(record("a.example", 10, List.filled(size, u8(0)))) }
 
+fn optional(entries: [Entry]) -> List<Entry> {
+  entries.map(entry => Entry { ..entry, role: :optional_additional })
+}
+
 const soa = answer(record("example", 6, wire("ns.example") + wire("admin.example") + [u8(0); 20]))
 const opt = Entry { role: :required_additional, record: edns() }
 
@@ -69,6 +73,33 @@ test "there's always a message" {
   expect sizes([], 25, [[]]) == [25]
 }
 
+test "optional sets only take the room that's left in the last message" {
+  needed = Entry { role: :required_additional, record: address("r.example", 1) }
+  entries = optional(hosts("x", 3)) + [needed, soa] + hosts("a", 2) + optional(hosts("y"))
+  expect sizes(entries, 100, [[4], [3, 5, 6, 7]]) == [70, 95]
+}
+
+test "an optional record that adds to a set joins its group, and a spare copy doesn't" {
+  expect sizes([soa] + hosts("a") + optional(hosts("a", 2)[1..]), 100, [[0], [1, 2]]) == [70, 59]
+  expect sizes([soa] + hosts("a") + optional(hosts("a")), 100, [[0, 1]]) == [88]
+}
+
+test "the whole reply says what's required, whatever the last message has of a set" {
+  // The added address is required, so it gets its room before the earlier optional set.
+  added = optional(hosts("y") + hosts("a", 2)[1..])
+  expect sizes(hosts("a") + [soa] + added, 88, [[0, 1], [2, 3]]) == [88, 61]
+  expect sizes(hosts("a") + [soa] + added, 70, [[0], [1], [2, 3]]) == [43, 70, 61]
+  expect sizes(hosts("a") + [big(21)] + added, 60, [[0], [1], [3]]) == [43, 60, 43]
+
+  // These copies are spare, though the last message has just one of the four addresses.
+  entries = hosts("a", 4) + optional(hosts("a", 3))
+  expect sizes(entries, 75, [[0, 1, 2], [3]]) == [75, 43]
+}
+
+test "optional sets may fill the last message beyond 16,384 bytes" {
+  expect sizes([big(16_345)] + optional(hosts("b") + hosts("c")), 16_419, [[0, 1]]) == [16_402]
+}
+
 test "a message that has 16,384 bytes takes no further group" {
   rest = hosts("b") + hosts("c")
   expect sizes([big(16_344)] + rest, 65_535, [[0, 1], [2]]) == [16_401, 43]
@@ -79,7 +110,7 @@ test "a message that has 16,384 bytes takes no further group" {
 test "a record may fill a message, but not overfill it" {
   expect sizes([soa, big(473)], 512, [[0], [1]]) == [70, 512]
   expect transfer([soa, big(474)], 512) fails :entry_too_large(1)
-  expect sizes([soa, Entry { ..big(474), role: :optional_additional }], 512, [[0]]) == [70]
+  expect sizes([soa] + optional([big(474)]), 512, [[0]]) == [70]
 }
 
 test "a zone of 10,000 hosts takes 14 messages" {
@@ -97,8 +128,7 @@ test "the record that's named is the first to go out of those that are too large
   expect transfer([late, soa, big(500), big(474)], 512) fails :entry_too_large(2)
 
   // An optional record that adds to a required set has to go out too.
-  added = Entry { ..big(474), role: :optional_additional }
-  expect transfer([added, big(1)], 512) fails :entry_too_large(0)
+  expect transfer(optional([big(474)]) + [big(1)], 512) fails :entry_too_large(0)
 }
 
 test "whatever pack refuses is refused in the same way, and comes first" {

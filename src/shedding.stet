@@ -39,7 +39,23 @@ fn fill(contents: Contents, sets: Sets, limit: Limit, level: Need) -> Draft? {
       and is_cut_at(level, draft.is_kept, sets)
   }
 
-  base = try contents.write(limit, select(sets, level, []))
+  is_needed = sets.set_of.map(position => sets.all[position].need.is_above(level))
+  add_extras(contents, sets, limit, level, try contents.write(limit, is_needed))
+}
+
+// Adds the sets of this level that there's room for, to a message that has none of them.
+pub fn add_extras(
+  contents: Contents,
+  sets: Sets,
+  limit: Limit,
+  level: Need,
+  take base: Draft,
+) -> Draft {
+  require sets.set_of.size == contents.entries.size, base.is_kept.size == contents.entries.size
+  proved require base.writer.bytes.size <= limit and contents.is_source_of(base)
+  claim result.writer.bytes.size <= limit and contents.is_source_of(result)
+  claim adds_whole_sets(level, (old base).is_kept, result.is_kept, sets)
+
   var extras = choose_extras(contents, sets, level, base.writer)
 
   // The extras were measured at the end of the message, and now go in their own places. That can
@@ -47,7 +63,7 @@ fn fill(contents: Contents, sets: Sets, limit: Limit, level: Need) -> Draft? {
   // Otherwise the last of them are dropped, twice as many each time.
   var to_drop = 1
   while not extras.is_empty() {
-    if contents.write(limit, select(sets, level, extras)) is some(draft) { return draft }
+    if contents.write(limit, select(base.is_kept, sets, extras)) is some(draft) { return draft }
     if to_drop >= extras.size { break }
     extras.truncate(extras.size - to_drop)
     to_drop *= 2
@@ -56,25 +72,20 @@ fn fill(contents: Contents, sets: Sets, limit: Limit, level: Need) -> Draft? {
   base
 }
 
-// Says for each entry whether its set is needed more than `level`, or is one of the extras.
-fn select(sets: Sets, level: Need, extras: [Size]) -> List<Bool> {
-  require every position in extras { position < sets.all.size }
-  claim follows_sets(result, sets)
-  claim if extras.is_empty() { result == needed_above(level, sets) }
-  claim if extras.all(position => sets.all[position].need == level) {
-    is_cut_at(level, result, sets)
+// Says for each entry whether it's kept already, or its set is one of the extras.
+fn select(is_kept: [Bool], sets: Sets, extras: [Size]) -> List<Bool> {
+  require is_kept.size == sets.set_of.size, every position in extras { position < sets.all.size }
+  claim result.size == is_kept.size
+  claim every i, kept in is_kept { result[i] == (kept or extras.has(sets.set_of[i])) }
+
+  var is_extra = List.filled(sets.all.size, false)
+  for done, position in extras {
+    invariant every p, is_marked in is_extra { is_marked == extras[..done].has(p) }
+
+    is_extra[position] = true
   }
 
-  var is_set_kept = sets.all.map(set => set.need.is_above(level))
-  for position in extras {
-    invariant every p, set in sets.all {
-      extras.has(p) or is_set_kept[p] == set.need.is_above(level)
-    }
-
-    is_set_kept[position] = true
-  }
-
-  sets.set_of.map(position => is_set_kept[position])
+  List.filled_by(is_kept.size, i => is_kept[i] or is_extra[sets.set_of[i]])
 }
 
 // Tries each set of this level at the end of the message, and returns the positions of those that
@@ -114,6 +125,16 @@ spec fn follows_sets(is_kept: [Bool], sets: Sets) -> Bool {
     every j in 0..is_kept.size {
       if sets.set_of[i] == sets.set_of[j] { is_kept[i] == is_kept[j] }
     }
+  }
+}
+
+// Whether the second selection is the first, and some whole sets of this level.
+pub spec fn adds_whole_sets(level: Need, before: [Bool], after: [Bool], sets: Sets) -> Bool {
+  before.size == after.size == sets.set_of.size and every i in 0..after.size {
+    after[i] == before[i]
+      or (after[i] and sets.need_at(i) == level and every j in 0..after.size {
+        if sets.set_of[i] == sets.set_of[j] { after[j] }
+      })
   }
 }
 
