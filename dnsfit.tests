@@ -1,4 +1,5 @@
-// Tries `pack` on generated replies, against the rules in NOTES.md and a plain model of it.
+// Tries `pack` and `pack_series` on generated replies, against the rules in NOTES.md and plain
+// models.
 
 import random
 import ./src/message { Record }
@@ -337,6 +338,169 @@ test "replies that are beyond a pointer's reach keep the rules and match the mod
     if packed.is_truncated { expect pack_samples(needed, limit).bytes == packed.bytes }
     limit = packed.bytes.size - 1
   }
+}
+
+// Adds what a transfer has more of than other replies: runs of one set, and OPT records anywhere.
+fn draw_transfer(edit rng: random.Rng) -> List<Sample> {
+  var samples = draw_samples(rng.below(1 << 30), max_count: 8, max_text: 40)
+  for _ in 0..rng.below(3) {
+    (at, owner) = (rng.below(samples.size + 1), names[rng.below(names.size)])
+    for _ in 0..rng.below(10) {
+      host = "h{rng.below(4)}.{names[rng.below(names.size)]}"
+      role = if rng.below(4) == 0 { Role.all[rng.below(Role.all.size)] } else { Role.answer }
+      entry = Entry { role, record: record(owner, 2, wire(host)) }
+      samples.insert(at, Sample { entry, shared_names: [owner, host], other_bytes: 0 })
+    }
+  }
+
+  for owner in [names[rng.below(names.size)], ""] {
+    if rng.below(3) == 0 {
+      insert_anywhere(edit samples, edit rng, owner, 41, rng.below(30))
+    }
+  }
+
+  samples
+}
+
+fn insert_anywhere(
+  edit samples: List<Sample>,
+  edit rng: random.Rng,
+  owner: Str,
+  type_code: u16,
+  size: Size,
+) {
+  role = Role.all[rng.below(Role.all.size)]
+  entry = Entry { role, record: record(owner, type_code, List.filled(size, u8(0))) }
+  at = rng.below(samples.size + 1)
+  samples.insert(at, Sample { entry, shared_names: [owner], other_bytes: size })
+}
+
+// A reply as the model of a series sees it. Each list has indexes of entries.
+data Transfer {
+  samples: List<Sample>,
+  opts: List<Int>,
+  groups: List<List<Int>>,
+  optional_sets: List<List<Int>>,
+}
+
+fn Transfer.new(samples: [Sample]) -> Transfer {
+  indexes = List.filled_by(samples.size, i => i)
+  opts = indexes.filter(i => samples[i].entry.record.type_code == 41)
+  others = indexes.filter(i => not opts.has(i))
+  sets = indexes.map(i => model_set(samples, i))
+
+  var groups = List<List<Int>>()
+  for i in in_sections(samples, others.filter(i => any_required(samples, sets[i]))) {
+    if groups.is_empty() or not sets[i].has(groups[groups.size - 1][0]) { groups.push([]) }
+    groups[groups.size - 1].push(i)
+  }
+
+  optional = others.filter(i => sets[i][0] == i and not any_required(samples, sets[i]))
+  Transfer { samples, opts, groups, optional_sets: optional.map(i => sets[i]) }
+}
+
+// The size of a message that has these entries and the OPT records.
+fn Transfer.size(self, own: [Int]) -> Int {
+  model_size(@samples, in_sections(@samples, own + @opts))
+}
+
+// Returns each message's required entries, by measuring the whole message again for each try.
+fn Transfer.required_parts(self, limit: Int) -> List<List<Int>> {
+  var parts = List<List<Int>>(), current = List<Int>()
+  for group in @groups {
+    if not current.is_empty() and (@size(current) >= 16_384 or @size(current + group) > limit) {
+      parts.push(replace(edit current, []))
+    }
+
+    current += group
+    while @size(current) > limit {
+      var count = current.size
+      while @size(current[..count]) > limit { count -= 1 }
+      parts.push(copy current[..count])
+      current.remove_range(0, count)
+    }
+  }
+
+  parts + [current]
+}
+
+// Returns the optional entries that join these required ones.
+fn Transfer.extras(self, required: [Int], limit: Int) -> List<Int> {
+  offered = @optional_sets.flat_map(set => set)
+  if @size(required + offered) <= limit { return offered }
+
+  var chosen = List<List<Int>>()
+  base = in_sections(@samples, required + @opts)
+  for set in @optional_sets {
+    if model_size(@samples, base + chosen.flat_map(other => other) + set) <= limit {
+      chosen.push(set)
+    }
+  }
+
+  for dropped in [0, 1, 3, 7, 15] {
+    kept = chosen[..max(0, chosen.size - dropped)].flat_map(set => set)
+    if @size(required + kept) <= limit { return kept }
+  }
+
+  []
+}
+
+// Compares a series with the model, at each limit that's just right for the series before, and then
+// one byte too small, until the call has to fail.
+fn expect_model_series(samples: [Sample]) {
+  transfer = Transfer(samples)
+  order = transfer.groups.flat_map(group => group)
+  entries = samples.map(sample => sample.entry)
+  reply = Reply { header: Header { id: 7 }, questions: [question(asked, 1)], entries }
+
+  var limit = 65_535
+  while transfer.size([]) <= limit {
+    if order.first_where(i => transfer.size([i]) > limit) is some(index) {
+      expect pack_series(reply, limit) fails :entry_too_large(named) and named == index
+      return
+    }
+
+    var parts = transfer.required_parts(limit)
+    extras = transfer.extras(parts[parts.size - 1], limit)
+    parts[parts.size - 1] += extras
+
+    packed = pack_series(reply, limit)
+    expect packed.messages == parts.map(own => {
+      pack_samples((own + transfer.opts).sorted().map(i => samples[i]), limit).bytes
+    })
+
+    expect packed.omitted.map(i => Int(i))
+      == transfer.optional_sets.flat_map(set => set).filter(i => not extras.has(i)).sorted()
+
+    largest = packed.messages.map(message => message.size).max() else panic("no message")
+    limit = min(largest, limit - 1)
+  }
+
+  expect pack_series(reply, limit) fails :limit_too_small
+}
+
+test "under any limit, a series matches the model" (seed: Int) {
+  var rng = random.new(seed)
+  expect_model_series(draw_transfer(edit rng))
+}
+
+test "a series whose messages cross a pointer's reach matches the model" (seed: Int) {
+  var rng = random.new(seed)
+  var samples = draw_transfer(edit rng)
+
+  // One large record puts the edge among the small ones. As a signature, it can be in their group.
+  size = 16_300 - rng.below(300)
+  if rng.below(3) == 0 or samples.is_empty() {
+    insert_anywhere(edit samples, edit rng, "", [u16(10), 41][rng.below(2)], size)
+  } else {
+    at = rng.below(samples.size)
+    (signed, owner) = (samples[at].entry, samples[at].shared_names[0])
+    item = signature(owner, signed.record.type_code, size)
+    entry = Entry { ..signed, record: item }
+    samples.insert(at, Sample { entry, shared_names: [owner], other_bytes: item.data.size })
+  }
+
+  expect_model_series(samples)
 }
 
 test "a damaged reply is refused, or decodes to records that can be packed" (seed: Int) {
