@@ -22,3 +22,6 @@ dist/server "$port" 3 | { read -r _; dist/server_tests "$port"; cat; }
 
 compile -o dist/load hosts/c/load.c
 dist/load
+
+compile -o dist/series_load hosts/c/series_load.c
+dist/series_load

@@ -2,6 +2,7 @@
 #include <stdio.h>
 #include <stdlib.h>
 #include <string.h>
+#include <time.h>
 
 #include "dnsfit.h"
 
@@ -18,4 +19,10 @@ static inline void expect(bool is_true, const char *what, const char *file, int 
 
 static inline bool is_equal(dnsfit_U8List actual, dnsfit_Bytes expected) {
   return actual.size == expected.size && memcmp(actual.data, expected.data, actual.size) == 0;
+}
+
+static inline double now(void) {
+  struct timespec time;
+  clock_gettime(CLOCK_MONOTONIC, &time);
+  return time.tv_sec + time.tv_nsec / 1e9;
 }

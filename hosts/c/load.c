@@ -1,15 +1,7 @@
 // Runs ordinary messages and the largest ones through the library, and prints how long they take.
-#include <time.h>
-
 #include "expect.h"
 
 enum { MANY = 65535, ROUNDS = 100000 };
-
-static double now(void) {
-  struct timespec time;
-  clock_gettime(CLOCK_MONOTONIC, &time);
-  return time.tv_sec + time.tv_nsec / 1e9;
-}
 
 static void report(const char *what, double start, int rounds) {
   printf("%10.2f us  %s\n", (now() - start) / rounds * 1e6, what);

@@ -44,6 +44,26 @@ static void test_a_bad_entry_is_a_failure_and_not_a_crash(void) {
   EXPECT(result.failed.kind == dnsfit_PackError_bad_entry && result.failed.bad_entry == 0);
 }
 
+static void test_a_series_names_a_record_that_is_too_large(void) {
+  static uint8_t data[490];
+  dnsfit_Entry entries[] = {
+      {dnsfit_Role_answer, {.name = {(uint8_t *)"", 1, 0}, .type_code = 1}},
+      {dnsfit_Role_answer, {.name = {(uint8_t *)"", 1, 0}, .type_code = 10, .data = {data, 490, 0}}},
+  };
+  dnsfit_Reply reply = {.header = {.id = 7}, .entries = {entries, 2}};
+
+  dnsfit_SeriesOrPackError result = dnsfit_pack_series(&reply, 513);
+  EXPECT(result.kind == dnsfit_SeriesOrPackError_ok && result.ok.omitted.size == 0);
+  EXPECT(result.ok.messages.size == 2 && result.ok.messages.data[1].size == 513);
+  EXPECT(is_equal(result.ok.messages.data[0],
+                  BYTES("\0\7\200\0\0\0\0\1\0\0\0\0" "\0\0\1\0\0\0\0\0\0\0\0")));
+  dnsfit_drop_Series(&result.ok);
+
+  result = dnsfit_pack_series(&reply, 512);
+  EXPECT(result.kind == dnsfit_SeriesOrPackError_failed);
+  EXPECT(result.failed.kind == dnsfit_PackError_entry_too_large && result.failed.entry_too_large == 1);
+}
+
 #define QUERY(question) BYTES("\0\7\1\0\0\1\0\0\0\0\0\0" question "\0\1")
 #define SIZED_QUERY(question, size, version) \
   BYTES("\0\7\1\0\0\1\0\0\0\0\0\1" question "\0\1" "\0\0\51" size "\0" version "\0\0\0\0")
@@ -217,6 +237,7 @@ int main(void) {
   test_a_loop_is_refused();
   test_names_are_converted();
   test_a_bad_entry_is_a_failure_and_not_a_crash();
+  test_a_series_names_a_record_that_is_too_large();
 
   load_zone();
   test_the_zone_sheds_and_truncates();
