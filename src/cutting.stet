@@ -16,11 +16,22 @@ pub data Part { end: Size, writer: Writer }
 
 // Returns the first entry to go out that doesn't fit with just the questions and any OPT record.
 pub fn Cutter.first_too_large(self) -> Size? {
+  // Nearly every record would fit even if it and the OPT records shared no name. Those needn't be
+  // written, which would take as long as a message's questions and OPT records do.
+  asked = @contents.write_listed(@limit, [])?.bytes.size else @limit
+  var room = @limit - asked
+  for opt in @lineup.opts { room = max(room - @full_size(opt), 0) }
+
   for position, index in @lineup.order {
-    if @write(position, position + 1) is none { return index }
+    if @full_size(index) > room and @write(position, position + 1) is none { return index }
   }
 
   none
+}
+
+fn Cutter.full_size(self, index: Size) -> Int {
+  record = @contents.entries[index].record
+  record.name.size + 10 + record.data.size
 }
 
 // Returns the message that begins at this position. Each record has to fit by itself.
