@@ -45,12 +45,19 @@ pub fn Cutter.next_part(self, start: Size) -> Part {
 // A message takes no further group once a new name in it couldn't be shared.
 fn is_open(writer: Writer) -> Bool { writer.bytes.size <= max_target }
 
-// Takes as many of a group's records as fit, by bisection.
+// Takes as many of a group's records as fit. It tries a guess and one more, and then bisects.
 fn Cutter.split_group(self, start: Size) -> Part {
   var best = @write(start, start + 1) else panic("each record fits by itself")
   var too_far = min(@lineup.group_ends[start], start + @limit / min_record_size) + 1
+
+  // Appending the records gives a guess. It can only be wrong over 16 KB, where an OPT record
+  // that's ahead of its place moves other names out of a pointer's reach.
+  var writer = copy best.writer, guess = best.end
+  while guess + 1 < too_far and @append(edit writer, guess, guess + 1) { guess += 1 }
+
   while best.end + 1 < too_far {
-    end = (best.end + too_far) / 2
+    near_guess = max(guess, best.end + 1)
+    end = if best.end <= guess < too_far { near_guess } else { (best.end + too_far) / 2 }
     if @write(start, end) is some(part) { best = part } else { too_far = end }
   }
 
