@@ -3,7 +3,7 @@
 import ./decoding { read_message }
 import ./message { Question, Record }
 import ./reply { Entry }
-import ./samples { address, edns, hex, question, record, wire }
+import ./samples { address, edns, hex, question, record, signature, wire }
 
 fn answer(item: Record) -> Entry { Entry { role: :answer, record: item } }
 
@@ -105,6 +105,58 @@ test "a message that has 16,384 bytes takes no further group" {
   expect sizes([big(16_344)] + rest, 65_535, [[0, 1], [2]]) == [16_401, 43]
   expect sizes([big(16_345)] + rest, 65_535, [[0], [1, 2]]) == [16_384, 61]
   expect sizes([big(16_345), big(20_000)] + hosts("c"), 65_535, [[0, 1], [2]]) == [36_396, 43]
+}
+
+test "an OPT record counts toward those 16,384 bytes" {
+  rest = hosts("b") + hosts("c") + [opt]
+  expect sizes([big(16_333)] + rest, 65_535, [[0, 1, 3], [2, 3]]) == [16_401, 54]
+  expect sizes([big(16_334)] + rest, 65_535, [[0, 3], [1, 2, 3]]) == [16_384, 72]
+}
+
+fn range(start: Int, end: Int) -> List<Int> { List.filled_by(end - start, i => start + i) }
+
+// A signature and the 200 NS records that it covers. The first of those has its data at `offset`.
+// Each takes 18 bytes, or 14 if that data is shared.
+fn signed_servers(offset: Int) -> List<Entry> {
+  server = answer(record("example", 2, wire("far.example")))
+  [answer(signature("example", 2, size: offset - 80))] + List.filled(200, server)
+}
+
+test "a split group's messages take as many records as fit, well beyond 16,384 bytes" {
+  // The name is only in a pointer's reach because the OPT record comes after it.
+  parts = [range(0, 101) + [201], range(101, 202)]
+  expect sizes(signed_servers(16_383) + [opt], 17_786, parts) == [17_786, 1440]
+
+  // This one would bring the name within reach, if it came before.
+  named = Entry { ..opt, record: Record { ..edns(), name: wire("far.example") } }
+  expect sizes(signed_servers(16_384) + [named], 17_288, [range(0, 51) + [201], range(51, 202)])
+    == [17_288, 2141]
+}
+
+test "a group is measured in its own place, ahead of the OPT record" {
+  first = answer(record("example", 16, [0]))
+  entries = [first] + signed_servers(16_383 - 13) + [opt]
+  expect sizes(entries, 19_186, [range(0, 203)]) == [19_186]
+  expect sizes(entries, 19_185, [[0, 202], range(1, 203)]) == [49, 19_173]
+}
+
+// No name that first comes after this is in a pointer's reach.
+const huge_opt = answer(record("", 41, List.filled(17_000, u8(0))))
+
+test "a record has to fit by itself, even if an earlier one would shorten its names" {
+  name = "x".repeat(60) + ".example"
+  mailboxes = answer(record(name, 14, wire(name) + wire(name)))
+  entries = [answer(address(name, 1)), huge_opt, mailboxes]
+  expect transfer(entries, each(17_129, 17_234)) fails :entry_too_large(2)
+  expect sizes(entries, 17_235, [[0, 1], [1, 2]]) == [17_113, 17_235]
+}
+
+test "OPT records that only fit with the help of another record are refused just as pack does" {
+  opts = [huge_opt] + List.filled(100, answer(record("far.example", 41, [])))
+  entries = hosts("far") + opts
+  expect sizes(entries, 18_256, [range(0, 102)]) == [18_256]
+  expect transfer(entries, 18_255) fails :limit_too_small
+  expect transfer(entries + [answer(address("example", 1))], 18_272) fails :entry_too_large(102)
 }
 
 test "a record may fill a message, but not overfill it" {
