@@ -1,6 +1,7 @@
 // All that a reply could hold, checked once so that any selection of it can be written.
 
 import ./checked { CheckedQuestion, CheckedRecord, check_question, check_record }
+import ./listing { count_in, listed, listed_body, listing_is_packing, listing_only_adds }
 import ./message { Question }
 import ./plain_data { is_good_question, is_good_record }
 import ./plain_packer {
@@ -8,6 +9,7 @@ import ./plain_packer {
 }
 import ./reply { Entry, PackError, Reply, Section }
 import ./rules { kept_records }
+import ./series_rules { are_in_order }
 import ./writer { Limit, Writer }
 
 must not panic
@@ -73,11 +75,31 @@ pub fn Contents.write(self, limit: Limit, take is_kept: List<Bool>) -> Draft? {
 // don't fit. The indexes have to be in a message's order. Unlike `write`, it never looks at the
 // other entries, so its time doesn't depend on how many there are.
 pub fn Contents.write_listed(self, limit: Limit, indexes: [Size]) -> Writer? {
+  spec is_kept = listed(@entries, indexes)
+
+  proved require are_in_order(@entries, indexes)
+
+  claim (result is not none) == @fits(is_kept, limit)
+  claim if result is some(writer) {
+    writer.bytes.size <= limit and is_packing_of(writer.bytes, @asked, @entries, is_kept)
+  }
+
+  proof listing_is_packing(@asked, @entries, indexes)
+  proof listing_only_adds(@asked, @entries, indexes, 0)
   var writer = Writer(limit)
   if not @write_questions(edit writer) { return none }
 
   var counts = [0; 3]
-  for index in indexes {
+  for done, index in indexes {
+    invariant identical(writer.body(), listed_body(@asked, @entries, indexes[..done]))
+    invariant every section in 0..3 {
+      counts[section] == count_in(section, @entries, indexes[..done])
+    }
+
+    invariant done <= writer.bytes.size <= limit and writer.limit == limit
+    invariant writer.count(0) == @asked.size
+
+    proof listing_only_adds(@asked, @entries, indexes, done + 1)
     if not writer.add_record(@records[index]) { return none }
     counts[Int(@entries[index].role.section)] += 1
   }

@@ -1,0 +1,42 @@
+// The terms that `pack_series`'s claims use. They share no code with what they judge.
+
+import ./plain_packer { is_packing_of, packed_size }
+import ./reply { Entry, Reply, Series }
+import ./rules { go_together, is_in_optional_set, is_opt, reads_back, section_of }
+
+// Whether one entry goes out before another: by section, and then in the order given.
+pub spec fn goes_before(entries: [Entry], i: Int, j: Int) -> Bool {
+  0 <= i < entries.size
+    and 0 <= j < entries.size
+    and (section_of(entries[i]) < section_of(entries[j])
+      or (section_of(entries[i]) == section_of(entries[j]) and i < j))
+}
+
+// Whether these are indexes of entries, in the order that they go out. So none is repeated.
+pub spec fn are_in_order(entries: [Entry], indexes: [Size]) -> Bool {
+  every a in 0..indexes.size {
+    indexes[a] < entries.size
+      and every b in a + 1..indexes.size { goes_before(entries, indexes[a], indexes[b]) }
+  }
+}
+
+// Whether an entry is in a required set, and isn't a spare copy or an OPT record.
+pub spec fn goes_once(entry: Entry, entries: [Entry]) -> Bool {
+  not is_in_optional_set(entry, entries) and not is_opt(entry)
+}
+
+// Whether this lists just those entries, in the order that they go out.
+pub spec fn is_lineup(entries: [Entry], order: [Size]) -> Bool {
+  are_in_order(entries, order)
+    and every i in 0..entries.size { order.has(i) == goes_once(entries[i], entries) }
+}
+
+// Says for each entry whether it's one of these, or an OPT record.
+pub spec fn opts_and(entries: [Entry], indexes: [Size]) -> List<Bool> {
+  range_list(0, entries.size).map(i => is_opt(entries[i]) or indexes.any(index => index == i))
+}
+
+// Whether these entries fit in a message with the header, the questions and any OPT record.
+pub spec fn fit_alone(reply: Reply, indexes: [Size], limit: Int) -> Bool {
+  packed_size(reply.questions, reply.entries, opts_and(reply.entries, indexes)) <= limit
+}
