@@ -85,7 +85,7 @@ fn Cutter.add_groups(self, start: Size, take first: Part) -> Part {
 
 // Returns none if these records don't fit with the questions and any OPT record.
 fn Cutter.write(self, start: Size, end: Size) -> Part? {
-  indexes = @lineup.with_opts(@contents.entries, start, end)
+  indexes = @lineup.with_opts(start, end)
   Part { end, writer: try @contents.write_listed(@limit, indexes) }
 }
 

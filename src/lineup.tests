@@ -48,8 +48,8 @@ test "each OPT record keeps its section, and its place among the others there" {
   ]
 
   lineup = lineup_of(entries)
-  expect lineup.with_opts(entries, 0, 3) == [4, 3, 0, 1, 2]
-  expect lineup.with_opts(entries, 0, 1) == [4, 3, 1]
-  expect lineup.with_opts(entries, 2, 3) == [3, 1, 2]
-  expect lineup.with_opts(entries, 1, 1) == [3, 1]
+  expect lineup.with_opts(0, 3) == [4, 3, 0, 1, 2]
+  expect lineup.with_opts(0, 1) == [4, 3, 1]
+  expect lineup.with_opts(2, 3) == [3, 1, 2]
+  expect lineup.with_opts(1, 1) == [3, 1]
 }

@@ -40,3 +40,17 @@ pub spec fn opts_and(entries: [Entry], indexes: [Size]) -> List<Bool> {
 pub spec fn fit_alone(reply: Reply, indexes: [Size], limit: Int) -> Bool {
   packed_size(reply.questions, reply.entries, opts_and(reply.entries, indexes)) <= limit
 }
+
+// Whether a group begins or ends at this position in the order.
+pub spec fn is_group_edge(entries: [Entry], order: [Size], at: Int) -> Bool {
+  if at <= 0 or at >= order.size { return true }
+  (i, j) = (order[at - 1], order[at])
+  not (i < entries.size and j < entries.size and go_together(entries[i], entries[j], entries))
+}
+
+// Whether these positions begin and end a run of neighbours that go together.
+pub spec fn is_group(entries: [Entry], order: [Size], start: Int, end: Int) -> Bool {
+  is_group_edge(entries, order, start)
+    and is_group_edge(entries, order, end)
+    and every at in start + 1..end { not is_group_edge(entries, order, at) }
+}

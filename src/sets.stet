@@ -178,6 +178,15 @@ fn find_among_required(entries: [Entry], groups: [Size]) -> List<Bool> {
   keys.map(key => required.has(key))
 }
 
+// Whether these are the sets of those entries.
+pub spec fn Sets.are_of(self, entries: [Entry]) -> Bool {
+  @set_of.size == entries.size and every i in 0..entries.size {
+    is_need_of(@need_at(i), entries[i], entries) and every j in 0..entries.size {
+      (@set_of[i] == @set_of[j]) == go_together(entries[i], entries[j], entries)
+    }
+  }
+}
+
 // Whether two entries have the same group just when they're of the same set.
 spec fn are_groups_of(groups: [Size], entries: [Entry]) -> Bool {
   groups.size == entries.size and every i in 0..entries.size {
