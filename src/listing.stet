@@ -22,6 +22,10 @@ pub spec fn count_in(section: Int, entries: [Entry], indexes: [Size]) -> Int {
   indexes.count(index => index < entries.size and section_of(entries[index]) == section)
 }
 
+pub spec fn full_size_of(entries: [Entry], indexes: [Size]) -> Int {
+  indexes.sum(index => if index < entries.size { record_size(entries[index].record) } else { 0 })
+}
+
 pub proof fn listing_is_packing(questions: [Question], entries: [Entry], indexes: [Size]) {
   spec is_kept = listed(entries, indexes)
 
@@ -116,4 +120,15 @@ pub proof fn listing_only_adds(
   require 0 <= count <= indexes.size
   claim listed_body(questions, entries, indexes[..count]).end()
     <= listed_body(questions, entries, indexes).end()
+}
+
+// Sharing names never makes the listed records take more room than they would in full.
+pub proof fn listing_shrinks(questions: [Question], entries: [Entry], indexes: [Size]) {
+  claim listed_body(questions, entries, indexes).end()
+    <= questions_body(questions).end() + full_size_of(entries, indexes)
+
+  if indexes.last() is some(index) {
+    earlier = indexes[..indexes.size - 1]
+    listing_shrinks(questions, entries, earlier)
+  }
 }

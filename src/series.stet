@@ -25,7 +25,7 @@ pub fn pack_messages(reply: Reply, limit: Int) -> Series fails PackError {
 
   header = Header { ..reply.header, is_response: true, is_truncated: false }
   flags = header.flags() else fail :bad_header
-  cutter = Cutter { contents, lineup, limit }
+  cutter = Cutter(contents, lineup, limit)
   if cutter.first_too_large() is some(index) { fail :entry_too_large(index) }
 
   var messages = List<List<u8>>(), start: Size = 0

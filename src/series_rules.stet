@@ -1,5 +1,6 @@
 // The terms that `pack_series`'s claims use. They share no code with what they judge.
 
+import ./message { Question }
 import ./plain_packer { is_packing_of, packed_size }
 import ./reply { Entry, Reply, Series }
 import ./rules { go_together, is_in_optional_set, is_opt, reads_back, section_of }
@@ -36,9 +37,9 @@ pub spec fn opts_and(entries: [Entry], indexes: [Size]) -> List<Bool> {
   range_list(0, entries.size).map(i => is_opt(entries[i]) or indexes.any(index => index == i))
 }
 
-// Whether these entries fit in a message with the header, the questions and any OPT record.
-pub spec fn fit_alone(reply: Reply, indexes: [Size], limit: Int) -> Bool {
-  packed_size(reply.questions, reply.entries, opts_and(reply.entries, indexes)) <= limit
+// The size of a message that has the header, the questions, any OPT record and these entries.
+pub spec fn size_alone(questions: [Question], entries: [Entry], indexes: [Size]) -> Int {
+  packed_size(questions, entries, opts_and(entries, indexes))
 }
 
 // Whether a group begins or ends at this position in the order.
@@ -53,4 +54,28 @@ pub spec fn is_group(entries: [Entry], order: [Size], start: Int, end: Int) -> B
   is_group_edge(entries, order, start)
     and is_group_edge(entries, order, end)
     and every at in start + 1..end { not is_group_edge(entries, order, at) }
+}
+
+// Whether a cut at this position parts no group that would fit in a message of its own.
+pub spec fn is_fair_cut(
+  questions: [Question],
+  entries: [Entry],
+  order: [Size],
+  at: Int,
+  limit: Int,
+) -> Bool {
+  every start in 0..at {
+    every end in at + 1..order.size + 1 {
+      if is_group(entries, order, start, end) {
+        size_alone(questions, entries, order[start..end]) > limit
+      }
+    }
+  }
+}
+
+// Whether this entry has to go out, and can't.
+pub spec fn is_too_large(questions: [Question], entries: [Entry], index: Size, limit: Int) -> Bool {
+  index < entries.size
+    and goes_once(entries[index], entries)
+    and size_alone(questions, entries, [index]) > limit
 }
