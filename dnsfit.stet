@@ -16,6 +16,7 @@ import ./src/rules {
   unshared_size,
 }
 import ./src/series
+import ./src/series_rules { Plan, follows_plan, has_too_large, is_first_too_large }
 import ./src/sharing_saves { sharing_saves }
 import ./src/wire_format {
   has_header, has_questions, has_records, is_well_formed, suits_older_clients,
@@ -172,6 +173,53 @@ pub proof fn decode_undoes_pack(reply: Reply, limit: Int) {
 // and the header, the questions and any OPT record. The required records go out by section, in the
 // order given. Optional sets only take the room that's left in the last message.
 export fn pack_series(reply: Reply, limit: Int) -> Series fails PackError {
+  spec entries = reply.entries
+
+  // There's at least one message. Each is within the limit and has the caller's header, but that
+  // it's a response and isn't truncated. None has a pointer in data that a client may not know.
+  claim if succeeds {
+    header = Header { ..reply.header, is_response: true, is_truncated: false }
+    not result.messages.is_empty() and every message in result.messages {
+      message.size <= limit and has_header(message, header) and suits_older_clients(message)
+    }
+  }
+
+  // Each message can be read alone, and has the questions, any OPT record and the next stretch of
+  // the required records. So a client gets each of those once, unchanged and in order. No group is
+  // split that would fit in a message of its own. The last also has the optional sets that aren't
+  // omitted.
+  claim if succeeds {
+    any plan: Plan { follows_plan(result, reply, limit, plan) }
+  }
+
+  // Only optional sets and spare copies are omitted, and they're listed once each, in rising order.
+  claim if succeeds {
+    every i in result.omitted { i < entries.size and is_in_optional_set(entries[i], entries) }
+  }
+
+  claim if succeeds {
+    every i in 1..result.omitted.size { result.omitted[i - 1] < result.omitted[i] }
+  }
+
+  // The series as a whole keeps a reply's rules for sets and their signatures.
+  claim if succeeds {
+    is_kept = all_but(result.omitted, entries)
+    has_no_partial_set(entries, is_kept)
+      and keeps_whole_sets(entries, is_kept)
+      and keeps_signatures_with_sets(entries, is_kept)
+  }
+
+  // It refuses a bad header, question or entry, and a required record that can't fit by itself.
+  // Otherwise there's a series whenever the questions and any OPT record fit.
+  claim if succeeds { is_good_reply(reply) and not has_too_large(reply, limit) }
+  claim if is_good_reply(reply)
+      and packed_size(reply.questions, entries, opt_only(entries)) <= limit <= 65535 {
+    if has_too_large(reply, limit) { fails :entry_too_large(_) } else { succeeds }
+  }
+
+  // The record that it names is the first to go out of those that can't fit.
+  claim if fails :entry_too_large(index) { is_first_too_large(reply, index, limit) }
+
   claim terminates
 
   series.pack_messages(reply, limit)

@@ -58,13 +58,13 @@ pub fn omitted_indexes(is_kept: [Bool]) -> List<Size> {
 }
 
 // Spare copies are shed first, so they never stay without the rest of their set.
-proof fn no_set_is_partial(entries: [Entry], is_kept: [Bool]) {
+pub proof fn no_set_is_partial(entries: [Entry], is_kept: [Bool]) {
   require keeps_whole_sets(entries, is_kept), sheds_in_order(entries, is_kept)
   claim has_no_partial_set(entries, is_kept)
 }
 
 // Nor do they stay without the signatures of that set, or without the set that they sign.
-proof fn no_signature_strays(entries: [Entry], is_kept: [Bool]) {
+pub proof fn no_signature_strays(entries: [Entry], is_kept: [Bool]) {
   require keeps_whole_sets(entries, is_kept), sheds_in_order(entries, is_kept)
   claim keeps_signatures_with_sets(entries, is_kept)
 }

@@ -1,18 +1,41 @@
 // Packs a reply as a series of messages, each within a size limit.
 
 import ./contents { Contents, Draft }
-import ./cutting { Cutter }
+import ./cutting { Cutter, Part }
 import ./lineup { Lineup }
+import ./listing { listed }
 import ./message { Header, header_size, max_message_size }
-import ./packing { omitted_indexes, pack_reply }
-import ./reply { PackError, Reply, Series }
+import ./packing { no_set_is_partial, no_signature_strays, omitted_indexes, pack_reply }
+import ./plain_data { is_good_reply }
+import ./plain_packer { is_packing_of }
+import ./reading_back { packing_reads_back }
+import ./reply { Entry, PackError, Reply, Series }
+import ./rules {
+  all_but, go_together, has_no_partial_set, is_in_optional_set, keeps_signatures_with_sets,
+  keeps_whole_sets, opt_only,
+}
+import ./series_rules { Plan, extras_and, follows_plan, has_too_large, holds, opts_and, size_alone }
 import ./sets { Sets }
 import ./shedding { add_extras }
-import ./writer { Limit }
+import ./wire_format { be16_at, has_header, suits_older_clients }
+import ./writer { Limit, Writer }
 
 must not panic
 
 pub fn pack_messages(reply: Reply, limit: Int) -> Series fails PackError {
+  claim if succeeds {
+    header = Header { ..reply.header, is_response: true, is_truncated: false }
+    not result.messages.is_empty() and every message in result.messages {
+      message.size <= limit and has_header(message, header) and suits_older_clients(message)
+    }
+  }
+
+  claim if succeeds {
+    any plan: Plan { follows_plan(result, reply, limit, plan) }
+  }
+
+  claim if succeeds { omits_whole_sets(reply.entries, result.omitted) }
+
   if limit < header_size { fail :limit_too_small }
   if limit > max_message_size { fail :limit_too_large }
   contents = Contents(reply)
@@ -21,6 +44,7 @@ pub fn pack_messages(reply: Reply, limit: Int) -> Series fails PackError {
 
   // `pack` nearly always refuses this. But over 16 KB, other records can shorten OPT records'
   // names.
+  prove listed(reply.entries, lineup.opts) == opt_only(reply.entries)
   if contents.write_listed(limit, lineup.opts) is none { _ = pack_reply(reply, limit) }
 
   header = Header { ..reply.header, is_response: true, is_truncated: false }
@@ -28,30 +52,178 @@ pub fn pack_messages(reply: Reply, limit: Int) -> Series fails PackError {
   cutter = Cutter(contents, lineup, limit)
   if cutter.first_too_large() is some(index) { fail :entry_too_large(index) }
 
-  var messages = List<List<u8>>(), start: Size = 0
-  while start < lineup.order.size {
-    part = cutter.next_part(start)
-    if part.end == lineup.order.size { break }
-    start = part.end
+  prove opts_and(reply.entries, []) == opt_only(reply.entries)
+  write_messages(reply, cutter, sets, flags) else fail :limit_too_small
+}
 
-    // The copy leaves the writer's spare room behind, which adds up over many small messages.
-    messages.push(copy part.writer.finish(header.id, flags)[..])
+// Returns none if there are no required records, and the questions and any OPT record don't fit.
+fn write_messages(reply: Reply, cutter: Cutter, sets: Sets, flags: u16) -> Series? {
+  spec entries = reply.entries
+  spec order = cutter.lineup.order
+
+  proved require cutter.contents.entries == entries and cutter.contents.asked == reply.questions
+  proved require sets.are_of(entries) and is_good_reply(reply)
+  proved require every index in order { not cutter.is_too_large(index) }
+
+  claim if size_alone(reply.questions, entries, []) <= cutter.limit { result is not none }
+  claim if result is some(series) {
+    not series.messages.is_empty() and every message in series.messages {
+      is_sendable(message, reply.header.id, flags, cutter.limit)
+    }
   }
 
-  var is_sent = List.filled(reply.entries.size, false)
-  for index in lineup.order[..start] { is_sent[index] = true }
-  last = last_message(contents, sets, limit, is_sent) else fail :limit_too_small
-  omitted = omitted_indexes(List.filled_by(is_sent.size, i => is_sent[i] or last.is_kept[i]))
-  messages.push(last.into_writer().finish(header.id, flags))
-  Series { messages, omitted }
+  claim if result is some(series) {
+    omits_whole_sets(entries, series.omitted)
+      and any plan: Plan { follows_plan(series, reply, cutter.limit, plan) }
+  }
+
+  var messages = List<List<u8>>(), start: Size = 0
+  spec var cuts: List<Size> = [0]
+  while start < cutter.lineup.order.size {
+    invariant cuts.size == messages.size + 1 and cuts[0] == 0 and cuts[messages.size] == start
+    invariant (start == 0 or start < order.size) and cutter.may_cut_at(start)
+    invariant every message in messages {
+      is_sendable(message, reply.header.id, flags, cutter.limit)
+    }
+
+    invariant every m, message in messages {
+      cuts[m] <= cuts[m + 1] <= order.size
+        and cutter.may_cut_at(cuts[m])
+        and holds(message, reply.questions, entries, opts_and(entries, order[cuts[m]..cuts[m + 1]]))
+    }
+
+    decreases order.size - start
+
+    Part { end, writer } = cutter.next_part(start)
+    if end == cutter.lineup.order.size { break }
+
+    message = finish(writer, reply.header.id, flags)
+    proof packing_reads_back(
+      message,
+      reply.questions,
+      entries,
+      opts_and(entries, order[start..end]),
+    )
+    messages.push(message)
+    spec cuts += [end]
+    start = end
+  }
+
+  // The last message is written again, with the optional sets that there's room for.
+  prove order.is_empty() or size_alone(reply.questions, entries, order[start..]) <= cutter.limit
+  is_sent = mark(cutter.lineup.order[..start], reply.entries.size)
+  prove needed_after(is_sent, entries) == opts_and(entries, order[start..])
+  last = try last_message(cutter.contents, sets, cutter.limit, is_sent)
+  omitted = list_omitted(reply.entries, is_sent, last.is_kept)
+  prove last.is_kept == extras_and(entries, order[start..], omitted)
+
+  message = finish(last.into_writer(), reply.header.id, flags)
+  proof packing_reads_back(
+    message,
+    reply.questions,
+    entries,
+    extras_and(entries, order[start..], omitted),
+  )
+  messages.push(message)
+
+  series = Series { messages, omitted }
+  prove follows_plan(series, reply, cutter.limit, Plan { order, cuts: cuts + [order.size] })
+  series
+}
+
+// The copy leaves the writer's spare room behind, which would add up over many small messages.
+fn finish(take writer: Writer, id: u16, flags: u16) -> List<u8> {
+  copy writer.finish(id, flags)[..]
+}
+
+// Says for each of so many entries whether its index is one of these.
+fn mark(indexes: [Size], count: Size) -> List<Bool> {
+  require every index in indexes { index < count }
+  claim result.size == count and every i in 0..count { result[i] == indexes.has(i) }
+
+  var is_marked = List.filled(count, false)
+  for done, index in indexes {
+    invariant every i in 0..count { is_marked[i] == indexes[..done].has(i) }
+
+    is_marked[index] = true
+  }
+
+  is_marked
 }
 
 // Writes the entries that haven't been sent, shedding optional sets as `pack` does. The sets are
 // those of the whole reply, since what's left of one may not show that it's required, or spare.
 // Returns none if the required records don't fit.
 fn last_message(contents: Contents, sets: Sets, limit: Limit, is_sent: [Bool]) -> Draft? {
+  spec entries = contents.entries
+
+  require is_sent.size == contents.entries.size
+  proved require sets.are_of(entries)
+  proved require every i, entry in entries {
+    not (is_sent[i] and is_in_optional_set(entry, entries))
+  }
+
+  claim if contents.fits(needed_after(is_sent, entries), limit) { result is not none }
+  claim if result is some(draft) {
+    draft.writer.bytes.size <= limit
+      and contents.is_source_of(draft)
+      and completes(entries, is_sent, draft.is_kept)
+  }
+
   if contents.write(limit, is_sent.map(sent => not sent)) is some(whole) { return whole }
 
   is_needed = List.filled_by(is_sent.size, i => not is_sent[i] and sets.need_at(i) is not :optional)
+  prove is_needed == needed_after(is_sent, entries)
   add_extras(contents, sets, limit, :optional, try contents.write(limit, is_needed))
+}
+
+fn list_omitted(entries: [Entry], is_sent: [Bool], is_in_last: [Bool]) -> List<Size> {
+  require is_sent.size == is_in_last.size == entries.size
+  proved require completes(entries, is_sent, is_in_last)
+  claim omits_whole_sets(entries, result)
+  claim every i in 0..entries.size { result.has(i) == not (is_sent[i] or is_in_last[i]) }
+
+  is_kept = List.filled_by(entries.size, i => is_sent[i] or is_in_last[i])
+  omitted = omitted_indexes(is_kept)
+  prove all_but(omitted, entries) == is_kept
+  proof no_set_is_partial(entries, is_kept)
+  proof no_signature_strays(entries, is_kept)
+  omitted
+}
+
+// The rest of this file is only for the proofs.
+
+spec fn is_sendable(message: [u8], id: u16, flags: u16, limit: Int) -> Bool {
+  message.size <= limit
+    and be16_at(message, 0) == id
+    and be16_at(message, 2) == flags
+    and suits_older_clients(message)
+}
+
+// Says for each entry whether it's an OPT record, or required and not yet sent.
+spec fn needed_after(is_sent: [Bool], entries: [Entry]) -> List<Bool> {
+  range_list(0, entries.size)
+    .map(i => is_sent.get(i) == false and not is_in_optional_set(entries[i], entries))
+}
+
+// Whether the last message has all that's needed and wasn't sent, and whole optional sets.
+spec fn completes(entries: [Entry], is_sent: [Bool], is_in_last: [Bool]) -> Bool {
+  is_sent.size == is_in_last.size == entries.size and every i, entry in entries {
+    if is_in_optional_set(entry, entries) {
+      not is_sent[i] and every j, other in entries {
+        if go_together(entry, other, entries) { is_in_last[i] == is_in_last[j] }
+      }
+    } else {
+      is_in_last[i] != is_sent[i]
+    }
+  }
+}
+
+spec fn omits_whole_sets(entries: [Entry], omitted: [Size]) -> Bool {
+  is_kept = all_but(omitted, entries)
+  omitted.all(i => i < entries.size and is_in_optional_set(entries[i], entries))
+    and has_no_partial_set(entries, is_kept)
+    and keeps_whole_sets(entries, is_kept)
+    and keeps_signatures_with_sets(entries, is_kept)
+    and every i in 1..omitted.size { omitted[i - 1] < omitted[i] }
 }

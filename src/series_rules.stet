@@ -79,3 +79,56 @@ pub spec fn is_too_large(questions: [Question], entries: [Entry], index: Size, l
     and goes_once(entries[index], entries)
     and size_alone(questions, entries, [index]) > limit
 }
+
+pub spec fn has_too_large(reply: Reply, limit: Int) -> Bool {
+  any index: Size { is_too_large(reply.questions, reply.entries, index, limit) }
+}
+
+pub spec fn is_first_too_large(reply: Reply, index: Size, limit: Int) -> Bool {
+  is_too_large(reply.questions, reply.entries, index, limit) and every other: Size {
+    not (is_too_large(reply.questions, reply.entries, other, limit)
+      and goes_before(reply.entries, other, index))
+  }
+}
+
+// Whether the message is what a plain packer makes of the questions and these entries, and a client
+// that has no other message finds just those in it.
+pub spec fn holds(message: [u8], questions: [Question], entries: [Entry], is_kept: [Bool]) -> Bool {
+  is_packing_of(message, questions, entries, is_kept)
+    and reads_back(message, questions, entries, is_kept)
+}
+
+// Says for each entry whether it's one of these, an OPT record, or optional and not omitted.
+pub spec fn extras_and(entries: [Entry], indexes: [Size], omitted: [Size]) -> List<Bool> {
+  range_list(0, entries.size).map(i => {
+    is_opt(entries[i])
+      or indexes.any(index => index == i)
+      or (is_in_optional_set(entries[i], entries) and not omitted.any(index => index == i))
+  })
+}
+
+// The entries that go out once, and the position among those at which each message begins. The last
+// cut is where the last message ends.
+pub spec data Plan { order: List<Size>, cuts: List<Size> }
+
+pub spec fn follows_plan(series: Series, reply: Reply, limit: Int, plan: Plan) -> Bool {
+  (order, cuts, count) = (plan.order, plan.cuts, series.messages.size)
+  is_lineup(reply.entries, order)
+    and cuts.size == count + 1
+    and cuts[0] == 0
+    and cuts[count] == order.size
+    and every m, message in series.messages {
+      cuts[m] <= cuts[m + 1] <= order.size
+        and is_fair_cut(reply.questions, reply.entries, order, cuts[m], limit)
+        and holds(
+          message,
+          reply.questions,
+          reply.entries,
+          if m == count - 1 {
+            extras_and(reply.entries, order[cuts[m]..cuts[m + 1]], series.omitted)
+          } else {
+            opts_and(reply.entries, order[cuts[m]..cuts[m + 1]])
+          },
+        )
+    }
+}
