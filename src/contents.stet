@@ -85,7 +85,6 @@ pub fn Contents.write_listed(self, limit: Limit, indexes: [Size]) -> Writer? {
   }
 
   proof listing_is_packing(@asked, @entries, indexes)
-  proof listing_only_adds(@asked, @entries, indexes, 0)
   var writer = Writer(limit)
   if not @write_questions(edit writer) { return none }
 

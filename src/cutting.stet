@@ -56,7 +56,6 @@ fn Cutter.fits_alone(self, position: Size, room: Int) -> Bool {
   claim result == not @is_too_large(@lineup.order[position])
 
   index = @lineup.order[position]
-  prove @lineup.order[position..position + 1] == [index]
   proof full_size_bounds(self, index)
 
   // Writing a record takes as long as the questions and OPT records do, and few need it.
@@ -109,7 +108,6 @@ fn Cutter.split_group(self, start: Size) -> Part {
   proved require not @is_too_large(@lineup.order[start])
   claim start < result.end <= @lineup.group_ends[start] and @has_from(start, result)
 
-  prove @lineup.order[start..start + 1] == [@lineup.order[start]]
   var best = @write(start, start + 1) else panic("each record fits by itself")
   var too_far = min(@lineup.group_ends[start], start + @limit / min_record_size) + 1
 
@@ -217,10 +215,7 @@ proof fn full_size_bounds(cutter: Cutter, index: Size) {
   opts = cutter.lineup.opts
   at = opts.find_where(opt => goes_before(entries, index, opt)) else opts.size
   merged = opts[..at] + [index] + opts[at..]
-  prove are_in_order(entries, merged)
   prove listed(entries, merged) == opts_and(entries, [index])
-  prove full_size_of(entries, merged)
-    == full_size_of(entries, opts) + record_size(entries[index].record)
   listing_is_packing(cutter.contents.asked, entries, merged)
   listing_shrinks(cutter.contents.asked, entries, merged)
 }

@@ -82,10 +82,6 @@ fn in_sections(entries: [Entry], sets: Sets, need: Need) -> List<Size> {
 
   var indexes = List<Size>()
   for done, section in Section.all {
-    invariant are_in_order(entries, indexes) and every i, entry in entries {
-      indexes.has(i) == (sets.need_at(i) == need and section_of(entry) < done)
-    }
-
     for index, entry in entries {
       invariant are_in_order(entries, indexes) and every i, other in entries {
         is_passed = section_of(other) < done or (section_of(other) == done and i < index)

@@ -44,6 +44,7 @@ pub proof fn listing_is_packing(questions: [Question], entries: [Entry], indexes
     listing_is_packing(questions, entries, earlier)
     one_more_at_the_end(questions, entries, listed(entries, earlier), is_kept, index)
   } else {
+    // With nothing listed, each section is empty.
     none_kept(entries, is_kept, 0)
     none_kept(entries, is_kept, 1)
     none_kept(entries, is_kept, 2)

@@ -52,7 +52,6 @@ pub fn pack_messages(reply: Reply, limit: Int) -> Series fails PackError {
   cutter = Cutter(contents, lineup, limit)
   if cutter.first_too_large() is some(index) { fail :entry_too_large(index) }
 
-  prove opts_and(reply.entries, []) == opt_only(reply.entries)
   write_messages(reply, cutter, sets, flags) else fail :limit_too_small
 }
 
@@ -142,11 +141,7 @@ fn mark(indexes: [Size], count: Size) -> List<Bool> {
   claim result.size == count and every i in 0..count { result[i] == indexes.has(i) }
 
   var is_marked = List.filled(count, false)
-  for done, index in indexes {
-    invariant every i in 0..count { is_marked[i] == indexes[..done].has(i) }
-
-    is_marked[index] = true
-  }
+  for index in indexes { is_marked[index] = true }
 
   is_marked
 }
@@ -173,7 +168,6 @@ fn last_message(contents: Contents, sets: Sets, limit: Limit, is_sent: [Bool]) -
   if contents.write(limit, is_sent.map(sent => not sent)) is some(whole) { return whole }
 
   is_needed = List.filled_by(is_sent.size, i => not is_sent[i] and sets.need_at(i) is not :optional)
-  prove is_needed == needed_after(is_sent, entries)
   add_extras(contents, sets, limit, :optional, try contents.write(limit, is_needed))
 }
 
