@@ -92,6 +92,9 @@ Packing a series:
   with `entry_too_large` if a required record can't fit with just the header, the questions and any
   OPT record, and gives the first such entry to go out. A call that fails returns no messages.
 - That's so even if the record would fit behind another, which brings its names within reach.
+- Over 16 KB, one more record can make a message smaller, if it brings the names of several OPT
+  records within reach. A part of a split group then ends where the next record wouldn't fit, even
+  if a still longer part would. With at most one OPT record that isn't named the root, that can't be.
 - Time and memory grow in step with the reply's size, even when one set is huge.
 
 The server in hosts/c:

@@ -20,6 +20,17 @@ compile -o dist/server_tests hosts/c/server_tests.c
 port=${PORT:-5300}
 dist/server "$port" 3 | { read -r _; dist/server_tests "$port"; cat; }
 
+# Each example in README.md has to print what the line after it says.
+number=0
+sed -n 's/^It prints `\([^`]*\)`.*/\1/p' README.md | while read -r expected; do
+  number=$((number + 1))
+  awk -v wanted="$number" '/^```/ { is_c = $0 == "```c"; seen += is_c; next } is_c && seen == wanted' \
+    README.md > dist/example.c
+  cc -O2 -Wall -Werror -iquote dist/c dist/example.c dist/c/libdnsfit.a -pthread -o dist/example
+  test "$(dist/example)" = "$expected"
+  echo "Example $number prints $expected"
+done
+
 compile -o dist/load hosts/c/load.c
 dist/load
 
