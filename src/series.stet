@@ -7,7 +7,6 @@ import ./listing { listed }
 import ./message { Header, header_size, max_message_size }
 import ./packing { no_set_is_partial, no_signature_strays, omitted_indexes, pack_reply }
 import ./plain_data { is_good_reply }
-import ./plain_packer { is_packing_of }
 import ./reading_back { packing_reads_back }
 import ./reply { Entry, PackError, Reply, Series }
 import ./rules {
@@ -42,8 +41,8 @@ pub fn pack_messages(reply: Reply, limit: Int) -> Series fails PackError {
   sets = Sets(reply.entries)
   lineup = Lineup(reply.entries, sets)
 
-  // `pack` nearly always refuses this. But over 16 KB, other records can shorten OPT records'
-  // names.
+  // If the OPT records don't fit alone, `pack` decides whether to refuse. It nearly always does,
+  // but over 16 KB another record can make room, by bringing their names within a pointer's reach.
   prove listed(reply.entries, lineup.opts) == opt_only(reply.entries)
   if contents.write_listed(limit, lineup.opts) is none { _ = pack_reply(reply, limit) }
 
