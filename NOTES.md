@@ -1,7 +1,11 @@
 # Notes
 
 ## Open questions
-None.
+- What should `pack_padded` do when the padding would pass the limit? The ticket doesn't say, and
+  rule 1 forbids it. With blocks of 468 and a limit of 1,232, that's any reply over 932 bytes. For
+  now such a reply comes back as `pack` gives it, unpadded, so **its size isn't hidden**. Padding up
+  to the limit would hide it, but break rule 14. Shedding more would break rule 15, and failing
+  would leave the client without a reply that fits.
 
 ## Rules that must always hold
 For a series, the reply in these rules is all of its messages together, and the limit is for each.
@@ -13,6 +17,7 @@ For a series, the reply in these rules is all of its messages together, and the 
 4. Optional records are shed first: no optional set or spare copy takes the room that a required
    record needs. A reply is only truncated if its required sets and any OPT record don't fit.
 5. A client reads back every record that I passed, unchanged, except those listed as omitted.
+   The only change is the padding option that `pack_padded` adds to an OPT record.
 6. Pointers that loop or point forward are refused.
 7. No datagram can crash my server or hang it.
 8. No pointer is written in the data of a type that a client may not know.
@@ -27,6 +32,8 @@ For a series, the reply in these rules is all of its messages together, and the 
     unchanged, in its section and in order.
 12. No message of a series exceeds the limit, and each can be read without the others.
 13. A group is never split between messages if it would fit in one of its own.
+14. A padded reply's size is a multiple of the block size.
+15. But for the padding option, a client reads from `pack_padded` just what it would from `pack`.
 
 ## Other rules
 Decoding:
@@ -71,7 +78,18 @@ Packing:
 - One bad question or entry fails the call, even if it would have been omitted.
 - The limit may be below 512, and can't be over 65,535. To add a TSIG record, take its size off the
   limit, and append it afterward.
-- OPT records aren't counted, and their name and section aren't checked.
+- OPT records aren't counted, and their name isn't checked. Only `pack_padded` checks their place.
+
+Padding:
+- `pack_padded` keeps the same records as `pack`, with the same omitted list and truncation flag.
+- If any entry is an OPT record, the last entry for the additional section has to be one, even if
+  that entry would be omitted. Entries for other sections may follow it. Only that one is padded.
+- The option (RFC 7830) has the fewest zeros, possibly none, that make the size a multiple of the
+  block size. It follows the caller's own OPT data, which isn't looked into, even for padding.
+- A reply gets no option if it has no OPT record, or if its padded size would be over the limit.
+- The block size is from 1 to 65,535, even with no OPT record. It may be over the limit.
+- Whatever `pack` refuses comes first, then `bad_block_size`, and then `misplaced_opt`.
+- The padding doesn't allow for a TSIG record that's appended afterward.
 
 Packing a series:
 - There's at least one message, and no cap on messages or entries. Each has the header, the
