@@ -6,6 +6,7 @@ import ./src/message { Header, Message }
 import ./src/name { Name }
 import ./src/name_text
 import ./src/packing
+import ./src/padding
 import ./src/plain_data { is_good_reply }
 import ./src/plain_packer { is_packing_of, packed_size }
 import ./src/pointers { has_no_bad_pointer, well_formed_has_no_bad_pointer }
@@ -167,6 +168,15 @@ pub proof fn decode_undoes_pack(reply: Reply, limit: Int) {
       and message.authority == kept_records(reply.entries, is_kept, 1)
       and message.additional == kept_records(reply.entries, is_kept, 2)
   }
+}
+
+// Packs a reply as `pack` does, and pads its OPT record so that the message's size is a multiple of
+// `block_size`. That record has to be the last entry for the additional section. A reply is left
+// unpadded if it has no OPT record, or if the padding would take it over the limit.
+export fn pack_padded(reply: Reply, limit: Int, block_size: Int) -> Packed fails PackError {
+  var packed = pack(reply, limit)
+  padding.pad(edit packed.bytes, reply.entries, limit, block_size)
+  packed
 }
 
 // Packs a reply as a series of messages, as for a zone transfer. Each has at most `limit` bytes,

@@ -1,4 +1,4 @@
-// What a caller gives to `pack` or `pack_series`, and what it gets back.
+// What a caller gives to `pack`, `pack_padded` or `pack_series`, and what it gets back.
 
 import ./message { Header, Question, Record }
 
@@ -58,3 +58,8 @@ pub type PackError =
   // The entry at this index is required, and doesn't fit in a message with just the header, the
   // questions and any OPT record. Only `pack_series` fails with this.
   | entry_too_large(Size)
+  // The block size isn't from 1 to 65,535. Only `pack_padded` fails with this.
+  | bad_block_size
+  // There's an OPT record, but the last entry for the additional section isn't one. Only
+  // `pack_padded` fails with this.
+  | misplaced_opt

@@ -6,7 +6,7 @@ import ./rules { go_together, is_among_required, is_in_optional_set, is_opt, is_
 must not panic
 
 // The type of EDNS's record, which even a truncated reply has to hold (RFC 6891, 7).
-const opt_type = 41
+pub const opt_type = 41
 
 // The type of DNSSEC's signatures, whose data begins with the type that they cover (RFC 4034, 3.1).
 const rrsig_type = 46

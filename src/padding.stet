@@ -1,0 +1,44 @@
+// Pads a packed reply to a multiple of a block size (RFC 7830).
+
+import ./message { max_message_size }
+import ./reply { Entry, PackError }
+import ./sets { opt_type }
+import ./writer { Limit }
+
+must not panic
+
+const padding_code = 12
+
+// An option begins with its code and its count.
+const option_head_size = 4
+
+// Pads the message that `pack` made of these entries, if it has an OPT record and there's room.
+pub fn pad(edit message: List<u8>, entries: [Entry], limit: Limit, block_size: Int)
+    fails PackError {
+  if not 1 <= block_size <= max_message_size { fail :bad_block_size }
+  index = opt_to_pad(entries) else return
+
+  // The limit outranks the padding, and no record is shed to make room for it.
+  padded_size = (message.size + option_head_size).round_up(block_size)
+  if padded_size > limit { return }
+
+  count = padded_size - message.size - option_head_size
+  add_option(edit message, entries[index].record.data.size, count)
+}
+
+// Returns the index of the entry to pad, or none if no entry is an OPT record.
+fn opt_to_pad(entries: [Entry]) -> Size? fails PackError {
+  last = entries.find_last_where(entry => entry.role.section is :additional)
+  if last is some(index) and entries[index].record.type_code == opt_type { return index }
+  if entries.any(entry => entry.record.type_code == opt_type) { fail :misplaced_opt }
+  none
+}
+
+// The OPT record is never shed, and its data is written as it was given, so that data ends the
+// message. Adding to it moves no name that a pointer leads to.
+fn add_option(edit message: List<u8>, data_size: Size, count: Size) {
+  message.store_be16(message.size - data_size - 2, u16(data_size + option_head_size + count))
+  message.put_be16(padding_code)
+  message.put_be16(u16(count))
+  message.grow_by(count, 0)
+}

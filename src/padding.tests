@@ -1,0 +1,144 @@
+import ../dnsfit { decode, pack, pack_padded }
+import ./message { Header, Record }
+import ./reply { Packed, Reply, Role }
+import ./samples { address, edns, hex, question, record, wire }
+
+fn mx() -> List<Entry> {
+  [Entry { role: :answer, record: record("example", 15, hex("000a") + wire("mail.example")) }]
+}
+
+fn addresses(count: Size, role: Role = :optional_additional) -> List<Entry> {
+  List.filled_by(count, i => Entry { role, record: address("mail.example", u8(i)) })
+}
+
+fn opt(role: Role = :required_additional, data: [u8] = []) -> List<Entry> {
+  [Entry { role, record: Record { ..edns(), data } }]
+}
+
+// The header and the question take 25 bytes, MX takes 21, an address 16, and OPT 11.
+fn plain(entries: [Entry], limit: Int = 1232) -> Packed {
+  pack(Reply { header: Header { id: 7 }, questions: [question("example", 15)], entries }, limit)
+}
+
+fn padded(entries: [Entry], limit: Int = 1232, block_size: Int = 468) -> Packed {
+  reply = Reply { header: Header { id: 7 }, questions: [question("example", 15)], entries }
+  pack_padded(reply, limit, block_size)
+}
+
+fn opt_data(packed: Packed) -> List<u8> {
+  additional = decode(packed.bytes).additional
+  additional[additional.size - 1].data
+}
+
+// This is for an OPT record that has no data of its own.
+fn size_and_count(packed: Packed) -> (Int, Int) {
+  data = opt_data(packed)
+  count = data.load_be16(2)
+  expect data == concat([hex("000c"), count.be_bytes(), List.filled(count, u8(0))])
+  (packed.bytes.size, count)
+}
+
+test "the option goes at the end of the OPT record, and fills the block" {
+  expect plain(mx() + opt()).bytes.size == 57
+
+  start = hex("""
+    0007 8000 0001 0001 0000 0001
+    076578616d706c65 00 000f 0001
+    c00c 000f 0001 0000012c 0009 000a 046d61696c c00c
+    00 0029 04d0 00000000 019b 000c 0197
+    """)
+
+  expect padded(mx() + opt())
+    == Packed { bytes: start + List.filled(407, u8(0)), omitted: [], is_truncated: false }
+}
+
+test "a reply that outgrows a block fills the next" {
+  expect size_and_count(padded(mx() + addresses(25) + opt())) == (468, 7)
+  expect size_and_count(padded(mx() + addresses(26) + opt())) == (936, 459)
+}
+
+test "the count is the smallest that allows for the option's own four bytes" {
+  expect size_and_count(padded(mx() + opt(), block_size: each(61, 1))) == (61, 0)
+  expect size_and_count(padded(mx() + opt(), block_size: 60)) == (120, 59)
+  expect size_and_count(padded(mx() + opt(), block_size: 57)) == (114, 53)
+  expect size_and_count(padded(mx() + opt(), limit: 65_535, block_size: 65_535)) == (65_535, 65_474)
+}
+
+test "the caller's data stays ahead of the option, even if it's padding or is malformed" {
+  cookie = "000a 0008 0102030405060708"
+  data = hex(each(cookie, "000c 0008 0000000000000000", "000a ffff c00cc00cc00cc00c"))
+  packed = padded(mx() + opt(data: data), block_size: 128)
+  expect packed.bytes.size == 128
+  expect opt_data(packed) == data + hex("000c 0037") + List.filled(55, u8(0))
+}
+
+test "a reply is padded after it's shed or truncated" {
+  role: Role = each(:optional_additional, :required_additional)
+  packed = padded(mx() + addresses(40, role) + opt(), limit: 512, block_size: 128)
+  expect size_and_count(packed) == (128, 67)
+  expect packed.omitted == List.filled_by(40, i => Size(1 + i))
+  expect packed.is_truncated == role.is_required
+  expect decode(packed.bytes).header.is_truncated == role.is_required
+}
+
+test "a reply that has no OPT record isn't padded" {
+  expect padded(mx()) == plain(mx())
+  expect padded(mx()).bytes.size == 46
+  expect padded(mx() + addresses(1)) == plain(mx() + addresses(1))
+  expect padded([]) == plain([])
+}
+
+test "a reply isn't padded if that would take it over its limit" {
+  entries = mx() + opt()
+  expect size_and_count(padded(entries, limit: 468)) == (468, 407)
+  expect padded(entries, limit: each(467, 61, 57)) == plain(entries)
+  expect size_and_count(padded(entries, limit: 61, block_size: 1)) == (61, 0)
+  expect padded(entries, limit: 60, block_size: 1) == plain(entries)
+}
+
+test "no optional set is shed to make room for padding" {
+  entries = mx() + addresses(55) + opt()
+  expect padded(entries) == plain(entries)
+  expect padded(entries).bytes.size == 937
+}
+
+test "padding never makes a message of more than 65,535 bytes" {
+  fitting = mx() + opt(data: List.filled(65_474, u8(1)))
+  expect opt_data(padded(fitting, 65_535, 65_535)) == fitting[1].record.data + hex("000c 0000")
+
+  larger = mx() + opt(data: List.filled(each(65_475, 65_478), u8(1)))
+  expect padded(larger, 65_535, each(1, 468, 65_535)) == plain(larger, 65_535)
+}
+
+test "the OPT record may be optional, and come before the entries of other sections" {
+  expect padded(opt(:optional_additional) + mx()) == padded(mx() + opt())
+}
+
+test "of several OPT records, just the last of the additional section is padded" {
+  entries = opt(data: [1]) + opt(data: [2, 2]) + opt(:answer, [3, 3, 3])
+  message = decode(padded(entries, block_size: 69).bytes)
+  expect (message.answers + message.additional).map(item => item.data)
+    == [hex("030303"), hex("01"), hex("0202 000c 0001 00")]
+}
+
+test "an OPT record has to end the additional section, even if the rest would be omitted" {
+  expect padded(mx() + opt() + addresses(1)) fails :misplaced_opt
+  expect padded(mx() + opt() + addresses(40), limit: 512) fails :misplaced_opt
+  expect padded(mx() + opt(each(:answer, :required_authority))) fails :misplaced_opt
+
+  // It's refused even if there's no room to pad it.
+  expect padded(mx() + opt() + addresses(1), limit: 100) fails :misplaced_opt
+}
+
+test "a bad block size is refused after pack's refusals, and before the OPT record's place" {
+  expect padded(mx(), block_size: each(0, -1, 65_536)) fails :bad_block_size
+  expect padded(mx() + opt() + addresses(1), block_size: 0) fails :bad_block_size
+  expect padded(mx() + opt(), limit: 35, block_size: 0) fails :limit_too_small
+  expect padded(mx() + opt(), limit: 65_536, block_size: 0) fails :limit_too_large
+
+  bad = Entry { role: :optional_additional, record: record("example", 2, []) }
+  expect padded(opt() + [bad], block_size: 0) fails :bad_entry(1)
+
+  reply = Reply { header: Header { id: 7, opcode: 16 }, questions: [], entries: [] }
+  expect pack_padded(reply, 512, 0) fails :bad_header
+}
