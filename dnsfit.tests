@@ -1,5 +1,5 @@
-// Tries `pack` and `pack_series` on generated replies, against the rules in NOTES.md and plain
-// models.
+// Tries `pack`, `pack_padded` and `pack_series` on generated replies, against the rules in NOTES.md
+// and plain models.
 
 import random
 import ./src/message { Record }
@@ -501,6 +501,59 @@ test "a series whose messages cross a pointer's reach matches the model" (seed: 
   }
 
   expect_model_series(samples)
+}
+
+// Pads a reply the slow way: it counts the zeros one by one, and packs the kept entries again with
+// the option in the OPT record's data. Returns none if that record is misplaced.
+fn model_padded(samples: [Sample], limit: Int, block_size: Int) -> Packed? {
+  plain = pack_samples(samples, limit)
+  indexes = List.filled_by(samples.size, i => i)
+  opts = indexes.filter(i => samples[i].entry.record.type_code == 41)
+  if opts.is_empty() { return plain }
+
+  last = try indexes.filter(i => samples[i].entry.role.section is :additional).max()
+  if not opts.has(last) { return none }
+
+  var zeros = List<u8>()
+  while (plain.bytes.size + 4 + zeros.size) % block_size != 0 { zeros.push(0) }
+  if plain.bytes.size + 4 + zeros.size > limit { return plain }
+
+  var padded = copy samples
+  padded[last].entry.record.data += concat([hex("000c"), u16(zeros.size).be_bytes(), zeros])
+  kept = indexes.filter(i => not plain.omitted.has(i)).map(i => padded[i])
+
+  // Nothing is omitted the second time, so only the first header has the truncation flag.
+  Packed { ..plain, bytes: plain.bytes[..12] + pack_samples(kept, limit).bytes[12..] }
+}
+
+test "under any limit, a padded reply matches the model" (seed: Int) {
+  var rng = random.new(seed)
+  var samples = draw_samples(rng.below(1 << 30), max_count: 12, max_text: each(40, 30_000))
+  for _ in 0..rng.below(3) {
+    insert_anywhere(edit samples, edit rng, names[rng.below(names.size)], 41, rng.below(300))
+  }
+
+  // An OPT record would seldom end the additional section by chance.
+  if rng.below(2) == 0 {
+    samples.sort_by(sample => sample.entry.record.type_code == 41)
+  }
+
+  entries = samples.map(sample => sample.entry)
+  reply = Reply { header: Header { id: 7 }, questions: [question(asked, 1)], entries }
+  var limit = 65_535
+  while limit >= model_size(samples, model_choice(samples, 0)) {
+    for block_size in [1, 1 + rng.below(16), 468, limit, 1 + rng.below(65_535)] {
+      if model_padded(samples, limit, block_size) is some(expected) {
+        expect pack_padded(reply, limit, block_size) == expected
+      } else {
+        expect pack_padded(reply, limit, block_size) fails :misplaced_opt
+      }
+    }
+
+    limit = pack(reply, limit).bytes.size - 1
+  }
+
+  expect pack_padded(reply, limit, 468) fails :limit_too_small
 }
 
 test "a damaged reply is refused, or decodes to records that can be packed" (seed: Int) {
