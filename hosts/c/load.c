@@ -79,6 +79,19 @@ static void time_pack(const char *what, dnsfit_Reply reply, int limit, int round
   dnsfit_drop_Packed(&result.ok);
 }
 
+// Makes the reply's last entry an OPT record, and pads the reply to one block.
+static void time_padded(const char *what, dnsfit_Reply reply, size_t block_size, int rounds) {
+  entries[reply.entries.size - 1] = (dnsfit_Entry){
+      dnsfit_Role_required_additional, {.name = {(uint8_t *)"", 1, 0}, .type_code = 41}};
+  double start = now();
+  for (int i = 0; i < rounds; i++) {
+    dnsfit_PackedOrPackError result = dnsfit_pack_padded(&reply, 65535, block_size);
+    EXPECT(result.kind == dnsfit_PackedOrPackError_ok && result.ok.bytes.size == block_size);
+    dnsfit_drop_Packed(&result.ok);
+  }
+  report(what, start, rounds);
+}
+
 int main(void) {
   time_decode("decode a query with EDNS",
               BYTES("\0\7\1\0\0\1\0\0\0\0\0\1" "\3www\7example\0\0\1\0\1" "\0\0\51\4\320\0\0\0\0\0\0"),
@@ -102,4 +115,8 @@ int main(void) {
     entries[i].role = i < 1400 ? dnsfit_Role_required_additional : dnsfit_Role_optional_authority;
   }
   time_pack("pack optional sets ahead of 1,400 required ones", reply, 65535, 3, 2848);
+
+  time_padded("pad 8 records to 468 bytes", addresses(8, 2, 2), 468, ROUNDS);
+  time_padded("pad 8 records to 64 KB", addresses(8, 2, 2), 65535, 1000);
+  time_padded("shed 65,534 sets, and pad the rest to 64 KB", addresses(MANY, 1, 0), 65535, 3);
 }

@@ -64,6 +64,34 @@ static void test_a_series_names_a_record_that_is_too_large(void) {
   EXPECT(result.failed.kind == dnsfit_PackError_entry_too_large && result.failed.entry_too_large == 1);
 }
 
+static void test_a_reply_is_padded(void) {
+  dnsfit_Entry entries[] = {
+      {dnsfit_Role_required_additional,
+       {.name = {(uint8_t *)"", 1, 0}, .type_code = 41, .data = {(uint8_t *)"own", 3, 0}}},
+      {dnsfit_Role_optional_additional, {.name = {(uint8_t *)"", 1, 0}, .type_code = 1}},
+  };
+  dnsfit_Reply reply = {.header = {.id = 7}, .entries = {entries, 1}};
+
+  dnsfit_PackedOrPackError result = dnsfit_pack_padded(&reply, 512, 16);
+  EXPECT(result.kind == dnsfit_PackedOrPackError_ok && result.ok.omitted.size == 0);
+  EXPECT(is_equal(result.ok.bytes, BYTES(
+      "\0\7\200\0\0\0\0\0\0\0\0\1" "\0\0\51\0\0\0\0\0\0" "\0\11" "own" "\0\14\0\2\0\0")));
+  dnsfit_drop_Packed(&result.ok);
+
+  // The last of these would be 16 if it were cut to 16 or 32 bits.
+  int64_t bad_sizes[] = {0, -1, 65536, INT64_MIN, INT64_MAX, 0x100000010};
+  for (size_t i = 0; i < sizeof bad_sizes / sizeof *bad_sizes; i++) {
+    result = dnsfit_pack_padded(&reply, 512, bad_sizes[i]);
+    EXPECT(result.kind == dnsfit_PackedOrPackError_failed);
+    EXPECT(result.failed.kind == dnsfit_PackError_bad_block_size);
+  }
+
+  reply.entries.size = 2;
+  result = dnsfit_pack_padded(&reply, 512, 16);
+  EXPECT(result.kind == dnsfit_PackedOrPackError_failed);
+  EXPECT(result.failed.kind == dnsfit_PackError_misplaced_opt);
+}
+
 #define QUERY(question) BYTES("\0\7\1\0\0\1\0\0\0\0\0\0" question "\0\1")
 #define SIZED_QUERY(question, size, version) \
   BYTES("\0\7\1\0\0\1\0\0\0\0\0\1" question "\0\1" "\0\0\51" size "\0" version "\0\0\0\0")
@@ -238,6 +266,7 @@ int main(void) {
   test_names_are_converted();
   test_a_bad_entry_is_a_failure_and_not_a_crash();
   test_a_series_names_a_record_that_is_too_large();
+  test_a_reply_is_padded();
 
   load_zone();
   test_the_zone_sheds_and_truncates();
