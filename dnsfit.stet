@@ -7,6 +7,8 @@ import ./src/name { Name }
 import ./src/name_text
 import ./src/packing
 import ./src/padding
+import ./src/padding_reads_back { final_opt, message_holds_opt, padding_reads_back }
+import ./src/padding_rules { has_misplaced_opt, has_opt, has_room_to_pad, with_padding }
 import ./src/plain_data { is_good_reply }
 import ./src/plain_packer { is_packing_of, packed_size }
 import ./src/pointers { has_no_bad_pointer, well_formed_has_no_bad_pointer }
@@ -174,8 +176,64 @@ pub proof fn decode_undoes_pack(reply: Reply, limit: Int) {
 // `block_size`. That record has to be the last entry for the additional section. A reply is left
 // unpadded if it has no OPT record, or if the padding would take it over the limit.
 export fn pack_padded(reply: Reply, limit: Int, block_size: Int) -> Packed fails PackError {
+  spec entries = reply.entries
+
+  // A reply never exceeds its limit.
+  claim if succeeds { result.bytes.size <= limit }
+
+  // It omits just what `pack` does, and has the same header.
+  claim if succeeds {
+    pack(reply, limit) returns plain
+      and result.omitted == plain.omitted
+      and result.is_truncated == plain.is_truncated
+      and result.bytes[..12] == plain.bytes[..12]
+  }
+
+  // If there's an OPT record and room, its size is the first multiple of the block size that can
+  // hold an option. Otherwise it's just what `pack` gives.
+  claim if succeeds and pack(reply, limit) returns plain {
+    if has_opt(entries) and has_room_to_pad(plain.bytes.size, limit, block_size) {
+      result.bytes.size % block_size == 0
+        and 0 <= result.bytes.size - plain.bytes.size - 4 < block_size
+    } else {
+      result == plain
+    }
+  }
+
+  // A client finds just what it would in `pack`'s message, but for the padding option. No pointer
+  // is written in the data of a type that it may not know.
+  claim if succeeds and pack(reply, limit) returns plain and result != plain {
+    padded = with_padding(entries, result.bytes.size - plain.bytes.size - 4)
+    reads_back(result.bytes, reply.questions, padded, all_but(plain.omitted, entries))
+      and suits_older_clients(result.bytes)
+  }
+
+  // It refuses what `pack` does, then a bad block size, then a misplaced OPT record, and no more.
+  claim if pack(reply, limit) fails reason { fails own and own == reason }
+  claim if pack(reply, limit) returns _ {
+    if not 1 <= block_size <= 65535 {
+      fails :bad_block_size
+    } else if has_misplaced_opt(entries) {
+      fails :misplaced_opt
+    } else {
+      succeeds
+    }
+  }
+
+  claim terminates
+
   var packed = pack(reply, limit)
+  spec before = packed.bytes
+  spec is_kept = all_but(packed.omitted, entries)
+  proof if final_opt(entries) is some(index) {
+    message_holds_opt(before, reply.questions, entries, is_kept, index)
+  }
+
   padding.pad(edit packed.bytes, reply.entries, limit, block_size)
+  proof if final_opt(entries) is some(index) and packed.bytes != before {
+    padding_reads_back(before, packed.bytes, reply.questions, entries, is_kept, index)
+  }
+
   packed
 }
 
