@@ -39,3 +39,41 @@ Each is as README.md or NOTES.md says, but could hurt a user. The question is ex
    reply loses them likewise. The owner has accepted that this choice needn't be exact.
 5. **A looping pointer in IPSECKEY, A6 or class CH A data is decoded without complaint,** and passed
    on as bytes. A caller that reads those names has to check them. The owner has accepted this too.
+
+## 2027-01-06, at 4eb2019
+**No bug found in the library.** The demo server has one small flaw, below. This review looked where
+the last one didn't, again through the C interface of a release build.
+
+- 600,000 generated datagrams, most of them damaged, went through `decode` and a second decoder.
+  They had each type that has names, chains of about 128 pointers, and names near 16 KB. The two
+  agreed on every record, and on the reason and offset of every refusal.
+- Go's DNS parser read 16,000 messages from the three packing calls, and compressed them again for
+  `decode`. Nothing changed. It also read transfers of IPv6 reverse zones.
+- Transfers of 100,000 signed hosts, with the signatures beside their sets or apart, and one shaped
+  like an IXFR. Bad questions, entries and limits together, which the three calls refuse alike.
+- Inputs that are read-only and lie against an unreadable page, and results read once the datagram
+  is gone. A forked child, a thread with 32 KB of stack, and a failing `getentropy`. Callers in C99
+  and C++, linked statically, and in a shared object.
+- Each escape in a name's text that's a digit and any two bytes.
+- The small server, under sanitizers, with 18,144 mixes of name, type, class, opcode, question count
+  and OPT records. Each reply had the right code and number of answers, and was within its limit.
+
+**The demo server exits if it's paused and resumed.** Send it SIGSTOP and then SIGCONT while it
+waits. It should go on serving, but it prints `recvfrom: Interrupted system call` and exits with 1.
+That isn't counted as a bug, since it's a demo that stops by itself, says why, and loses nothing.
+
+### More gaps for the owner to decide
+These break no rule, but could hurt a user. Gaps 1 to 5 still stand.
+
+6. **A question in mixed case can truncate a reply that would fit.** Give 30 addresses of
+   pool.example as answers, at a limit of 512. Asked as pool.example, the reply has them all, in 510
+   bytes. Asked as POOL.eXample, it's truncated and has none. Some resolvers mix the case of every
+   query. README.md gives a way round it, which the demo server doesn't use.
+7. **Go's parser refuses a reply whose names nest 11 deep.** For the question example, give one
+   address each for a.example, a.a.example and so on, up to 11 a's. The 223 bytes are legal, but the
+   last name goes through 11 pointers, and Go stops at 10. It reads the reply with 10 names. None
+   of the ordinary replies or reverse zones that were tried went that deep.
+8. **A stranger's datagram can take 20 ms and 3 MB to decode.** Fill 65,507 bytes with MINFO records
+   whose three names each point at a name of 127 labels, reached through 127 pointers. Fifty of those
+   a second keep a core busy. README.md gives 16 ms for such names. At 1,472 bytes it's 0.3 ms, so a
+   server can guard itself by dropping large queries, but nothing tells it to.
