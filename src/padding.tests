@@ -88,18 +88,38 @@ test "a reply that has no OPT record isn't padded" {
   expect padded([]) == plain([])
 }
 
-test "a reply isn't padded if that would take it over its limit" {
+test "a reply is padded to its limit if the next block would pass it" {
+  expect size_and_count(padded(mx() + addresses(54) + opt())) == (936, 11)
+  expect size_and_count(padded(mx() + addresses(55) + opt())) == (1232, 291)
+  expect size_and_count(padded(mx() + addresses(56) + opt())) == (1232, 275)
+  expect size_and_count(padded(mx() + addresses(73) + opt())) == (1232, 3)
+  expect size_and_count(padded(mx() + addresses(26) + opt(), limit: 512)) == (512, 35)
+}
+
+test "so is one whose limit is less than a block" {
   entries = mx() + opt()
   expect size_and_count(padded(entries, limit: 468)) == (468, 407)
-  expect padded(entries, limit: each(467, 61, 57)) == plain(entries)
-  expect size_and_count(padded(entries, limit: 61, block_size: 1)) == (61, 0)
-  expect padded(entries, limit: 60, block_size: 1) == plain(entries)
+  expect size_and_count(padded(entries, limit: 467)) == (467, 406)
+  expect size_and_count(padded(entries, block_size: 2000)) == (1232, 1171)
+
+  truncated = padded(mx() + addresses(40, :required_additional) + opt(), limit: 400)
+  expect size_and_count(truncated) == (400, 339)
+  expect truncated.omitted == List.filled_by(40, i => Size(1 + i)) and truncated.is_truncated
+}
+
+test "a reply is padded just if it has four bytes to spare" {
+  (entries, block_size) = (mx() + opt(), each(1, 468))
+  expect size_and_count(padded(entries, 61, block_size)) == (61, 0)
+  expect padded(entries, each(57, 60), block_size) == plain(entries)
 }
 
 test "no optional set is shed to make room for padding" {
+  packed = padded(mx() + addresses(each(55, 56, 73)) + opt())
+  expect packed.omitted.is_empty() and not packed.is_truncated
+
   entries = mx() + addresses(55) + opt()
-  expect padded(entries) == plain(entries)
-  expect padded(entries).bytes.size == 937
+  expect padded(entries, limit: 940) == plain(entries)
+  expect padded(entries, limit: 940).bytes.size == 937
 }
 
 test "padding never makes a message of more than 65,535 bytes" {
