@@ -8,7 +8,7 @@ import ./src/name_text
 import ./src/packing
 import ./src/padding
 import ./src/padding_reads_back { final_opt, message_holds_opt, padding_reads_back }
-import ./src/padding_rules { has_misplaced_opt, has_opt, has_room_to_pad, with_padding }
+import ./src/padding_rules { has_misplaced_opt, has_opt, with_padding }
 import ./src/plain_data { is_good_reply }
 import ./src/plain_packer { is_packing_of, packed_size }
 import ./src/pointers { has_no_bad_pointer, well_formed_has_no_bad_pointer }
@@ -189,12 +189,18 @@ export fn pack_padded(reply: Reply, limit: Int, block_size: Int) -> Packed fails
       and result.bytes[..12] == plain.bytes[..12]
   }
 
-  // If there's an OPT record and room, its size is the first multiple of the block size that can
-  // hold an option. Otherwise it's just what `pack` gives.
+  // If there's an OPT record and four bytes to spare, an onlooker sees whole blocks or the limit.
   claim if succeeds and pack(reply, limit) returns plain {
-    if has_opt(entries) and has_room_to_pad(plain.bytes.size, limit, block_size) {
-      result.bytes.size % block_size == 0
-        and 0 <= result.bytes.size - plain.bytes.size - 4 < block_size
+    if has_opt(entries) and plain.bytes.size + 4 <= limit {
+      result.bytes.size % block_size == 0 or result.bytes.size == limit
+    }
+  }
+
+  // Such a reply gains an option with less than a block of zeros, so it stops at the first of those
+  // sizes that can hold one. Any other reply is just what `pack` gives.
+  claim if succeeds and pack(reply, limit) returns plain {
+    if has_opt(entries) and plain.bytes.size + 4 <= limit {
+      0 <= result.bytes.size - plain.bytes.size - 4 < block_size
     } else {
       result == plain
     }

@@ -514,9 +514,12 @@ fn model_padded(samples: [Sample], limit: Int, block_size: Int) -> Packed? {
   last = try indexes.filter(i => samples[i].entry.role.section is :additional).max()
   if not opts.has(last) { return none }
 
-  var zeros = List<u8>()
-  while (plain.bytes.size + 4 + zeros.size) % block_size != 0 { zeros.push(0) }
-  if plain.bytes.size + 4 + zeros.size > limit { return plain }
+  var zeros = List<u8>(), size = plain.bytes.size + 4
+  if size > limit { return plain }
+  while size % block_size != 0 and size != limit {
+    zeros.push(0)
+    size += 1
+  }
 
   var padded = copy samples
   padded[last].entry.record.data += concat([hex("000c"), u16(zeros.size).be_bytes(), zeros])

@@ -20,11 +20,6 @@ pub spec fn has_misplaced_opt(entries: [Entry]) -> Bool {
   has_opt(entries) and every i in 0..entries.size { not is_final_opt(entries, i) }
 }
 
-// Whether a message of this size and an empty option fit in the whole blocks that the limit allows.
-pub spec fn has_room_to_pad(size: Int, limit: Int, block_size: Int) -> Bool {
-  block_size > 0 and size + 4 <= limit / block_size * block_size
-}
-
 // The option that has so many zeros.
 pub spec fn padding_option(count: Int) -> List<u8> {
   big_endian_bytes(12, 2) + big_endian_bytes(count, 2) + range_list(0, count).map(_ => u8(0))
