@@ -1,11 +1,7 @@
 # Notes
 
 ## Open questions
-- What should `pack_padded` do when the padding would pass the limit? The ticket doesn't say, and
-  rule 1 forbids it. With blocks of 468 and a limit of 1,232, that's any reply over 932 bytes. For
-  now such a reply comes back as `pack` gives it, unpadded, so **its size isn't hidden**. Padding up
-  to the limit would hide it, but break rule 14. Shedding more would break rule 15, and failing
-  would leave the client without a reply that fits.
+None.
 
 ## Rules that must always hold
 For a series, the reply in these rules is all of its messages together, and the limit is for each.
@@ -32,7 +28,8 @@ For a series, the reply in these rules is all of its messages together, and the 
     unchanged, in its section and in order.
 12. No message of a series exceeds the limit, and each can be read without the others.
 13. A group is never split between messages if it would fit in one of its own.
-14. A padded reply's size is a multiple of the block size.
+14. If a reply that I ask to pad has an OPT record and four bytes to spare, its size is a multiple
+    of the block size or exactly the limit, and never over the limit.
 15. But for the padding option, a client reads from `pack_padded` just what it would from `pack`.
 
 ## Other rules
@@ -85,8 +82,8 @@ Padding:
 - If any entry is an OPT record, the last entry for the additional section has to be one, even if
   that entry would be omitted. Entries for other sections may follow it. Only that one is padded.
 - The option (RFC 7830) has the fewest zeros, possibly none, that make the size a multiple of the
-  block size. It follows the caller's own OPT data, which isn't looked into, even for padding.
-- A reply gets no option if it has no OPT record, or if its padded size would be over the limit.
+  block size or exactly the limit. It follows the caller's own OPT data, which isn't looked into.
+- A reply gets no option if it has no OPT record, or fewer than four bytes to spare.
 - The block size is from 1 to 65,535, even with no OPT record. It may be over the limit.
 - Whatever `pack` refuses comes first, then `bad_block_size`, and then `misplaced_opt`.
 - The padding doesn't allow for a TSIG record that's appended afterward.

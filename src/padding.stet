@@ -1,4 +1,4 @@
-// Pads a packed reply to a multiple of a block size (RFC 7830).
+// Pads a packed reply to a multiple of a block size, or to its limit (RFC 7830).
 
 import ./message { max_message_size }
 import ./padding_reads_back { with_more_data }
@@ -25,10 +25,10 @@ pub fn pad(edit message: List<u8>, entries: [Entry], limit: Limit, block_size: I
   index = opt_to_pad(entries) else return
 
   // The limit outranks the padding, and no record is shed to make room for it.
-  padded_size = (message.size + option_head_size).round_up(block_size)
-  if padded_size > limit { return }
+  least_size = message.size + option_head_size
+  if least_size > limit { return }
 
-  count = padded_size - message.size - option_head_size
+  count = min(least_size.round_up(block_size), limit) - least_size
   add_option(edit message, entries[index].record.data.size, count)
 }
 
