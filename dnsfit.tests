@@ -56,12 +56,30 @@ fn draw_samples(seed: Int, max_count: Int, max_text: Int) -> List<Sample> {
 fn with_signatures(take samples: List<Sample>, edit rng: random.Rng) -> List<Sample> {
   for _ in 0..samples.size {
     original = samples[rng.below(samples.size)]
-    var sample = if rng.below(3) == 0 { original } else { draw_signature(edit rng, original) }
+    var sample = if rng.below(3) == 0 {
+      draw_copy(edit rng, original)
+    } else {
+      draw_signature(edit rng, original)
+    }
+
     sample.entry.role = Role.all[rng.below(Role.all.size)]
     samples.insert(rng.below(samples.size + 1), sample)
   }
 
   samples
+}
+
+// Whether its data has names. No other part of such a sample's data has a letter in lower case.
+fn has_names(sample: Sample) -> Bool { sample.entry.record.type_code is 2 | 6 | 15 | 24 | 33 | 46 }
+
+// The same record, which may have the names in its data in capitals.
+fn draw_copy(edit rng: random.Rng, take sample: Sample) -> Sample {
+  if has_names(sample) and rng.below(2) == 0 {
+    sample.entry.record.data = sample.entry.record.data.upper_ascii()
+    for edit name in sample.shared_names[1..] { name = name.upper_ascii() }
+  }
+
+  sample
 }
 
 // It's usually for this sample's set. But it may be for another type, be a SIG, or have no data.
@@ -97,7 +115,9 @@ fn share_a_set(a: Sample, b: Sample) -> Bool {
 }
 
 fn share_a_record(a: Sample, b: Sample) -> Bool {
-  share_a_set(a, b) and a.entry.record.data == b.entry.record.data
+  (first, second) = (a.entry.record.data, b.entry.record.data)
+  share_a_set(a, b)
+    and if has_names(a) { first.equals_no_case_ascii(second) } else { first == second }
 }
 
 // Returns the indexes of this entry's set, or of just its spare copies, or of the rest.
@@ -246,7 +266,8 @@ test "optional copies of required records never cost a required record" (seed: I
   copies = needed
     .filter(sample => sample.entry.record.type_code != 41 and rng.below(2) == 0)
     .map(sample => {
-      Sample { ..sample, entry: Entry { ..sample.entry, role: :optional_additional } }
+      entry = Entry { ..sample.entry, role: :optional_additional }
+      draw_copy(edit rng, Sample { ..sample, entry })
     })
 
   var limit = 16_000

@@ -3,7 +3,7 @@
 import ../dnsfit { decode, pack, pack_padded, pack_series }
 import ./message { Header, Record }
 import ./reply { Entry, Packed, Reply, Series }
-import ./samples { hex, question, record, wire }
+import ./samples { hex, question, record, unlisted_types, wire }
 
 // A record of "example" whose data is some hex digits and then a name.
 fn naming(type_code: u16, head: Str, name: Str) -> Record {
@@ -17,8 +17,9 @@ fn pair(answer: Record, offered: Record) -> List<Entry> {
 // The header and the question take 25 bytes. With no OPT record, padding changes nothing.
 fn packed(entries: [Entry], limit: Int) -> Packed {
   reply = Reply { header: Header { id: 7 }, questions: [question("example", 15)], entries }
-  expect pack_padded(reply, limit, 468) == pack(reply, limit)
-  pack(reply, limit)
+  plain = pack(reply, limit)
+  expect pack_padded(reply, limit, 468) == plain
+  plain
 }
 
 fn series(entries: [Entry], limit: Int) -> Series {
@@ -63,4 +64,67 @@ test "case still counts in a number, in text, and in the name of a type such as 
 
   services = pair(naming(65, "0001", "ns.example"), naming(65, "0001", "NS.example"))
   expect outcome(services, 55) == (25, [0, 1], true)
+}
+
+// Whether the second record is taken for a copy of the first, where there's room for just one. All
+// three ways of packing have to agree.
+fn is_taken_for_copy(answer: Record, offered: Record) -> Bool {
+  entries = pair(answer, offered)
+  alone = packed(entries[..1], 65_535).bytes
+  is_copy = packed(entries, alone.size).bytes == alone
+  if is_copy {
+    expect series(entries, alone.size) == Series { messages: [alone], omitted: [1] }
+  } else {
+    expect outcome(entries, alone.size) == (25, [0, 1], true)
+    expect series(entries, alone.size).messages.size == 2
+  }
+
+  is_copy
+}
+
+// Each type whose names ignore case, with its data. N and M stand for names, and Z for a letter
+// that isn't in one.
+const caseless_types: List<(List<u16>, Text)> = [
+  ([2, 3, 4, 5, 7, 8, 9, 12, 39], "N"),                // NS, MD, MF, CNAME, MB, MG, MR, PTR, DNAME
+  ([6], "N M ZZZZ ZZZZ ZZZZ ZZZZ ZZZZ"),               // SOA
+  ([14, 17], "N M"),                                   // MINFO, RP
+  ([15, 18, 21, 36], "ZZ N"),                          // MX, AFSDB, RT, KX
+  ([24, 46], "0001 ZZ ZZZZ ZZZZ ZZZZ ZZ N 01Z00 ZZ"),  // SIG, RRSIG
+  ([26], "ZZ N M"),                                    // PX
+  ([30], "N 01Z00"),                                   // NXT
+  ([33], "ZZ ZZ ZZ N"),                                // SRV
+  ([35], "ZZ ZZ 01Z 02ZZ 03ZZZ N"),                    // NAPTR
+]
+
+test "in each type that ignores case, it's ignored in just the letters of the names" {
+  (type_codes, shape) = caseless_types[each(0..caseless_types.size)]
+
+  // Besides the letters a to d, the names have bytes that are next to letters, or aren't ASCII.
+  data = hex(shape.replace("N", "0161 0442405bc1 00").replace("M", "024364 00").replace("Z", "7a"))
+  for type_code in type_codes {
+    answer = record("example", type_code, data)
+    for at, byte in data {
+      // A signature that covers another type is in another set, so it's shed without being a copy.
+      if type_code == 46 and at < 2 { continue }
+
+      var offered = copy answer
+      offered.data[at] ^= 0x20
+
+      // A change to a length usually leaves data that doesn't suit the type.
+      is_copy = is_taken_for_copy(answer, offered) catch :bad_entry(1) { false }
+      expect (type_code, at, is_copy) == (type_code, at, byte.lower_ascii() is 'a'..='d')
+    }
+  }
+}
+
+test "the data of every other type has to match exactly" {
+  for type_code in u16(0)..300 {
+    if type_code == 41 or caseless_types.any(((codes, _)) => codes.has(type_code)) { continue }
+
+    around = unlisted_types.first_where(sample => sample.type_code == type_code)
+    (head, tail) = (around?.head else "", around?.tail else "")
+    answer = record("example", type_code, hex("{head} 016100 {tail}"))
+    expect is_taken_for_copy(answer, answer)
+    expect not is_taken_for_copy(answer, Record { ..answer, data: hex("{head} 014100 {tail}") })
+  }
 }

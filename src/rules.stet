@@ -1,6 +1,7 @@
 // The terms that `pack`'s claims use. They share no code with what they judge.
 
 import ./message { Question, Record }
+import ./plain_data { split_of }
 import ./reply { Entry }
 import ./wire_format { be16_at, has_questions, has_records, is_well_formed }
 
@@ -25,7 +26,22 @@ spec fn covered_type(entry: Entry) -> Int? {
 pub spec fn is_same_record(a: Entry, b: Entry) -> Bool {
   is_same_set(a, b)
     and a.record.class_code == b.record.class_code
-    and a.record.data == b.record.data
+    and compared_data(a.record) == compared_data(b.record)
+}
+
+// A record's data as DNS compares it: what comes before any names whose case is ignored, those
+// names in lower case, and what comes after them.
+pub spec fn compared_data(record: Record) -> (List<u8>, List<u8>, List<u8>) {
+  if has_caseless_names(record.type_code) and split_of(record) is some(split) {
+    (split.head, (split.first + split.second).lower_ascii(), split.tail)
+  } else {
+    (record.data, [], [])
+  }
+}
+
+// The types of RFC 1035, and RP, AFSDB, RT, SIG, PX, NXT, SRV, NAPTR, KX, DNAME and RRSIG.
+spec fn has_caseless_names(type_code: Int) -> Bool {
+  type_code is 1..=16 | 17 | 18 | 21 | 24 | 26 | 30 | 33 | 35 | 36 | 39 | 46
 }
 
 pub spec fn is_required(entry: Entry) -> Bool {
