@@ -31,6 +31,8 @@ For a series, the reply in these rules is all of its messages together, and the 
 14. If a reply that I ask to pad has an OPT record and four bytes to spare, its size is a multiple
     of the block size or exactly the limit, and never over the limit.
 15. But for the padding option, a client reads from `pack_padded` just what it would from `pack`.
+16. Optional records that only repeat the required ones of their set never truncate a reply whose
+    required sets fit.
 
 ## Other rules
 Decoding:
@@ -53,8 +55,11 @@ Packing:
 - A set spans sections, and ignores ASCII case and class. An optional record that adds new data to a
   required set becomes required, with the rest of that set, and can cause a truncation. If a set's
   optional records only repeat its required ones, they're spare copies, and are shed first.
-- An optional record repeats a required one of its set if it has the same class, and the same data
-  byte for byte. Its TTL may differ.
+- An optional record repeats a required one of its set if it has the same class and data. Its TTL
+  may differ. So may the ASCII case of the names in its data, for the types of RFC 1035 and for RP,
+  AFSDB, RT, SIG, PX, NXT, SRV, NAPTR, KX, DNAME and RRSIG. All other bytes have to match, and so
+  does all of the data of other types and of a class CH A record, which isn't looked into. A copy
+  that's kept has its own spelling.
 - A signature is an RRSIG record, and covers the type in the first two bytes of its data. A name's
   RRSIG records that have no data are one set. The older SIG is a type like any other.
 - Signatures go by themselves if their set isn't among the entries, if they cover OPT or RRSIG, or

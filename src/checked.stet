@@ -1,9 +1,10 @@
 // Questions and records that are fit to write, with their names picked out.
 
-import ./layout { layout_of }
+import ./layout { Layout, ignores_case, layout_of }
 import ./message { Question, Record }
 import ./name { Name }
 import ./plain_data { Split, is_good_question, is_good_record, shared_split, split_of }
+import ./rules { compared_data }
 
 must not panic
 
@@ -44,7 +45,11 @@ fn split_data(record: Record) -> DataParts? {
   if data.size > u16.max_value() { return none }
   whole = DataParts { head: data }
   layout = layout_of(record.type_code, record.class_code, data) else return whole
+  parts = try split_around_names(data, layout)
+  if layout.is_compressible { parts } else { whole }
+}
 
+fn split_around_names(data: [u8], layout: Layout) -> DataParts? {
   start = try layout.names_start(data)
   first = try Name.at_start(data[start..])
   var parts = DataParts { head: data[..start], first, tail: data[start + first.bytes.size..] }
@@ -54,8 +59,25 @@ fn split_data(record: Record) -> DataParts? {
     parts.tail = parts.tail[second.bytes.size..]
   }
 
-  if not layout.allows_tail(parts.tail.size) { return none }
-  if layout.is_compressible { parts } else { whole }
+  if layout.allows_tail(parts.tail.size) { parts } else { none }
+}
+
+// DNS takes two records of one set and class for the same if their data has the same key. `names`
+// has any names whose case is ignored, in lower case.
+pub data DataKey { head: [u8], names: List<u8> = [], tail: [u8] = [] }
+
+// Data that `check_record` would refuse is taken whole, as if it had no names.
+pub fn data_key(record: Record) -> DataKey {
+  claim result.parts() == compared_data(record)
+
+  data = record.data[..]
+  whole = DataKey { head: data }
+  if not ignores_case(record.type_code) or data.size > u16.max_value() { return whole }
+  layout = layout_of(record.type_code, record.class_code, data) else return whole
+  parts = split_around_names(data, layout) else return whole
+
+  names = data[parts.head.size..data.size - parts.tail.size]
+  DataKey { head: parts.head, names: names.lower_ascii(), tail: parts.tail }
 }
 
 // The rest of this file is only for the proofs.
@@ -77,6 +99,8 @@ pub spec fn CheckedRecord.stands_for(self, record: Record) -> Bool {
 pub spec fn DataParts.split(self) -> Split {
   Split { head: @head, first: bytes_of(@first), second: bytes_of(@second), tail: @tail }
 }
+
+pub spec fn DataKey.parts(self) -> (List<u8>, List<u8>, List<u8>) { (@head, @names, @tail) }
 
 spec fn bytes_of(name: Name?) -> List<u8> {
   if name is some(found) { found.bytes } else { [] }

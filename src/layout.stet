@@ -50,6 +50,16 @@ fn layout_of_type(type_code: u16) -> Layout? {
   }
 }
 
+// Whether the names in this type's data are compared without regard to ASCII case.
+pub fn ignores_case(type_code: u16) -> Bool {
+  match type_code {
+    2..=9 | 12 | 14 | 15 => true         // The types of RFC 1035 that have names
+    17 | 18 | 21 | 24 | 26 => true       // RP, AFSDB, RT, SIG, PX
+    30 | 33 | 35 | 36 | 39 | 46 => true  // NXT, SRV, NAPTR, KX, DNAME, RRSIG
+    else => false
+  }
+}
+
 // Returns the position of the first name, or none if the data ends before it.
 pub fn Layout.names_start(self, data: [u8]) -> Size? {
   claim (result is none) == (@head_end(data, @string_count) >= data.size)

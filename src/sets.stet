@@ -1,7 +1,10 @@
 // Groups a reply's entries into the sets that are kept or omitted together.
 
+import ./checked { DataKey, data_key }
 import ./reply { Entry }
-import ./rules { go_together, is_among_required, is_in_optional_set, is_opt, is_same_set, is_spare }
+import ./rules {
+  go_together, is_among_required, is_in_optional_set, is_opt, is_same_record, is_same_set, is_spare,
+}
 
 must not panic
 
@@ -162,20 +165,36 @@ fn find_among_required(entries: [Entry], groups: [Size]) -> List<Bool> {
   claim result.size == entries.size
   claim every i, entry in entries { result[i] == is_among_required(entry, entries) }
 
-  keys = List.filled_by(entries.size, i => {
-    (groups[i], entries[i].record.class_code, entries[i].record.data[..])
-  })
-
-  var required = Set<(Size, u16, [u8])>()
+  // A key may copy its names, so there's none for a group that has only required entries.
+  var has_optional = List.filled(2 * entries.size, false)
   for index, entry in entries {
-    invariant every key in keys {
-      required.has(key) == any i in 0..index { entries[i].role.is_required and keys[i] == key }
-    }
+    invariant every i in 0..index { entries[i].role.is_required or has_optional[groups[i]] }
 
-    if entry.role.is_required { required.add(keys[index]) }
+    if not entry.role.is_required { has_optional[groups[index]] = true }
   }
 
-  keys.map(key => required.has(key))
+  var required = Set<(Size, u16, DataKey)>()
+  for index, entry in entries {
+    invariant every j, other in entries {
+      if not other.role.is_required {
+        required.has(key_of(other, groups[j])) == any i in 0..index {
+          entries[i].role.is_required and is_same_record(other, entries[i])
+        }
+      }
+    }
+
+    group = groups[index]
+    if entry.role.is_required and has_optional[group] { required.add(key_of(entry, group)) }
+  }
+
+  List.filled_by(entries.size, i => {
+    entries[i].role.is_required or required.has(key_of(entries[i], groups[i]))
+  })
+}
+
+// Two entries have the same key just if they have the same record.
+fn key_of(entry: Entry, group: Size) -> (Size, u16, DataKey) {
+  (group, entry.record.class_code, data_key(entry.record))
 }
 
 // Whether these are the sets of those entries.
