@@ -1,4 +1,4 @@
-import ../dnsfit { decode, pack, pack_padded }
+import ../dnsfit { decode, pack, pack_padded, pack_series }
 import ./message { Header, Record }
 import ./reply { Packed, Reply, Role }
 import ./samples { address, edns, hex, question, record, wire }
@@ -64,12 +64,44 @@ test "the count is the smallest that allows for the option's own four bytes" {
   expect size_and_count(padded(mx() + opt(), limit: 65_535, block_size: 65_535)) == (65_535, 65_474)
 }
 
-test "the caller's data stays ahead of the option, even if it's padding or is malformed" {
+test "the caller's data stays ahead of the option, even if it's malformed" {
   cookie = "000a 0008 0102030405060708"
-  data = hex(each(cookie, "000c 0008 0000000000000000", "000a ffff c00cc00cc00cc00c"))
+  data = hex(each(cookie, "000a ffff c00cc00cc00cc00c"))
   packed = padded(mx() + opt(data: data), block_size: 128)
   expect packed.bytes.size == 128
   expect opt_data(packed) == data + hex("000c 0037") + List.filled(55, u8(0))
+}
+
+test "an OPT record that already has a padding option is refused, even with no room to pad" {
+  after_cookie = "000a 0008 0102030405060708 000c 0000"
+  data = hex(each("000c 0002 0000", "000c 0008 0000000000000000", after_cookie, "000c 0000 00"))
+  expect padded(mx() + opt(data: data), limit: each(1232, 57 + data.size)) fails :already_padded
+}
+
+test "that refusal comes after all of the others" {
+  entries = mx() + opt(data: hex("000c 0002 0000"))
+  expect padded(entries, limit: 41) fails :limit_too_small
+  expect padded(entries, block_size: 0) fails :bad_block_size
+  expect padded(entries + addresses(1)) fails :misplaced_opt
+}
+
+test "a padding option is passed on by the other calls, and in an OPT record that isn't padded" {
+  entries = mx() + opt(data: hex("000c 0002 0000"))
+  expect plain(entries).bytes.size == 63 and opt_data(plain(entries)) == hex("000c 0002 0000")
+
+  reply = Reply { header: Header { id: 7 }, questions: [question("example", 15)], entries }
+  expect pack_series(reply, 1232).messages == [plain(entries).bytes]
+  expect size_and_count(padded(entries + opt())) == (468, 390)
+}
+
+test "what only looks like padding, inside an option or cut short, is passed on" {
+  cookie = "000a 0008 000c 0000 000c 0000"
+  samples: List<(Str, u16)> = [(cookie, 395), ("000c 0002 00", 402), ("000a 0005 000c 0000", 399)]
+  for (digits, count) in samples {
+    packed = padded(mx() + opt(data: hex(digits)))
+    expect packed.bytes.size == 468
+    expect opt_data(packed) == hex("{digits} 000c {count.hex(4)}") + List.filled(count, u8(0))
+  }
 }
 
 test "a reply is padded after it's shed or truncated" {

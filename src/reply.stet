@@ -63,3 +63,6 @@ pub type PackError =
   // There's an OPT record, but the last entry for the additional section isn't one. Only
   // `pack_padded` fails with this.
   | misplaced_opt
+  // The OPT record that would be padded already has a padding option. Only `pack_padded` fails with
+  // this.
+  | already_padded

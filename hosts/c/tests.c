@@ -92,6 +92,23 @@ static void test_a_reply_is_padded(void) {
   EXPECT(result.failed.kind == dnsfit_PackError_misplaced_opt);
 }
 
+static void test_a_reply_is_not_padded_twice(void) {
+  dnsfit_Entry opt = {
+      dnsfit_Role_required_additional,
+      {.name = {(uint8_t *)"", 1, 0}, .type_code = 41, .data = {(uint8_t *)"\0\14\0\2\0\0", 6, 0}}};
+  dnsfit_PackedOrPackError result = dnsfit_pack_padded(&(dnsfit_Reply){.entries = {&opt, 1}}, 512, 16);
+  EXPECT(result.kind == dnsfit_PackedOrPackError_failed);
+  EXPECT(result.failed.kind == dnsfit_PackError_already_padded);
+}
+
+static void test_the_reasons_keep_their_numbers(void) {
+  int reasons[] = {
+      dnsfit_PackError_limit_too_small, dnsfit_PackError_limit_too_large, dnsfit_PackError_bad_header,
+      dnsfit_PackError_bad_question,    dnsfit_PackError_bad_entry,       dnsfit_PackError_entry_too_large,
+      dnsfit_PackError_bad_block_size,  dnsfit_PackError_misplaced_opt,   dnsfit_PackError_already_padded};
+  for (size_t i = 0; i < sizeof reasons / sizeof *reasons; i++) EXPECT(reasons[i] == (int)i);
+}
+
 #define QUERY(question) BYTES("\0\7\1\0\0\1\0\0\0\0\0\0" question "\0\1")
 #define SIZED_QUERY(question, size, version) \
   BYTES("\0\7\1\0\0\1\0\0\0\0\0\1" question "\0\1" "\0\0\51" size "\0" version "\0\0\0\0")
@@ -267,6 +284,8 @@ int main(void) {
   test_a_bad_entry_is_a_failure_and_not_a_crash();
   test_a_series_names_a_record_that_is_too_large();
   test_a_reply_is_padded();
+  test_a_reply_is_not_padded_twice();
+  test_the_reasons_keep_their_numbers();
 
   load_zone();
   test_the_zone_sheds_and_truncates();
