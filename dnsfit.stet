@@ -8,7 +8,7 @@ import ./src/name_text
 import ./src/packing
 import ./src/padding
 import ./src/padding_reads_back { final_opt, message_holds_opt, padding_reads_back }
-import ./src/padding_rules { has_misplaced_opt, has_opt, with_padding }
+import ./src/padding_rules { has_misplaced_opt, has_opt, is_already_padded, with_padding }
 import ./src/plain_data { is_good_reply }
 import ./src/plain_packer { is_packing_of, packed_size }
 import ./src/pointers { has_no_bad_pointer, well_formed_has_no_bad_pointer }
@@ -215,13 +215,19 @@ export fn pack_padded(reply: Reply, limit: Int, block_size: Int) -> Packed fails
       and suits_older_clients(result.bytes)
   }
 
-  // It refuses what `pack` does, then a bad block size, then a misplaced OPT record, and no more.
+  // A padding option is never added to an OPT record that has one.
+  claim if is_already_padded(entries) { fails }
+
+  // It refuses what `pack` does, then a bad block size, then a misplaced OPT record, then one
+  // that's already padded, and no more.
   claim if pack(reply, limit) fails reason { fails own and own == reason }
   claim if pack(reply, limit) returns _ {
     if not 1 <= block_size <= 65535 {
       fails :bad_block_size
     } else if has_misplaced_opt(entries) {
       fails :misplaced_opt
+    } else if is_already_padded(entries) {
+      fails :already_padded
     } else {
       succeeds
     }

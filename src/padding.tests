@@ -1,3 +1,4 @@
+import random
 import ../dnsfit { decode, pack, pack_padded, pack_series }
 import ./message { Header, Record }
 import ./reply { Packed, Reply, Role }
@@ -193,4 +194,26 @@ test "a bad block size is refused after pack's refusals, and before the OPT reco
 
   reply = Reply { header: Header { id: 7, opcode: 16 }, questions: [], entries: [] }
   expect pack_padded(reply, 512, 0) fails :bad_header
+}
+
+test "generated options are refused just if a whole one is padding" (seed: Int) {
+  var rng = random.new(seed), data = List<u8>(), padding_ends = List<Int>()
+  for _ in 0..4 {
+    code = [u16(0), 10, 12, 0x0c00, 0x010c][rng.below(5)]
+    count = if rng.below(16) == 0 { 256 } else { rng.below(13) }
+    data.put_be16(code)
+    data.put_be16(u16(count))
+    for _ in 0..count { data.push([u8(0), 0, 12][rng.below(3)]) }
+    if code == 12 { padding_ends.push(data.size) }
+  }
+
+  // The data is cut short at every byte.
+  for size in 0..=data.size {
+    entries = mx() + opt(data: data[..size])
+    if padding_ends.any(end => end <= size) {
+      expect padded(entries) fails :already_padded
+    } else {
+      expect opt_data(padded(entries)).starts_with(data[..size] + hex("000c"))
+    }
+  }
 }

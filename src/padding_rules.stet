@@ -3,6 +3,7 @@
 import ./message { Record }
 import ./reply { Entry }
 import ./rules { is_opt, section_of }
+import ./wire_format { be16_at }
 
 // Whether this entry is an OPT record, and the last one for the additional section.
 pub spec fn is_final_opt(entries: [Entry], index: Int) -> Bool {
@@ -18,6 +19,20 @@ pub spec fn has_opt(entries: [Entry]) -> Bool {
 
 pub spec fn has_misplaced_opt(entries: [Entry]) -> Bool {
   has_opt(entries) and every i in 0..entries.size { not is_final_opt(entries, i) }
+}
+
+// Whether the record to be padded has a padding option of its own.
+pub spec fn is_already_padded(entries: [Entry]) -> Bool {
+  any i, entry in entries {
+    is_final_opt(entries, i) and has_padding_option(entry.record.data)
+  }
+}
+
+// OPT data is a run of options, each a code, a count and that many bytes. One that's cut short
+// doesn't count.
+pub spec fn has_padding_option(data: [u8]) -> Bool {
+  end = 4 + be16_at(data, 2)
+  end <= data.size and (be16_at(data, 0) == 12 or has_padding_option(data[end..]))
 }
 
 // The option that has so many zeros.
