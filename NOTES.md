@@ -33,6 +33,7 @@ For a series, the reply in these rules is all of its messages together, and the 
 15. But for the padding option, a client reads from `pack_padded` just what it would from `pack`.
 16. Optional records that only repeat the required ones of their set never truncate a reply whose
     required sets fit.
+17. A padding option is never added to an OPT record that has one.
 
 ## Other rules
 Decoding:
@@ -87,10 +88,15 @@ Padding:
 - If any entry is an OPT record, the last entry for the additional section has to be one, even if
   that entry would be omitted. Entries for other sections may follow it. Only that one is padded.
 - The option (RFC 7830) has the fewest zeros, possibly none, that make the size a multiple of the
-  block size or exactly the limit. It follows the caller's own OPT data, which isn't looked into.
+  block size or exactly the limit. It follows the caller's own OPT data.
+- The call fails if the record to be padded already has a padding option, even with no room to pad.
+  Options are read from the start of its data: a code, a count, and that many bytes. Other OPT
+  records aren't looked into, and nor is this one by the other calls.
+- An option that's cut short doesn't count, and is passed on. The padding still follows it, so a
+  client takes the padding's first bytes for the rest of that option.
 - A reply gets no option if it has no OPT record, or fewer than four bytes to spare.
 - The block size is from 1 to 65,535, even with no OPT record. It may be over the limit.
-- Whatever `pack` refuses comes first, then `bad_block_size`, and then `misplaced_opt`.
+- Whatever `pack` refuses comes first, then `bad_block_size`, `misplaced_opt` and `already_padded`.
 - The padding doesn't allow for a TSIG record that's appended afterward.
 
 Packing a series:

@@ -174,8 +174,8 @@ pub proof fn decode_undoes_pack(reply: Reply, limit: Int) {
 
 // Packs a reply as `pack` does, and pads its OPT record so that the message's size is a multiple of
 // `block_size`, or is `limit` if the next multiple would pass that. That record has to be the last
-// entry for the additional section. A reply is left unpadded if it has no OPT record, or fewer than
-// four bytes to spare.
+// entry for the additional section, and have no padding of its own. A reply is left unpadded if it
+// has no OPT record, or fewer than four bytes to spare.
 export fn pack_padded(reply: Reply, limit: Int, block_size: Int) -> Packed fails PackError {
   spec entries = reply.entries
 

@@ -2,7 +2,9 @@
 
 import ./message { max_message_size }
 import ./padding_reads_back { with_more_data }
-import ./padding_rules { has_misplaced_opt, has_opt, is_final_opt, padding_option }
+import ./padding_rules {
+  has_misplaced_opt, has_opt, has_padding_option, is_final_opt, padding_option,
+}
 import ./reply { Entry, PackError }
 import ./sets { opt_type }
 import ./writer { Limit }
@@ -23,13 +25,15 @@ pub fn pad(edit message: List<u8>, entries: [Entry], limit: Limit, block_size: I
 
   if not 1 <= block_size <= max_message_size { fail :bad_block_size }
   index = opt_to_pad(entries) else return
+  data = entries[index].record.data
+  if has_padding(data) { fail :already_padded }
 
   // The limit outranks the padding, and no record is shed to make room for it.
   least_size = message.size + option_head_size
   if least_size > limit { return }
 
   count = min(least_size.round_up(block_size), limit) - least_size
-  add_option(edit message, entries[index].record.data.size, count)
+  add_option(edit message, data.size, count)
 }
 
 // Returns the index of the entry to pad, or none if no entry is an OPT record.
@@ -43,6 +47,24 @@ fn opt_to_pad(entries: [Entry]) -> Size? fails PackError {
   if last is some(index) and entries[index].record.type_code == opt_type { return index }
   if entries.any(entry => entry.record.type_code == opt_type) { fail :misplaced_opt }
   none
+}
+
+// Whether one of the whole options in an OPT record's data is padding. A message may have only one
+// (RFC 7830, 3).
+fn has_padding(data: [u8]) -> Bool {
+  claim result == has_padding_option(data)
+
+  var rest = data
+  while rest.size >= option_head_size {
+    invariant has_padding_option(rest) == has_padding_option(data)
+
+    size = option_head_size + Int(rest.load_be16(2))
+    if size > rest.size { return false }
+    if rest.load_be16(0) == padding_code { return true }
+    rest = rest[size..]
+  }
+
+  false
 }
 
 // The OPT record is never shed, and its data is written as it was given, so that data ends the
