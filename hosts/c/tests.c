@@ -233,6 +233,20 @@ static void test_the_zone_keeps_to_the_size_that_a_client_accepts(void) {
   EXPECT(gets_reply(SIZED_QUERY("\7example\0\0\17", "\0\0", "\0"), "code 0, records 2/1/2, omitted 40"));
 }
 
+static void test_a_question_in_mixed_case_gets_all_of_its_answers(void) {
+  dnsfit_Bytes query = SIZED_QUERY("\4POOL\7eXample\0\0\1", "\2\262", "\0");  // 690 bytes
+  EXPECT(gets_reply(query, "code 0, records 40/0/1, omitted 1"));
+
+  dnsfit_Packed packed;
+  EXPECT(answer_query(query, &packed) && packed.bytes.size == 681);
+
+  // Each answer's name points to the question's, and the OPT record follows them.
+  EXPECT(memcmp(packed.bytes.data + 12, "\4POOL\7eXample", 14) == 0);
+  for (int i = 0; i < 40; i++) EXPECT(memcmp(packed.bytes.data + 30 + 16 * i, "\300\14", 2) == 0);
+  EXPECT(memcmp(packed.bytes.data + 670, "\0\0\51", 3) == 0);
+  dnsfit_drop_Packed(&packed);
+}
+
 static void test_a_later_version_of_edns_gets_badvers(void) {
   dnsfit_Packed packed;
   EXPECT(answer_query(EDNS_QUERY("\7example\0\0\17", "\1"), &packed));
@@ -294,6 +308,7 @@ int main(void) {
   test_any_gets_all_of_the_records_of_a_name();
   test_a_transfer_is_not_implemented();
   test_the_zone_keeps_to_the_size_that_a_client_accepts();
+  test_a_question_in_mixed_case_gets_all_of_its_answers();
   test_a_later_version_of_edns_gets_badvers();
   test_a_query_gets_formerr_just_if_it_has_several_opt_records(0);
   test_a_query_gets_formerr_just_if_it_has_several_opt_records(1);
