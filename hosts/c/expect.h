@@ -21,6 +21,10 @@ static inline bool is_equal(dnsfit_U8List actual, dnsfit_Bytes expected) {
   return actual.size == expected.size && memcmp(actual.data, expected.data, actual.size) == 0;
 }
 
+static inline bool is_same(dnsfit_U8List a, dnsfit_U8List b) {
+  return is_equal(a, (dnsfit_Bytes){b.data, b.size});
+}
+
 static inline double now(void) {
   struct timespec time;
   clock_gettime(CLOCK_MONOTONIC, &time);

@@ -35,10 +35,6 @@ static void make_long_pointers(void) {
   }
 }
 
-static bool is_same(dnsfit_U8List a, dnsfit_U8List b) {
-  return is_equal(a, (dnsfit_Bytes){b.data, b.size});
-}
-
 // Checks that a client gets the first `count` entries as answers, and each message's OPT records.
 static void expect_answers(dnsfit_Series series, size_t limit, size_t count, size_t opt_count) {
   size_t next = 0;

@@ -1,4 +1,6 @@
 // Tests the library through its C interface, and the zone that calls it.
+#include <ctype.h>
+
 #include "expect.h"
 #include "zone.h"
 
@@ -181,46 +183,108 @@ typedef struct {
   size_t counts[MX + 1];
 } Facts;
 
-static void expect_true_reply(const Facts *facts, int type) {
-  // The query offers EDNS, so that there's room for every answer.
+static const Facts names[] = {
+    {"\7example", NOERROR, {[SOA] = 1, [NS] = 1, [MX] = 2}},
+    {"\2ns\7example", NOERROR, {[A] = 1}},
+    {"\4MAIL\7example", NOERROR, {[A] = 1}},
+    {"\4pool\7example", NOERROR, {[A] = 40}},
+    {"\2no\7example", NXDOMAIN, {0}},
+    {"\3net", REFUSED, {0}},
+};
+
+// Returns what a client reads from the zone's reply. Free it with dnsfit_drop_Message.
+static dnsfit_Message ask(const char *name, int type, int edns_size) {
   uint8_t query[64] = {0, 7, 0, 0, 0, 1, 0, 0, 0, 0, 0, 1};
-  uint8_t rest[] = {type >> 8, type & 0xff, 0, 1, 0, 0, 41, 16, 0, 0, 0, 0, 0, 0, 0};
-  size_t name_size = strlen(facts->name) + 1;
-  memcpy(query + 12, facts->name, name_size);
+  uint8_t rest[] = {type >> 8, type & 0xff, 0, 1, 0, 0, 41, edns_size >> 8, edns_size & 0xff, 0, 0, 0, 0, 0, 0};
+  size_t name_size = strlen(name) + 1;
+  memcpy(query + 12, name, name_size);
   memcpy(query + 12 + name_size, rest, sizeof rest);
 
   dnsfit_Packed packed;
   EXPECT(answer_query((dnsfit_Bytes){query, 12 + name_size + sizeof rest}, &packed));
   dnsfit_MessageOrMalformed reply = dnsfit_decode((dnsfit_Bytes){packed.bytes.data, packed.bytes.size});
   EXPECT(reply.kind == dnsfit_MessageOrMalformed_ok);
+  dnsfit_drop_Packed(&packed);
+  return reply.ok;
+}
+
+static void expect_true_reply(const Facts *facts, int type) {
+  // The query offers room for every answer.
+  dnsfit_Message reply = ask(facts->name, type, 4096);
 
   int code = type == AXFR || type == IXFR ? NOTIMP : facts->code;
-  EXPECT(reply.ok.header.response_code == code);
-  EXPECT(reply.ok.header.is_authoritative == (code == NOERROR || code == NXDOMAIN));
+  EXPECT(reply.header.response_code == code);
+  EXPECT(reply.header.is_authoritative == (code == NOERROR || code == NXDOMAIN));
 
   size_t counts[MX + 1] = {0};
-  for (size_t i = 0; i < reply.ok.answers.size; i++) {
-    EXPECT(reply.ok.answers.data[i].type_code <= MX);
-    counts[reply.ok.answers.data[i].type_code]++;
+  for (size_t i = 0; i < reply.answers.size; i++) {
+    EXPECT(reply.answers.data[i].type_code <= MX);
+    counts[reply.answers.data[i].type_code]++;
   }
   for (int held = 0; held <= MX; held++) {
     EXPECT(counts[held] == (type == held || type == ANY ? facts->counts[held] : 0));
   }
-  dnsfit_drop_Message(&reply.ok);
-  dnsfit_drop_Packed(&packed);
+  dnsfit_drop_Message(&reply);
 }
 
 static void test_the_zone_tells_the_truth_about_every_type(void) {
-  static const Facts names[] = {
-      {"\7example", NOERROR, {[SOA] = 1, [NS] = 1, [MX] = 2}},
-      {"\2ns\7example", NOERROR, {[A] = 1}},
-      {"\4MAIL\7example", NOERROR, {[A] = 1}},
-      {"\4pool\7example", NOERROR, {[A] = 40}},
-      {"\2no\7example", NXDOMAIN, {0}},
-      {"\3net", REFUSED, {0}},
-  };
   for (size_t i = 0; i < sizeof names / sizeof *names; i++) {
     for (int type = 0; type <= 0xffff; type++) expect_true_reply(&names[i], type);
+  }
+}
+
+// Writes the name with a capital wherever `capitals` has a bit set.
+static void spell(char *spelling, const char *name, unsigned capitals) {
+  for (size_t i = 0; i <= strlen(name); i++) {
+    spelling[i] = capitals >> i & 1 ? toupper(name[i]) : tolower(name[i]);
+  }
+}
+
+static void expect_among(dnsfit_RecordList some, dnsfit_RecordList all) {
+  for (size_t i = 0; i < some.size; i++) {
+    bool is_found = false;
+    for (size_t j = 0; j < all.size; j++) {
+      is_found |= is_same(some.data[i].name, all.data[j].name) && is_same(some.data[i].data, all.data[j].data);
+    }
+    EXPECT(is_found);
+  }
+}
+
+// Asks in every spelling, and compares with the replies for the zone's own, which is in lower case.
+static void expect_same_answers(const char *name, int type, int edns_size) {
+  char spelling[32];
+  spell(spelling, name, 0);
+  dnsfit_Message plain = ask(spelling, type, edns_size), whole = ask(spelling, type, 4096);
+
+  for (unsigned capitals = 0; capitals < 1u << strlen(name); capitals++) {
+    spell(spelling, name, capitals);
+    dnsfit_Message reply = ask(spelling, type, edns_size);
+    EXPECT(reply.header.response_code == plain.header.response_code);
+    EXPECT(reply.header.is_truncated == plain.header.is_truncated);
+    EXPECT(reply.answers.size == plain.answers.size);
+    for (size_t i = 0; i < reply.answers.size; i++) {
+      EXPECT(is_equal(reply.answers.data[i].name, (dnsfit_Bytes){(uint8_t *)spelling, strlen(name) + 1}));
+      EXPECT(is_same(reply.answers.data[i].data, plain.answers.data[i].data));
+    }
+
+    // Supporting records keep the zone's spelling, so there may be room for fewer.
+    expect_among(reply.authority, whole.authority);
+    expect_among(reply.additional, whole.additional);
+    dnsfit_drop_Message(&reply);
+  }
+  dnsfit_drop_Message(&plain);
+  dnsfit_drop_Message(&whole);
+}
+
+static void test_every_spelling_gets_the_same_answers_under_its_own_name(void) {
+  int types[] = {A, NS, SOA, MX, ANY};
+  for (size_t i = 0; i < sizeof names / sizeof *names; i++) {
+    for (size_t j = 0; j < sizeof types / sizeof *types; j++) {
+      // The pool's addresses just fit in the second size.
+      expect_same_answers(names[i].name, types[j], 680);
+      expect_same_answers(names[i].name, types[j], 681);
+      expect_same_answers(names[i].name, types[j], 4096);
+    }
   }
 }
 
@@ -305,6 +369,7 @@ int main(void) {
   test_the_zone_sheds_and_truncates();
   test_the_zone_says_why_it_has_no_answer();
   test_the_zone_tells_the_truth_about_every_type();
+  test_every_spelling_gets_the_same_answers_under_its_own_name();
   test_any_gets_all_of_the_records_of_a_name();
   test_a_transfer_is_not_implemented();
   test_the_zone_keeps_to_the_size_that_a_client_accepts();
