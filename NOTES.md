@@ -124,6 +124,8 @@ Packing a series:
 - Time and memory grow in step with the reply's size, even when one set is huge.
 
 The server in hosts/c:
+- Each answer's name is spelled as in the question. Supporting records, and names in data, keep the
+  zone's spelling, so a question in another case may leave room for fewer optional records.
 - A query for ANY gets all of the name's records as answers, with the usual supporting records, or
   NXDOMAIN if there's no such name. The NS set isn't repeated as authority if it's an answer.
 - A query for AXFR or IXFR gets NOTIMP, whatever its name and class.

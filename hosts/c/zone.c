@@ -94,6 +94,11 @@ static int look_up(const dnsfit_Question *question, Entries *entries) {
     return has_name(question->name) ? NOERROR : NXDOMAIN;
   }
 
+  // Names are only shared if their case matches, so the zone's spelling could cost an answer its room.
+  for (size_t i = 0; i < answer_count; i++) {
+    entries->items[i].record.name = (dnsfit_U8List){question->name.data, question->name.size, 0};
+  }
+
   if (!has_type(entries, NS)) add_set(entries, APEX, NS, dnsfit_Role_optional_authority);
   for (size_t i = 0; i < answer_count; i++) {
     dnsfit_Record answer = entries->items[i].record;
