@@ -20,6 +20,9 @@ compile -o dist/server_tests hosts/c/server_tests.c
 port=${PORT:-5300}
 dist/server "$port" 3 | { read -r _; dist/server_tests "$port"; cat; }
 
+compile -o dist/pause_tests hosts/c/pause_tests.c
+dist/pause_tests dist/server "$port"
+
 # Each example in README.md has to print what the line after it says.
 number=0
 sed -n 's/^It prints `\([^`]*\)`.*/\1/p' README.md | while read -r expected; do

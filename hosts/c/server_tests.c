@@ -1,28 +1,9 @@
 // Sends three datagrams to a server that's listening on the given port, and checks its replies.
-#include <arpa/inet.h>
-#include <sys/socket.h>
-#include <sys/time.h>
-
-#include "expect.h"
-
-static void send_datagram(int client, dnsfit_Bytes datagram) {
-  EXPECT(send(client, datagram.data, datagram.size, 0) == (ssize_t)datagram.size);
-}
-
-static bool receives(int client, dnsfit_Bytes expected) {
-  uint8_t reply[2048];
-  ssize_t size = recv(client, reply, sizeof reply, 0);
-  return size >= 0 && is_equal((dnsfit_U8List){reply, (size_t)size, 0}, expected);
-}
+#include "client.h"
 
 int main(int argc, char **argv) {
   EXPECT(argc == 2);
-  struct sockaddr_in server = {
-      .sin_family = AF_INET, .sin_port = htons(atoi(argv[1])), .sin_addr = {htonl(INADDR_LOOPBACK)}};
-  struct timeval patience = {.tv_sec = 30};
-  int client = socket(AF_INET, SOCK_DGRAM, 0);
-  EXPECT(setsockopt(client, SOL_SOCKET, SO_RCVTIMEO, &patience, sizeof patience) == 0);
-  EXPECT(connect(client, (struct sockaddr *)&server, sizeof server) == 0);
+  int client = connect_to(argv[1]);
 
   // Noise gets no reply, and a name that points to itself gets FORMERR.
   send_datagram(client, BYTES("noise"));
