@@ -70,6 +70,31 @@ static void test_the_server_goes_on_after_a_pause(int client) {
   EXPECT(await_server() == 0);
 }
 
+// The query is sent during the last of the pauses, or after them all.
+static void expect_answer_after(int pauses, bool is_sent_in_pause, int client) {
+  for (int i = 0; i < pauses; i++) {
+    resume_server();
+    pause_server();
+  }
+  if (is_sent_in_pause) send_datagram(client, QUERY);
+  resume_server();
+  if (!is_sent_in_pause) send_datagram(client, QUERY);
+  EXPECT(receives(client, REPLY));
+}
+
+static void test_the_server_answers_its_number_of_datagrams_whatever_the_pauses(int client) {
+  for (int first = 0; first <= 2; first++) {
+    for (int second = 0; second <= 2; second++) {
+      for (int is_sent_in_pause = 0; is_sent_in_pause <= 1; is_sent_in_pause++) {
+        start_server("2");
+        expect_answer_after(first, is_sent_in_pause, client);
+        expect_answer_after(second, is_sent_in_pause, client);
+        EXPECT(await_server() == 0);
+      }
+    }
+  }
+}
+
 int main(int argc, char **argv) {
   EXPECT(argc == 3);
   program = argv[1];
@@ -77,6 +102,7 @@ int main(int argc, char **argv) {
   atexit(kill_server);
 
   int client = connect_to(port);
+  test_the_server_answers_its_number_of_datagrams_whatever_the_pauses(client);
   test_the_server_goes_on_after_a_pause(client);
   puts("The tests of pausing passed.");
 }
