@@ -132,3 +132,5 @@ The server in hosts/c:
 - A query that has more than one OPT record, in any sections, gets FORMERR with one OPT record.
 - If several apply, an unknown opcode's NOTIMP comes first, then FORMERR, BADVERS, a transfer's
   NOTIMP, and REFUSED.
+- It goes on serving after it's paused and resumed. A pause doesn't count as a datagram, and its
+  minute of waiting begins again.

@@ -1,5 +1,6 @@
 // A UDP client, for the programs that test the server.
 #include <arpa/inet.h>
+#include <errno.h>
 #include <sys/socket.h>
 #include <sys/time.h>
 
@@ -21,6 +22,9 @@ static inline void send_datagram(int client, dnsfit_Bytes datagram) {
 
 static inline bool receives(int client, dnsfit_Bytes expected) {
   uint8_t reply[2048];
-  ssize_t size = recv(client, reply, sizeof reply, 0);
+  ssize_t size;
+  do {
+    size = recv(client, reply, sizeof reply, 0);
+  } while (size < 0 && errno == EINTR);
   return size >= 0 && is_equal((dnsfit_U8List){reply, (size_t)size, 0}, expected);
 }

@@ -1,6 +1,7 @@
 // A name server for the zone in zone.c, on UDP at the loopback address. It's a demo, so it stops
 // after a given number of datagrams, or a minute without one.
 #include <arpa/inet.h>
+#include <errno.h>
 #include <stdio.h>
 #include <stdlib.h>
 #include <sys/socket.h>
@@ -28,7 +29,12 @@ static void serve_one(int server) {
   static uint8_t datagram[dnsfit_max_message_size];
   struct sockaddr_in client;
   socklen_t client_size = sizeof client;
-  ssize_t size = recvfrom(server, datagram, sizeof datagram, 0, (struct sockaddr *)&client, &client_size);
+
+  // A wait that has a time limit is interrupted if the process is paused and resumed.
+  ssize_t size;
+  do {
+    size = recvfrom(server, datagram, sizeof datagram, 0, (struct sockaddr *)&client, &client_size);
+  } while (size < 0 && errno == EINTR);
   if (size < 0) give_up("recvfrom");
 
   dnsfit_Packed packed;
