@@ -79,10 +79,12 @@ static void time_pack(const char *what, dnsfit_Reply reply, int limit, int round
   dnsfit_drop_Packed(&result.ok);
 }
 
-// Makes the reply's last entry an OPT record, and pads the reply to one block.
-static void time_padded(const char *what, dnsfit_Reply reply, size_t block_size, int rounds) {
+// Makes the reply's last entry an OPT record with so many empty options, and pads it to one block.
+static void time_padded(const char *what, dnsfit_Reply reply, size_t options, size_t block_size, int rounds) {
+  static uint8_t zeros[dnsfit_max_message_size];
   entries[reply.entries.size - 1] = (dnsfit_Entry){
-      dnsfit_Role_required_additional, {.name = {(uint8_t *)"", 1, 0}, .type_code = 41}};
+      dnsfit_Role_required_additional,
+      {.name = {(uint8_t *)"", 1, 0}, .type_code = 41, .data = {zeros, 4 * options, 0}}};
   double start = now();
   for (int i = 0; i < rounds; i++) {
     dnsfit_PackedOrPackError result = dnsfit_pack_padded(&reply, 65535, block_size);
@@ -116,7 +118,8 @@ int main(void) {
   }
   time_pack("pack optional sets ahead of 1,400 required ones", reply, 65535, 3, 2848);
 
-  time_padded("pad 8 records to 468 bytes", addresses(8, 2, 2), 468, ROUNDS);
-  time_padded("pad 8 records to 64 KB", addresses(8, 2, 2), 65535, 1000);
-  time_padded("shed 65,534 sets, and pad the rest to 64 KB", addresses(MANY, 1, 0), 65535, 3);
+  time_padded("pad 8 records to 468 bytes", addresses(8, 2, 2), 0, 468, ROUNDS);
+  time_padded("pad 8 records to 64 KB", addresses(8, 2, 2), 0, 65535, 1000);
+  time_padded("pad an OPT record of 16,373 options", addresses(1, 1, 0), 16373, 65535, 100);
+  time_padded("shed 65,534 sets, and pad the rest to 64 KB", addresses(MANY, 1, 0), 0, 65535, 3);
 }

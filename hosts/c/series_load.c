@@ -35,6 +35,16 @@ static void make_long_pointers(void) {
   }
 }
 
+// Makes the second half of those records optional copies of the first half, in another case.
+static void respell_half_as_copies(void) {
+  for (int i = 0; i < MILLION / 2; i++) {
+    dnsfit_Entry *copy = &entries[MILLION / 2 + i];
+    copy->role = dnsfit_Role_optional_authority;
+    memcpy(copy->record.data.data, entries[i].record.data.data, 64);
+    memcpy(copy->record.data.data + 64, "\7EXAMPLE", 9);
+  }
+}
+
 // Checks that a client gets the first `count` entries as answers, and each message's OPT records.
 static void expect_answers(dnsfit_Series series, size_t limit, size_t count, size_t opt_count) {
   size_t next = 0;
@@ -85,4 +95,7 @@ int main(void) {
 
   make_long_pointers();
   time_series("one set of a million long names", 65535, 1, MILLION);
+
+  respell_half_as_copies();
+  time_series("half a million long names, and a copy of each", 65535, 1, MILLION / 2);
 }
