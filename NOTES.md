@@ -93,7 +93,7 @@ Padding:
   Options are read from the start of its data: a code, a count, and that many bytes. Other OPT
   records aren't looked into, and nor is this one by the other calls.
 - An option that's cut short doesn't count, and is passed on. The padding still follows it, so a
-  client takes the padding's first bytes for the rest of that option.
+  client reads the padding as more of that option.
 - A reply gets no option if it has no OPT record, or fewer than four bytes to spare.
 - The block size is from 1 to 65,535, even with no OPT record. It may be over the limit.
 - Whatever `pack` refuses comes first, then `bad_block_size`, `misplaced_opt` and `already_padded`.

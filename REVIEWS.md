@@ -77,3 +77,7 @@ These break no rule, but could hurt a user. Gaps 1 to 5 still stand.
    whose three names each point at a name of 127 labels, reached through 127 pointers. Fifty of those
    a second keep a core busy. README.md gives 16 ms for such names. At 1,472 bytes it's 0.3 ms, so a
    server can guard itself by dropping large queries, but nothing tells it to.
+
+## What the owner decided
+Gaps 1 to 3 are fixed, and so are the demo server's part of gap 6 and its exit after a pause. Gaps
+4, 5, 7 and 8 are accepted as they stand, and so is gap 6 for the library itself.
