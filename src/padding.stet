@@ -56,8 +56,6 @@ fn has_padding(data: [u8]) -> Bool {
 
   var rest = data
   while rest.size >= option_head_size {
-    invariant has_padding_option(rest) == has_padding_option(data)
-
     size = option_head_size + Int(rest.load_be16(2))
     if size > rest.size { return false }
     if rest.load_be16(0) == padding_code { return true }

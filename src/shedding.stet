@@ -22,6 +22,8 @@ pub fn shed(contents: Contents, limit: Limit) -> Draft? {
   }
 
   sets = Sets(contents.entries)
+
+  // The first try begins with the required sets, and the second with just any OPT record.
   prove needed_above(:optional, sets) == required_only(contents.entries)
   prove needed_above(:required, sets) == opt_only(contents.entries)
   fill(contents, sets, limit, :optional) else fill(contents, sets, limit, :required)
