@@ -1,12 +1,14 @@
 import ./message { Header }
-import ./samples { address, question, record, wire }
+import ./samples {
+  address, answer, optional_additional, question, record, required_authority, wire,
+}
 
 test "entries that are listed are written just as those that are kept" {
   entries = [
-    Entry { role: :optional_additional, record: address("ns.example", 53) },
-    Entry { role: :required_authority, record: record("example", 2, wire("ns.example")) },
-    Entry { role: :answer, record: address("a.example", 2) },
-    Entry { role: :answer, record: address("a.example", 1) },
+    optional_additional(address("ns.example", 53)),
+    required_authority(record("example", 2, wire("ns.example"))),
+    answer(address("a.example", 2)),
+    answer(address("a.example", 1)),
   ]
 
   questions = [question("example", 1)]

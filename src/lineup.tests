@@ -1,14 +1,17 @@
-import ./samples { address, edns, signature }
+import ./samples {
+  address, answer, edns, opt, optional_additional, optional_authority, required_additional,
+  required_authority, signature,
+}
 
 fn lineup_of(entries: [Entry]) -> Lineup { Lineup(entries, Sets(entries)) }
 
 test "required records go out by section, and a set is never gathered up" {
   lineup = lineup_of([
-    Entry { role: :required_additional, record: address("c", 1) },
-    Entry { role: :answer, record: address("a", 1) },
-    Entry { role: :required_authority, record: address("d", 1) },
-    Entry { role: :answer, record: address("b", 1) },
-    Entry { role: :answer, record: address("a", 2) },
+    required_additional(address("c", 1)),
+    answer(address("a", 1)),
+    required_authority(address("d", 1)),
+    answer(address("b", 1)),
+    answer(address("a", 2)),
   ])
 
   expect lineup.order == [1, 3, 4, 2, 0]
@@ -17,12 +20,12 @@ test "required records go out by section, and a set is never gathered up" {
 
 test "a group takes in signatures and other sections, and goes past OPT and optional records" {
   lineup = lineup_of([
-    Entry { role: :answer, record: address("a", 1) },
-    Entry { role: :answer, record: edns() },
-    Entry { role: :answer, record: signature("A", 1) },
-    Entry { role: :optional_authority, record: address("b", 1) },
-    Entry { role: :optional_additional, record: address("a", 2) },
-    Entry { role: :required_additional, record: signature("a", 2) },
+    answer(address("a", 1)),
+    opt(:answer),
+    answer(signature("A", 1)),
+    optional_authority(address("b", 1)),
+    optional_additional(address("a", 2)),
+    required_additional(signature("a", 2)),
   ])
 
   expect lineup.order == [0, 2, 4, 5]
@@ -31,20 +34,17 @@ test "a group takes in signatures and other sections, and goes past OPT and opti
 
 test "spare copies aren't lined up" {
   item = address("a", 1)
-  entries = [
-    Entry { role: :optional_authority, record: item },
-    Entry { role: :answer, record: item },
-  ]
+  entries = [optional_authority(item), answer(item)]
   expect lineup_of(entries).order == [1]
 }
 
 test "each OPT record keeps its section, and its place among the others there" {
   entries = [
-    Entry { role: :required_additional, record: address("a", 1) },
-    Entry { role: :optional_additional, record: edns() },
-    Entry { role: :required_additional, record: address("b", 1) },
-    Entry { role: :required_authority, record: edns() },
-    Entry { role: :answer, record: address("c", 1) },
+    required_additional(address("a", 1)),
+    opt(:optional_additional),
+    required_additional(address("b", 1)),
+    opt(:required_authority),
+    answer(address("c", 1)),
   ]
 
   lineup = lineup_of(entries)

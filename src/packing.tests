@@ -1,7 +1,10 @@
 import ./decoding { read_message }
 import ./message { Question, Record }
 import ./reply { Entry, Role }
-import ./samples { address, edns, hex, question, record, signature, wire }
+import ./samples {
+  address, answer, edns, hex, opt, optional_additional, optional_authority, question, record,
+  required_additional, required_authority, signature, wire,
+}
 
 // The header and this question take 25 bytes.
 fn pack_entries(entries: [Entry], limit: Int) -> Packed {
@@ -17,10 +20,10 @@ fn pack_header(header: Header) -> Packed {
 
 test "each record goes in its section, whatever order they come in" {
   entries = [
-    Entry { role: :optional_additional, record: address("ns.example", 53) },
-    Entry { role: :optional_authority, record: record("example", 2, wire("ns.example")) },
-    Entry { role: :answer, record: address("example", 2) },
-    Entry { role: :answer, record: address("example", 1) },
+    optional_additional(address("ns.example", 53)),
+    optional_authority(record("example", 2, wire("ns.example"))),
+    answer(address("example", 2)),
+    answer(address("example", 1)),
   ]
 
   expect pack_entries(entries, 512).bytes == hex("""
@@ -57,10 +60,7 @@ test "a bad question or entry is named, even if it wouldn't have fitted" {
     512,
   ) fails :bad_question(1)
 
-  entries = [
-    Entry { role: :answer, record: address("example", 1) },
-    Entry { role: :optional_authority, record: record("example", 2, [0xc0, 12]) },
-  ]
+  entries = [answer(address("example", 1)), optional_authority(record("example", 2, [0xc0, 12]))]
 
   expect pack_entries(entries, each(25, 512)) fails :bad_entry(1)
 }
@@ -76,10 +76,10 @@ fn outcome(entries: [Entry], limit: Int) -> (List<Size>, Bool) {
 // Each address takes 16 bytes, and 2 more if its name is new.
 test "optional sets are shed whole, and a later one can use the room that's left" {
   entries = [
-    Entry { role: :answer, record: address("example", 1) },
-    Entry { role: :optional_additional, record: address("a.example", 1) },
-    Entry { role: :optional_additional, record: address("b.example", 1) },
-    Entry { role: :optional_additional, record: address("a.example", 2) },
+    answer(address("example", 1)),
+    optional_additional(address("a.example", 1)),
+    optional_additional(address("b.example", 1)),
+    optional_additional(address("a.example", 2)),
   ]
 
   expect outcome(entries, 93) == ([], false)
@@ -90,11 +90,8 @@ test "optional sets are shed whole, and a later one can use the room that's left
 }
 
 test "all of a large set is measured, so that it doesn't take the place of one that fits" {
-  var entries = List.filled_by(200, host => {
-    Entry { role: :optional_additional, record: address("example", u8(host)) }
-  })
-
-  entries.push(Entry { role: :optional_additional, record: address("a.example", 1) })
+  var entries = List.filled_by(200, host => optional_additional(address("example", u8(host))))
+  entries.push(optional_additional(address("a.example", 1)))
   expect outcome(entries, 25 + 200 * 16) == ([200], false)
   expect outcome(entries, 25 + 200 * 16 - 1) == (List.filled_by(200, i => Size(i)), false)
 }
@@ -113,8 +110,8 @@ test "however many sets come first, an optional one fills a gap and a required o
 
 test "a required record gets its room before an optional one in an earlier section" {
   entries = [
-    Entry { role: :optional_authority, record: record("example", 2, wire("a.example")) },
-    Entry { role: :required_additional, record: address("a.example", 1) },
+    optional_authority(record("example", 2, wire("a.example"))),
+    required_additional(address("a.example", 1)),
   ]
 
   expect outcome(entries, 57) == ([], false)
@@ -124,10 +121,10 @@ test "a required record gets its room before an optional one in an earlier secti
 
 test "optional copies of the answers are shed together, and the answers stay" {
   entries = [
-    Entry { role: :answer, record: address("example", 1) },
-    Entry { role: :answer, record: address("example", 2) },
-    Entry { role: :optional_additional, record: address("example", 1) },
-    Entry { role: :optional_additional, record: address("example", 2) },
+    answer(address("example", 1)),
+    answer(address("example", 2)),
+    optional_additional(address("example", 1)),
+    optional_additional(address("example", 2)),
   ]
 
   expect outcome(entries, 89) == ([], false)
@@ -137,20 +134,17 @@ test "optional copies of the answers are shed together, and the answers stay" {
 
 test "a truncated reply has the first required sets, and no optional one" {
   entries = [
-    Entry { role: :answer, record: record("example", 5, wire("a.example")) },
-    Entry { role: :answer, record: record("a.example", 16, [u8(0); 100]) },
-    Entry { role: :required_additional, record: address("a.example", 1) },
-    Entry { role: :optional_additional, record: address("example", 1) },
+    answer(record("example", 5, wire("a.example"))),
+    answer(record("a.example", 16, [u8(0); 100])),
+    required_additional(address("a.example", 1)),
+    optional_additional(address("example", 1)),
   ]
 
   expect outcome(entries, 100) == ([1, 2, 3], true)
 }
 
 test "an OPT record stays, even at the cost of an answer" {
-  entries = [
-    Entry { role: :answer, record: address("example", 1) },
-    Entry { role: :optional_additional, record: edns() },
-  ]
+  entries = [answer(address("example", 1)), opt(:optional_additional)]
 
   expect outcome(entries, 52) == ([], false)
   expect outcome(entries, each(51, 36)) == ([0], true)
@@ -158,18 +152,18 @@ test "an OPT record stays, even at the cost of an answer" {
 }
 
 test "a record that has the question's own spelling saves a copy of the name" {
-  expect outcome([Entry { role: :answer, record: address("example", 1) }], 41) == ([], false)
+  expect outcome([answer(address("example", 1))], 41) == ([], false)
 
-  other_case = [Entry { role: :answer, record: address("eXample", 1) }]
+  other_case = [answer(address("eXample", 1))]
   expect outcome(other_case, 48) == ([], false)
   expect outcome(other_case, 47) == ([0], true)
 }
 
 test "a set that was taken back leaves no name behind to point to" {
   entries = [
-    Entry { role: :optional_additional, record: record("long.example", 16, [u8(0); 100]) },
-    Entry { role: :optional_additional, record: address("long.example", 1) },
-    Entry { role: :optional_additional, record: address("example", 1) },
+    optional_additional(record("long.example", 16, [u8(0); 100])),
+    optional_additional(address("long.example", 1)),
+    optional_additional(address("example", 1)),
   ]
 
   // The second takes 21 bytes with its own label. If it seemed to take 16, it would beat the third.
@@ -179,9 +173,9 @@ test "a set that was taken back leaves no name behind to point to" {
 test "a set that was taken back leaves no suffix of even the longest name" {
   name = "a.".repeat(each(1..=127))
   entries = [
-    Entry { role: :optional_additional, record: record("a.".repeat(127), 10, [u8(0); 100]) },
-    Entry { role: :optional_additional, record: record(name, 16, [u8(0); 2]) },
-    Entry { role: :optional_additional, record: record("", 16, [0]) },
+    optional_additional(record("a.".repeat(127), 10, [u8(0); 100])),
+    optional_additional(record(name, 16, [u8(0); 2])),
+    optional_additional(record("", 16, [0])),
   ]
 
   expect outcome(entries, 25 + wire(name).size + 12) == ([0, 2], false)
@@ -190,12 +184,12 @@ test "a set that was taken back leaves no suffix of even the longest name" {
 
 test "an optional set goes if it would push a shared name beyond a pointer's reach" {
   var entries: List<Entry> = [
-    Entry { role: :optional_authority, record: record("example", 16, [0]) },
-    Entry { role: :optional_authority, record: record("example", 10, List.filled(17_000, u8(0))) },
+    optional_authority(record("example", 16, [0])),
+    optional_authority(record("example", 10, List.filled(17_000, u8(0)))),
   ]
 
   for host in 0..100 {
-    entries.push(Entry { role: :required_additional, record: address("far.example", u8(host)) })
+    entries.push(required_additional(address("far.example", u8(host))))
   }
 
   // Behind the large record, each address has to spell out its first label.
@@ -209,14 +203,14 @@ test "an optional set goes if it would push a shared name beyond a pointer's rea
 fn dropped_sets(excess: Int) -> Int {
   // Each optional record takes 20 bytes. Behind those that may stay, the name is just in reach.
   filler = List.filled(0x3fff - 25 - 12 - 20 * (12 - excess), u8(0))
-  var entries: List<Entry> = [Entry { role: :answer, record: record("example", 10, filler) }]
+  var entries: List<Entry> = [answer(record("example", 10, filler))]
   for i in 0..12 {
     item = record("example", u16(1000 + i), [u8(0); 8])
-    entries.push(Entry { role: :optional_authority, record: item })
+    entries.push(optional_authority(item))
   }
 
   for host in 0..100 {
-    entries.push(Entry { role: :required_additional, record: address("far.example", u8(host)) })
+    entries.push(required_additional(address("far.example", u8(host))))
   }
 
   (omitted, is_truncated) = outcome(entries, 0x3fff + 20 * excess + 4 + 100 * 16)
@@ -232,23 +226,23 @@ test "sets that push a name out of reach are dropped one, two and four at a time
 
 test "a truncated reply also drops just its last set, if that's the one that pushes a name too far" {
   filler = List.filled(0x3fff - 25 - 12, u8(0))
-  var entries: List<Entry> = [Entry { role: :answer, record: record("example", 10, filler) }]
+  var entries: List<Entry> = [answer(record("example", 10, filler))]
   for host in 0..100 {
-    entries.push(Entry { role: :required_additional, record: address("far.example", u8(host)) })
+    entries.push(required_additional(address("far.example", u8(host))))
   }
 
-  entries.push(Entry { role: :required_authority, record: record("example", 16, [0]) })
+  entries.push(required_authority(record("example", 16, [0])))
   expect outcome(entries, 0x3fff + 4 + 100 * 16 + 13) == ([101], true)
 }
 
 test "the required sets have to fit without the help of an optional one" {
   var entries: List<Entry> = [
-    Entry { role: :optional_authority, record: record("far.example", 16, [0]) },
-    Entry { role: :required_authority, record: record("example", 10, List.filled(17_000, u8(0))) },
+    optional_authority(record("far.example", 16, [0])),
+    required_authority(record("example", 10, List.filled(17_000, u8(0)))),
   ]
 
   for host in 0..100 {
-    entries.push(Entry { role: :required_additional, record: address("far.example", u8(host)) })
+    entries.push(required_additional(address("far.example", u8(host))))
   }
 
   // Only the optional record puts the addresses' name within a pointer's reach.
@@ -256,7 +250,7 @@ test "the required sets have to fit without the help of an optional one" {
   expect outcome(entries, limit) == ([], false)
 
   extra = each(address("example", 1), signature("example", 1))
-  entries.push(Entry { role: :optional_additional, record: extra })
+  entries.push(optional_additional(extra))
   expect outcome(entries, limit).1
 }
 
@@ -269,7 +263,7 @@ test "every bit of a type, a class and a TTL is written" {
   ]
 
   item = Record { name: [0], type_code: 0xfffc, class_code: 0xfffb, ttl: 0xfffe_fdfc, data: [] }
-  entries = [Entry { role: :answer, record: item }]
+  entries = [answer(item)]
   expect pack_reply(Reply { header: Header { id: 7 }, questions, entries }, 512).bytes == hex("""
     0007 8000 0002 0001 0000 0000
     00 fffe 0003
@@ -284,7 +278,7 @@ fn spelled_out(data: Str) -> List<u8> { hex(data.replace("N", "076578616d706c650
 // Returns the data of the only answer, as it's written.
 fn packed_data(type_code: u16, data: Str) -> List<u8> {
   item = record("example", type_code, spelled_out(data))
-  bytes = pack_entries([Entry { role: :answer, record: item }], 512).bytes
+  bytes = pack_entries([answer(item)], 512).bytes
   expect bytes.load_be16(35) == bytes.size - 37
   bytes[37..]
 }

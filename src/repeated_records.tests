@@ -3,15 +3,15 @@
 import ../dnsfit { decode, pack, pack_padded, pack_series }
 import ./message { Header, Record }
 import ./reply { Entry, Packed, Reply, Series }
-import ./samples { hex, question, record, unlisted_types, wire }
+import ./samples { answer, hex, optional_authority, question, record, unlisted_types, wire }
 
 // A record of "example" whose data is some hex digits and then a name.
 fn naming(type_code: u16, head: Str, name: Str) -> Record {
   record("example", type_code, hex(head) + wire(name))
 }
 
-fn pair(answer: Record, offered: Record) -> List<Entry> {
-  [Entry { role: :answer, record: answer }, Entry { role: :optional_authority, record: offered }]
+fn pair(needed: Record, offered: Record) -> List<Entry> {
+  [answer(needed), optional_authority(offered)]
 }
 
 // The header and the question take 25 bytes. With no OPT record, padding changes nothing.
@@ -68,8 +68,8 @@ test "case still counts in a number, in text, and in the name of a type such as 
 
 // Whether the second record is taken for a copy of the first, where there's room for just one. All
 // three ways of packing have to agree.
-fn is_taken_for_copy(answer: Record, offered: Record) -> Bool {
-  entries = pair(answer, offered)
+fn is_taken_for_copy(needed: Record, offered: Record) -> Bool {
+  entries = pair(needed, offered)
   alone = packed(entries[..1], 65_535).bytes
   is_copy = packed(entries, alone.size).bytes == alone
   if is_copy {
@@ -102,16 +102,16 @@ test "in each type that ignores case, it's ignored in just the letters of the na
   // Besides the letters a to d, the names have bytes that are next to letters, or aren't ASCII.
   data = hex(shape.replace("N", "0161 0442405bc1 00").replace("M", "024364 00").replace("Z", "7a"))
   for type_code in type_codes {
-    answer = record("example", type_code, data)
+    needed = record("example", type_code, data)
     for at, byte in data {
       // A signature that covers another type is in another set, so it's shed without being a copy.
       if type_code == 46 and at < 2 { continue }
 
-      var offered = copy answer
+      var offered = copy needed
       offered.data[at] ^= 0x20
 
       // A change to a length usually leaves data that doesn't suit the type.
-      is_copy = is_taken_for_copy(answer, offered) catch :bad_entry(1) { false }
+      is_copy = is_taken_for_copy(needed, offered) catch :bad_entry(1) { false }
       expect (type_code, at, is_copy) == (type_code, at, byte.lower_ascii() is 'a'..='d')
     }
   }
@@ -123,8 +123,8 @@ test "the data of every other type has to match exactly" {
 
     around = unlisted_types.first_where(sample => sample.type_code == type_code)
     (head, tail) = (around?.head else "", around?.tail else "")
-    answer = record("example", type_code, hex("{head} 016100 {tail}"))
-    expect is_taken_for_copy(answer, answer)
-    expect not is_taken_for_copy(answer, Record { ..answer, data: hex("{head} 014100 {tail}") })
+    needed = record("example", type_code, hex("{head} 016100 {tail}"))
+    expect is_taken_for_copy(needed, needed)
+    expect not is_taken_for_copy(needed, Record { ..needed, data: hex("{head} 014100 {tail}") })
   }
 }

@@ -2,6 +2,7 @@
 
 import codec
 import ./message { Question, Record }
+import ./reply { Entry, Role }
 
 // Returns the bytes for hex digits, which may have spaces and line breaks between them.
 pub fn hex(digits: Str) -> List<u8> {
@@ -34,6 +35,28 @@ pub fn signature(name: Str, covered: u16, size: Size = 256) -> Record {
 // An EDNS record, whose class is the largest reply that its sender accepts.
 pub fn edns() -> Record {
   Record { name: [0], type_code: 41, class_code: 1232, ttl: 0, data: [] }
+}
+
+pub fn answer(item: Record) -> Entry { Entry { role: :answer, record: item } }
+
+pub fn required_authority(item: Record) -> Entry {
+  Entry { role: :required_authority, record: item }
+}
+
+pub fn optional_authority(item: Record) -> Entry {
+  Entry { role: :optional_authority, record: item }
+}
+
+pub fn required_additional(item: Record) -> Entry {
+  Entry { role: :required_additional, record: item }
+}
+
+pub fn optional_additional(item: Record) -> Entry {
+  Entry { role: :optional_additional, record: item }
+}
+
+pub fn opt(role: Role = :required_additional, data: [u8] = []) -> Entry {
+  Entry { role, record: Record { ..edns(), data } }
 }
 
 // A type, and the hex digits of the data that comes before and after a name.

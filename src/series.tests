@@ -3,9 +3,9 @@
 import ./decoding { read_message }
 import ./message { Question, Record }
 import ./reply { Entry }
-import ./samples { address, edns, hex, question, record, signature, wire }
-
-fn answer(item: Record) -> Entry { Entry { role: :answer, record: item } }
+import ./samples {
+  address, answer, edns, hex, opt, question, record, required_additional, signature, wire,
+}
 
 // Each has a different address.
 fn hosts(label: Str, count: Size = 1) -> List<Entry> {
@@ -19,7 +19,6 @@ fn optional(entries: [Entry]) -> List<Entry> {
 }
 
 const soa = answer(record("example", 6, wire("ns.example") + wire("admin.example") + [u8(0); 20]))
-const opt = Entry { role: :required_additional, record: edns() }
 
 // The header and this question take 25 bytes.
 fn transfer(entries: [Entry], limit: Int) -> Series {
@@ -63,18 +62,18 @@ test "a set and its signature are only parted if they can't share a message" {
 }
 
 test "a large group is split, others follow its last part, and each message has the OPT record" {
-  entries = [soa] + hosts("p", 10) + hosts("z") + [opt]
+  entries = [soa] + hosts("p", 10) + hosts("z") + [opt()]
   expect sizes(entries, 100, [[0, 12], [1, 2, 3, 12], [4, 5, 6, 12], [7, 8, 9, 12], [10, 11, 12]])
     == [81, 86, 86, 86, 72]
 }
 
 test "there's always a message" {
-  expect sizes([opt], 100, [[0]]) == [36]
+  expect sizes([opt()], 100, [[0]]) == [36]
   expect sizes([], 25, [[]]) == [25]
 }
 
 test "optional sets only take the room that's left in the last message" {
-  needed = Entry { role: :required_additional, record: address("r.example", 1) }
+  needed = required_additional(address("r.example", 1))
   entries = optional(hosts("x", 3)) + [needed, soa] + hosts("a", 2) + optional(hosts("y"))
   expect sizes(entries, 100, [[4], [3, 5, 6, 7]]) == [70, 95]
 }
@@ -108,7 +107,7 @@ test "a message that has 16,384 bytes takes no further group" {
 }
 
 test "an OPT record counts toward those 16,384 bytes" {
-  rest = hosts("b") + hosts("c") + [opt]
+  rest = hosts("b") + hosts("c") + [opt()]
   expect sizes([big(16_333)] + rest, 65_535, [[0, 1, 3], [2, 3]]) == [16_401, 54]
   expect sizes([big(16_334)] + rest, 65_535, [[0, 3], [1, 2, 3]]) == [16_384, 72]
 }
@@ -125,17 +124,17 @@ fn signed_servers(offset: Int) -> List<Entry> {
 test "a split group's messages take as many records as fit, well beyond 16,384 bytes" {
   // The name is only in a pointer's reach because the OPT record comes after it.
   parts = [range(0, 101) + [201], range(101, 202)]
-  expect sizes(signed_servers(16_383) + [opt], 17_786, parts) == [17_786, 1440]
+  expect sizes(signed_servers(16_383) + [opt()], 17_786, parts) == [17_786, 1440]
 
   // This one would bring the name within reach, if it came before.
-  named = Entry { ..opt, record: Record { ..edns(), name: wire("far.example") } }
+  named = required_additional(Record { ..edns(), name: wire("far.example") })
   expect sizes(signed_servers(16_384) + [named], 17_288, [range(0, 51) + [201], range(51, 202)])
     == [17_288, 2141]
 }
 
 test "a group is measured in its own place, ahead of the OPT record" {
   first = answer(record("example", 16, [0]))
-  entries = [first] + signed_servers(16_383 - 13) + [opt]
+  entries = [first] + signed_servers(16_383 - 13) + [opt()]
   expect sizes(entries, 19_186, [range(0, 203)]) == [19_186]
   expect sizes(entries, 19_185, [[0, 202], range(1, 203)]) == [49, 19_173]
 }
@@ -186,7 +185,7 @@ test "the record that's named is the first to go out of those that are too large
 test "whatever pack refuses is refused in the same way, and comes first" {
   header = Header { id: 7, opcode: each(0, 16) }
   asked = each(question("example", 252), Question { name: [1], type_code: 252, class_code: 1 })
-  extra = each(opt, answer(record("example", 2, [0xc0, 12])))
+  extra = each(opt(), answer(record("example", 2, [0xc0, 12])))
   reply = Reply { header, questions: [asked], entries: [big(65_535), extra] }
   limit = each(-1, 11, 24, 35, 36, 65_535, 65_536)
 

@@ -1,15 +1,18 @@
 import ./message { Record }
-import ./samples { address, edns, record, signature }
+import ./samples {
+  address, answer, edns, opt, optional_additional, optional_authority, record, required_additional,
+  signature,
+}
 
 test "a set is a name and a type, whatever the case, class or section" {
   var other_class = address("a.b", 3)
   other_class.class_code = 3
   sets = Sets([
-    Entry { role: :optional_additional, record: address("a.b", 1) },
-    Entry { role: :optional_additional, record: record("a.b", 28, [u8(0); 16]) },
-    Entry { role: :optional_additional, record: address("ab", 1) },
-    Entry { role: :optional_authority, record: address("A.B", 2) },
-    Entry { role: :optional_additional, record: other_class },
+    optional_additional(address("a.b", 1)),
+    optional_additional(record("a.b", 28, [u8(0); 16])),
+    optional_additional(address("ab", 1)),
+    optional_authority(address("A.B", 2)),
+    optional_additional(other_class),
   ])
 
   expect sets.set_of == [0, 1, 2, 0, 0]
@@ -30,15 +33,15 @@ test "a name's signatures are a set for each type that they cover, and one for t
     Record { ..empty, class_code: 254 },
   ]
 
-  sets = Sets(records.map(item => Entry { role: :answer, record: item }))
+  sets = Sets(records.map(item => answer(item)))
   expect sets.set_of == [0, 1, 0, 2, 3, 4, 5, 3]
 }
 
 test "a name's SIG records are one set, whatever they cover" {
   sets = Sets([
-    Entry { role: :answer, record: Record { ..signature("a", 1), type_code: 24 } },
-    Entry { role: :optional_authority, record: Record { ..signature("a", 2), type_code: 24 } },
-    Entry { role: :answer, record: address("a", 1) },
+    answer(Record { ..signature("a", 1), type_code: 24 }),
+    optional_authority(Record { ..signature("a", 2), type_code: 24 }),
+    answer(address("a", 1)),
   ])
 
   expect sets.set_of == [0, 0, 1]
@@ -46,11 +49,11 @@ test "a name's SIG records are one set, whatever they cover" {
 
 test "a set is needed as much as its most needed record" {
   sets = Sets([
-    Entry { role: :optional_additional, record: address("a", 1) },
-    Entry { role: :answer, record: address("a", 2) },
-    Entry { role: :optional_additional, record: address("a", 3) },
-    Entry { role: :optional_additional, record: address("b", 1) },
-    Entry { role: :optional_additional, record: edns() },
+    optional_additional(address("a", 1)),
+    answer(address("a", 2)),
+    optional_additional(address("a", 3)),
+    optional_additional(address("b", 1)),
+    opt(:optional_additional),
   ])
 
   expect sets.all.map(set => set.need) == [:required, :optional, :essential]
@@ -60,10 +63,10 @@ test "optional records that only repeat required ones are a set of their own" {
   var repeated = address("A", 2)
   repeated.ttl = 60
   sets = Sets([
-    Entry { role: :optional_additional, record: repeated },
-    Entry { role: :answer, record: address("a", 1) },
-    Entry { role: :required_additional, record: address("a", 2) },
-    Entry { role: :optional_authority, record: address("a", 1) },
+    optional_additional(repeated),
+    answer(address("a", 1)),
+    required_additional(address("a", 2)),
+    optional_authority(address("a", 1)),
   ])
 
   expect sets.set_of == [0, 1, 1, 0]
@@ -74,9 +77,9 @@ test "they stay with the required ones if any has other data, or another class" 
   var other_class = address("a", 1)
   other_class.class_code = 3
   sets = Sets([
-    Entry { role: :answer, record: address("a", 1) },
-    Entry { role: :optional_additional, record: address("a", 1) },
-    Entry { role: :optional_additional, record: each(address("a", 2), other_class) },
+    answer(address("a", 1)),
+    optional_additional(address("a", 1)),
+    optional_additional(each(address("a", 2), other_class)),
   ])
 
   expect sets.all == [RecordSet { need: :required, members: [0, 1, 2] }]

@@ -4,7 +4,10 @@ import ./decoding { read_message }
 import ./message { Header, Record }
 import ./packing { pack_reply }
 import ./reply { Entry, Reply, Role }
-import ./samples { address, edns, question, record, signature, wire }
+import ./samples {
+  address, answer, edns, opt, optional_additional, optional_authority, question, record,
+  required_additional, signature, wire,
+}
 
 // The header and the question take 29 bytes. Then these take 21, 17 and 16, and a signature 299.
 const mx = record("example.com", 15, concat([[u8(0), 10], wire("mail.example.com")]))
@@ -14,20 +17,19 @@ const sig_mx = signature("example.com", 15)
 const sig_ns = signature("example.com", 2)
 const sig_a = signature("mail.example.com", 1)
 
-const signed_reply: List<(Role, Record)> = [
-  (:answer, mx),
-  (:answer, sig_mx),
-  (:optional_authority, ns),
-  (:optional_authority, sig_ns),
-  (:optional_additional, a),
-  (:optional_additional, sig_a),
-  (:required_additional, edns()),
+const signed_reply: List<Entry> = [
+  answer(mx),
+  answer(sig_mx),
+  optional_authority(ns),
+  optional_authority(sig_ns),
+  optional_additional(a),
+  optional_additional(sig_a),
+  opt(),
 ]
 
 data Outcome { size: Size, omitted: List<Size>, is_truncated: Bool = false }
 
-fn outcome(items: [(Role, Record)], limit: Int) -> Outcome {
-  entries = items.map(((role, item)) => Entry { role, record: item })
+fn outcome(entries: [Entry], limit: Int) -> Outcome {
   questions = [question("example.com", 15)]
   packed = pack_reply(Reply { header: Header { id: 7 }, questions, entries }, limit)
   is_truncated = read_message(packed.bytes).header.is_truncated
@@ -51,63 +53,63 @@ test "an optional set is kept just if its optional signature is" {
 
 test "a set and its signature are matched whatever their case" {
   shouted = signature("MAIL.example.com", 1)
-  expect outcome([(:answer, mx), (:optional_additional, a), (:optional_additional, shouted)], 300)
+  expect outcome([answer(mx), optional_additional(a), optional_additional(shouted)], 300)
     == Outcome { size: 50, omitted: [1, 2] }
 }
 
 test "spare copies of a set and of its signature go together" {
-  copies: List<(Role, Record)> = [(:optional_additional, mx), (:optional_additional, sig_mx)]
+  copies: List<Entry> = [optional_additional(mx), optional_additional(sig_mx)]
   expect outcome(signed_reply[..2] + copies, 512) == Outcome { size: 349, omitted: [2, 3] }
 }
 
 test "spare copies of one go with the other, if that's optional" {
-  expect outcome([(:answer, mx), (:optional_additional, mx), (:optional_authority, sig_mx)], 349)
+  expect outcome([answer(mx), optional_additional(mx), optional_authority(sig_mx)], 349)
     == Outcome { size: 50, omitted: [1, 2] }
-  expect outcome([(:answer, sig_ns), (:optional_authority, ns), (:optional_authority, sig_ns)], 512)
+  expect outcome([answer(sig_ns), optional_authority(ns), optional_authority(sig_ns)], 512)
     == Outcome { size: 328, omitted: [1, 2] }
 }
 
 test "a set and its signature take the turn of whichever comes first" {
-  items: List<(Role, Record)> = [
-    (:answer, mx),
-    (:optional_additional, sig_a),
-    (:optional_authority, ns),
-    (:optional_additional, a),
+  entries: List<Entry> = [
+    answer(mx),
+    optional_additional(sig_a),
+    optional_authority(ns),
+    optional_additional(a),
   ]
 
-  expect outcome(items, 365) == Outcome { size: 365, omitted: [2] }
-  expect outcome(items, 364) == Outcome { size: 67, omitted: [1, 3] }
+  expect outcome(entries, 365) == Outcome { size: 365, omitted: [2] }
+  expect outcome(entries, 364) == Outcome { size: 67, omitted: [1, 3] }
 }
 
 test "if just one of the two is required, the other stays optional" {
-  expect outcome([(:answer, mx), (:required_additional, a), (:optional_additional, sig_a)], 300)
+  expect outcome([answer(mx), required_additional(a), optional_additional(sig_a)], 300)
     == Outcome { size: 66, omitted: [2] }
-  expect outcome([(:answer, sig_ns), (:optional_authority, ns)], 328)
+  expect outcome([answer(sig_ns), optional_authority(ns)], 328)
     == Outcome { size: 328, omitted: [1] }
 }
 
 test "an optional signature that adds to required ones is required, and so is a copy beside it" {
   second = signature("example.com", 15, size: 64)  // It takes 107 bytes.
-  items: List<(Role, Record)> = [(:answer, mx), (:answer, sig_mx), (:optional_authority, second)]
-  expect outcome(items, 456) == Outcome { size: 456, omitted: [] }
-  expect outcome(items, 455) == Outcome { size: 29, omitted: [0, 1, 2], is_truncated: true }
-  expect outcome(items + [(:optional_additional, sig_mx)], 456)
+  entries: List<Entry> = [answer(mx), answer(sig_mx), optional_authority(second)]
+  expect outcome(entries, 456) == Outcome { size: 456, omitted: [] }
+  expect outcome(entries, 455) == Outcome { size: 29, omitted: [0, 1, 2], is_truncated: true }
+  expect outcome(entries + [optional_additional(sig_mx)], 456)
     == Outcome { size: 29, omitted: [0, 1, 2, 3], is_truncated: true }
 }
 
 test "a signature goes by itself if it covers OPT or RRSIG, and so does one with no data" {
-  expect outcome([(:required_additional, edns()), (:answer, signature("", 41))], 300)
+  expect outcome([opt(), answer(signature("", 41))], 300)
     == Outcome { size: 40, omitted: [1], is_truncated: true }
 
   empty = Record { ..sig_mx, class_code: 255, data: [] }
   other = each(signature("example.com", 46), signature("example.com", 0))
-  expect outcome([(:answer, empty), (:answer, other)], 300)
+  expect outcome([answer(empty), answer(other)], 300)
     == Outcome { size: 41, omitted: [1], is_truncated: true }
-  expect outcome([(:answer, sig_mx), (:answer, other)], 512)
+  expect outcome([answer(sig_mx), answer(other)], 512)
     == Outcome { size: 328, omitted: [1], is_truncated: true }
 }
 
 test "signatures that cover different types are different sets" {
-  expect outcome([(:answer, sig_mx), (:answer, sig_ns)], 512)
+  expect outcome([answer(sig_mx), answer(sig_ns)], 512)
     == Outcome { size: 328, omitted: [1], is_truncated: true }
 }
