@@ -4,11 +4,12 @@
 import random
 import ./src/message { Record }
 import ./src/reply { Entry, Role, Section }
-import ./src/samples { edns, hex, question, record, signature, wire }
+import ./src/samples { edns, hex, question, record, reply_of, signature, wire }
 
 // There are few names and types, so that records often share a set or a suffix.
 const names: List<Text> = ["", "net", "example", "a.example", "A.example", "b.a.example", "a.net"]
 const asked = "b.a.example"
+const questions = [question(asked, 1)]
 
 // An entry, and what the model needs to work out its size.
 data Sample { entry: Entry, shared_names: List<Text>, other_bytes: Int }
@@ -104,7 +105,7 @@ fn draw_signature(edit rng: random.Rng, signed: Sample) -> Sample {
 
 fn pack_samples(samples: [Sample], limit: Int) -> Packed {
   entries = samples.map(sample => sample.entry)
-  pack(Reply { header: Header { id: 7 }, questions: [question(asked, 1)], entries }, limit)
+  pack(reply_of(entries, questions), limit)
 }
 
 fn share_a_set(a: Sample, b: Sample) -> Bool {
@@ -472,7 +473,7 @@ fn expect_model_series(samples: [Sample]) {
   transfer = Transfer(samples)
   order = transfer.groups.flat_map(group => group)
   entries = samples.map(sample => sample.entry)
-  reply = Reply { header: Header { id: 7 }, questions: [question(asked, 1)], entries }
+  reply = reply_of(entries, questions)
 
   var limit = 65_535
   while transfer.size([]) <= limit {
@@ -563,7 +564,7 @@ test "under any limit, a padded reply matches the model" (seed: Int) {
   }
 
   entries = samples.map(sample => sample.entry)
-  reply = Reply { header: Header { id: 7 }, questions: [question(asked, 1)], entries }
+  reply = reply_of(entries, questions)
   var limit = 65_535
   while limit >= model_size(samples, model_choice(samples, 0)) {
     for block_size in [1, 1 + rng.below(16), 468, limit, 1 + rng.below(65_535)] {

@@ -1,6 +1,6 @@
 import ./message { Header }
 import ./samples {
-  address, answer, optional_additional, question, record, required_authority, wire,
+  address, answer, optional_additional, question, record, reply_of, required_authority, wire,
 }
 
 test "entries that are listed are written just as those that are kept" {
@@ -12,7 +12,7 @@ test "entries that are listed are written just as those that are kept" {
   ]
 
   questions = [question("example", 1)]
-  contents = Contents(Reply { header: Header { id: 7 }, questions, entries })
+  contents = Contents(reply_of(entries, questions))
   is_kept = List.filled_by(4, _ => each(true, false))
   indexes = [Size(2), 3, 1, 0].filter(index => is_kept[index])
   for limit in 12..100 {

@@ -1,18 +1,13 @@
 import ./decoding { read_message }
 import ./message { Question, Record }
+import ./outcomes { Outcome, outcome }
 import ./reply { Entry, Role }
 import ./samples {
   address, answer, edns, hex, opt, optional_additional, optional_authority, question, record,
-  required_additional, required_authority, signature, wire,
+  reply_of, required_additional, required_authority, signature, wire,
 }
 
-// The header and this question take 25 bytes.
-fn pack_entries(entries: [Entry], limit: Int) -> Packed {
-  pack_reply(
-    Reply { header: Header { id: 7 }, questions: [question("example", 1)], entries },
-    limit,
-  )
-}
+fn pack_entries(entries: [Entry], limit: Int) -> Packed { pack_reply(reply_of(entries), limit) }
 
 fn pack_header(header: Header) -> Packed {
   pack_reply(Reply { header, questions: [], entries: [] }, 512)
@@ -26,7 +21,7 @@ test "each record goes in its section, whatever order they come in" {
     answer(address("example", 1)),
   ]
 
-  expect pack_entries(entries, 512).bytes == hex("""
+  expect pack_reply(reply_of(entries, [question("example", 1)]), 512).bytes == hex("""
     0007 8000 0001 0002 0001 0001
     076578616d706c65 00 0001 0001
     c00c 0001 0001 0000012c 0004 c0000202
@@ -55,22 +50,11 @@ test "the limit has to hold the question, and be a message's size" {
 
 test "a bad question or entry is named, even if it wouldn't have fitted" {
   questions = [question("a", 1), Question { name: "a".bytes, type_code: 1, class_code: 1 }]
-  expect pack_reply(
-    Reply { header: Header { id: 7 }, questions, entries: [] },
-    512,
-  ) fails :bad_question(1)
+  expect pack_reply(reply_of([], questions), 512) fails :bad_question(1)
 
   entries = [answer(address("example", 1)), optional_authority(record("example", 2, [0xc0, 12]))]
 
   expect pack_entries(entries, each(25, 512)) fails :bad_entry(1)
-}
-
-// Returns what's omitted, and the truncation flag that a client would see.
-fn outcome(entries: [Entry], limit: Int) -> (List<Size>, Bool) {
-  packed = pack_entries(entries, limit)
-  expect packed.bytes.size <= limit
-  expect read_message(packed.bytes).header.is_truncated == packed.is_truncated
-  (packed.omitted, packed.is_truncated)
 }
 
 // Each address takes 16 bytes, and 2 more if its name is new.
@@ -82,18 +66,19 @@ test "optional sets are shed whole, and a later one can use the room that's left
     optional_additional(address("a.example", 2)),
   ]
 
-  expect outcome(entries, 93) == ([], false)
-  expect outcome(entries, each(92, 75)) == ([2], false)
-  expect outcome(entries, each(74, 59)) == ([1, 3], false)
-  expect outcome(entries, each(58, 41)) == ([1, 2, 3], false)
-  expect outcome(entries, 40) == ([0, 1, 2, 3], true)
+  expect outcome(entries, 93) == Outcome { size: 93 }
+  expect outcome(entries, each(92, 75)) == Outcome { size: 75, omitted: [2] }
+  expect outcome(entries, each(74, 59)) == Outcome { size: 59, omitted: [1, 3] }
+  expect outcome(entries, each(58, 41)) == Outcome { size: 41, omitted: [1, 2, 3] }
+  expect outcome(entries, 40) == Outcome { size: 25, omitted: [0, 1, 2, 3], is_truncated: true }
 }
 
 test "all of a large set is measured, so that it doesn't take the place of one that fits" {
   var entries = List.filled_by(200, host => optional_additional(address("example", u8(host))))
   entries.push(optional_additional(address("a.example", 1)))
-  expect outcome(entries, 25 + 200 * 16) == ([200], false)
-  expect outcome(entries, 25 + 200 * 16 - 1) == (List.filled_by(200, i => Size(i)), false)
+  expect outcome(entries, 25 + 200 * 16) == Outcome { size: 25 + 200 * 16, omitted: [200] }
+  expect outcome(entries, 25 + 200 * 16 - 1)
+    == Outcome { size: 43, omitted: List.filled_by(200, i => Size(i)) }
 }
 
 test "however many sets come first, an optional one fills a gap and a required one doesn't" {
@@ -103,7 +88,7 @@ test "however many sets come first, an optional one fills a gap and a required o
 
   // Each of the others takes 12 bytes.
   for index in [300, 301] { entries[index].record.data = List.filled(100, u8(0)) }
-  (omitted, is_truncated) = outcome(entries, 25 + 301 * 12)
+  Outcome { omitted, is_truncated, .. } = outcome(entries, 25 + 301 * 12)
   expect is_truncated == role.is_required
   if is_truncated { expect omitted == [300, 301, 302] } else { expect omitted == [300, 301] }
 }
@@ -114,9 +99,9 @@ test "a required record gets its room before an optional one in an earlier secti
     required_additional(address("a.example", 1)),
   ]
 
-  expect outcome(entries, 57) == ([], false)
-  expect outcome(entries, each(56, 43)) == ([0], false)
-  expect outcome(entries, 42) == ([0, 1], true)
+  expect outcome(entries, 57) == Outcome { size: 57 }
+  expect outcome(entries, each(56, 43)) == Outcome { size: 43, omitted: [0] }
+  expect outcome(entries, 42) == Outcome { size: 25, omitted: [0, 1], is_truncated: true }
 }
 
 test "optional copies of the answers are shed together, and the answers stay" {
@@ -127,9 +112,9 @@ test "optional copies of the answers are shed together, and the answers stay" {
     optional_additional(address("example", 2)),
   ]
 
-  expect outcome(entries, 89) == ([], false)
-  expect outcome(entries, each(88, 57)) == ([2, 3], false)
-  expect outcome(entries, 56) == ([0, 1, 2, 3], true)
+  expect outcome(entries, 89) == Outcome { size: 89 }
+  expect outcome(entries, each(88, 57)) == Outcome { size: 57, omitted: [2, 3] }
+  expect outcome(entries, 56) == Outcome { size: 25, omitted: [0, 1, 2, 3], is_truncated: true }
 }
 
 test "a truncated reply has the first required sets, and no optional one" {
@@ -140,23 +125,23 @@ test "a truncated reply has the first required sets, and no optional one" {
     optional_additional(address("example", 1)),
   ]
 
-  expect outcome(entries, 100) == ([1, 2, 3], true)
+  expect outcome(entries, 100) == Outcome { size: 41, omitted: [1, 2, 3], is_truncated: true }
 }
 
 test "an OPT record stays, even at the cost of an answer" {
   entries = [answer(address("example", 1)), opt(:optional_additional)]
 
-  expect outcome(entries, 52) == ([], false)
-  expect outcome(entries, each(51, 36)) == ([0], true)
+  expect outcome(entries, 52) == Outcome { size: 52 }
+  expect outcome(entries, each(51, 36)) == Outcome { size: 36, omitted: [0], is_truncated: true }
   expect pack_entries(entries, 35) fails :limit_too_small
 }
 
 test "a record that has the question's own spelling saves a copy of the name" {
-  expect outcome([answer(address("example", 1))], 41) == ([], false)
+  expect outcome([answer(address("example", 1))], 41) == Outcome { size: 41 }
 
   other_case = [answer(address("eXample", 1))]
-  expect outcome(other_case, 48) == ([], false)
-  expect outcome(other_case, 47) == ([0], true)
+  expect outcome(other_case, 48) == Outcome { size: 48 }
+  expect outcome(other_case, 47) == Outcome { size: 25, omitted: [0], is_truncated: true }
 }
 
 test "a set that was taken back leaves no name behind to point to" {
@@ -167,7 +152,7 @@ test "a set that was taken back leaves no name behind to point to" {
   ]
 
   // The second takes 21 bytes with its own label. If it seemed to take 16, it would beat the third.
-  expect outcome(entries, 45) == ([0, 1], false)
+  expect outcome(entries, 45) == Outcome { size: 41, omitted: [0, 1] }
 }
 
 test "a set that was taken back leaves no suffix of even the longest name" {
@@ -178,8 +163,9 @@ test "a set that was taken back leaves no suffix of even the longest name" {
     optional_additional(record("", 16, [0])),
   ]
 
-  expect outcome(entries, 25 + wire(name).size + 12) == ([0, 2], false)
-  expect outcome(entries, 25 + wire(name).size + 11) == ([0, 1], false)
+  expect outcome(entries, 25 + wire(name).size + 12)
+    == Outcome { size: 25 + wire(name).size + 12, omitted: [0, 2] }
+  expect outcome(entries, 25 + wire(name).size + 11) == Outcome { size: 37, omitted: [0, 1] }
 }
 
 test "an optional set goes if it would push a shared name beyond a pointer's reach" {
@@ -194,8 +180,8 @@ test "an optional set goes if it would push a shared name beyond a pointer's rea
 
   // Behind the large record, each address has to spell out its first label.
   size_if_shared = 25 + 13 + 17_012 + 4 + 100 * 16
-  expect outcome(entries, size_if_shared + 99 * 4) == ([], false)
-  expect outcome(entries, size_if_shared) == ([1], false)
+  expect outcome(entries, size_if_shared + 99 * 4) == Outcome { size: size_if_shared + 99 * 4 }
+  expect outcome(entries, size_if_shared) == Outcome { size: size_if_shared - 17_012, omitted: [1] }
 }
 
 // Returns how many of 12 optional sets are dropped, when they all seem to fit, but the last
@@ -213,7 +199,7 @@ fn dropped_sets(excess: Int) -> Int {
     entries.push(required_additional(address("far.example", u8(host))))
   }
 
-  (omitted, is_truncated) = outcome(entries, 0x3fff + 20 * excess + 4 + 100 * 16)
+  Outcome { omitted, is_truncated, .. } = outcome(entries, 0x3fff + 20 * excess + 4 + 100 * 16)
   expect not is_truncated
   expect omitted == List.filled_by(omitted.size, i => Size(13 - omitted.size + i))
   omitted.size
@@ -232,7 +218,8 @@ test "a truncated reply also drops just its last set, if that's the one that pus
   }
 
   entries.push(required_authority(record("example", 16, [0])))
-  expect outcome(entries, 0x3fff + 4 + 100 * 16 + 13) == ([101], true)
+  expect outcome(entries, 0x3fff + 4 + 100 * 16 + 13)
+    == Outcome { size: 0x3fff + 4 + 100 * 16, omitted: [101], is_truncated: true }
 }
 
 test "the required sets have to fit without the help of an optional one" {
@@ -247,11 +234,11 @@ test "the required sets have to fit without the help of an optional one" {
 
   // Only the optional record puts the addresses' name within a pointer's reach.
   limit = 25 + 17 + 17_012 + 100 * 16
-  expect outcome(entries, limit) == ([], false)
+  expect outcome(entries, limit) == Outcome { size: limit }
 
   extra = each(address("example", 1), signature("example", 1))
   entries.push(optional_additional(extra))
-  expect outcome(entries, limit).1
+  expect outcome(entries, limit).is_truncated
 }
 
 // These tests compare with bytes that were worked out by hand, and don't use the decoder.
@@ -264,7 +251,7 @@ test "every bit of a type, a class and a TTL is written" {
 
   item = Record { name: [0], type_code: 0xfffc, class_code: 0xfffb, ttl: 0xfffe_fdfc, data: [] }
   entries = [answer(item)]
-  expect pack_reply(Reply { header: Header { id: 7 }, questions, entries }, 512).bytes == hex("""
+  expect pack_reply(reply_of(entries, questions), 512).bytes == hex("""
     0007 8000 0002 0001 0000 0000
     00 fffe 0003
     00 0102 fffd

@@ -2,7 +2,9 @@ import random
 import ../dnsfit { decode, pack, pack_padded, pack_series }
 import ./message { Header, Record }
 import ./reply { Packed, Reply, Role }
-import ./samples { address, answer, edns, hex, opt, optional_additional, question, record, wire }
+import ./samples {
+  address, answer, edns, hex, opt, optional_additional, question, record, reply_of, wire,
+}
 
 const mx = answer(record("example", 15, hex("000a") + wire("mail.example")))
 
@@ -11,13 +13,10 @@ fn addresses(count: Size, role: Role = :optional_additional) -> List<Entry> {
 }
 
 // The header and the question take 25 bytes, MX takes 21, an address 16, and OPT 11.
-fn plain(entries: [Entry], limit: Int = 1232) -> Packed {
-  pack(Reply { header: Header { id: 7 }, questions: [question("example", 15)], entries }, limit)
-}
+fn plain(entries: [Entry], limit: Int = 1232) -> Packed { pack(reply_of(entries), limit) }
 
 fn padded(entries: [Entry], limit: Int = 1232, block_size: Int = 468) -> Packed {
-  reply = Reply { header: Header { id: 7 }, questions: [question("example", 15)], entries }
-  pack_padded(reply, limit, block_size)
+  pack_padded(reply_of(entries), limit, block_size)
 }
 
 fn opt_data(packed: Packed) -> List<u8> {
@@ -83,9 +82,7 @@ test "that refusal comes after all of the others" {
 test "a padding option is passed on by the other calls, and in an OPT record that isn't padded" {
   entries = [mx, opt(data: hex("000c 0002 0000"))]
   expect plain(entries).bytes.size == 63 and opt_data(plain(entries)) == hex("000c 0002 0000")
-
-  reply = Reply { header: Header { id: 7 }, questions: [question("example", 15)], entries }
-  expect pack_series(reply, 1232).messages == [plain(entries).bytes]
+  expect pack_series(reply_of(entries), 1232).messages == [plain(entries).bytes]
   expect size_and_count(padded(entries + [opt()])) == (468, 390)
 }
 
@@ -186,7 +183,8 @@ test "a bad block size is refused after pack's refusals, and before the OPT reco
   bad = optional_additional(record("example", 2, []))
   expect padded([opt(), bad], block_size: 0) fails :bad_entry(1)
 
-  reply = Reply { header: Header { id: 7, opcode: 16 }, questions: [], entries: [] }
+  var reply = reply_of([], questions: [])
+  reply.header.opcode = 16
   expect pack_padded(reply, 512, 0) fails :bad_header
 }
 

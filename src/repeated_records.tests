@@ -2,8 +2,11 @@
 
 import ../dnsfit { decode, pack, pack_padded, pack_series }
 import ./message { Header, Record }
+import ./outcomes { Outcome, outcome }
 import ./reply { Entry, Packed, Reply, Series }
-import ./samples { answer, hex, optional_authority, question, record, unlisted_types, wire }
+import ./samples {
+  answer, hex, optional_authority, question, record, reply_of, unlisted_types, wire,
+}
 
 // A record of "example" whose data is some hex digits and then a name.
 fn naming(type_code: u16, head: Str, name: Str) -> Record {
@@ -16,32 +19,23 @@ fn pair(needed: Record, offered: Record) -> List<Entry> {
 
 // The header and the question take 25 bytes. With no OPT record, padding changes nothing.
 fn packed(entries: [Entry], limit: Int) -> Packed {
-  reply = Reply { header: Header { id: 7 }, questions: [question("example", 15)], entries }
+  reply = reply_of(entries)
   plain = pack(reply, limit)
   expect pack_padded(reply, limit, 468) == plain
   plain
 }
 
-fn series(entries: [Entry], limit: Int) -> Series {
-  reply = Reply { header: Header { id: 7 }, questions: [question("example", 15)], entries }
-  pack_series(reply, limit)
-}
-
-// Returns the size, what's omitted, and the truncation flag.
-fn outcome(entries: [Entry], limit: Int) -> (Int, List<Size>, Bool) {
-  reply = packed(entries, limit)
-  (reply.bytes.size, reply.omitted, reply.is_truncated)
-}
+fn series(entries: [Entry], limit: Int) -> Series { pack_series(reply_of(entries), limit) }
 
 const server = naming(2, "", "ns.example")
 const shouted_server = naming(2, "", "NS.example")
 
 test "a copy that spells a name in another case is shed, and the answer stays" {
-  expect outcome(pair(server, shouted_server), each(45, 58)) == (42, [1], false)
+  expect outcome(pair(server, shouted_server), each(45, 58)) == Outcome { size: 42, omitted: [1] }
 
   fields = "0000 0000 0000"
   services = pair(naming(33, fields, "ns.example"), naming(33, fields, "NS.example"))
-  expect outcome(services, 55) == (55, [1], false)
+  expect outcome(services, 55) == Outcome { size: 55, omitted: [1] }
 }
 
 test "such a copy doesn't add a message to a series" {
@@ -51,7 +45,7 @@ test "such a copy doesn't add a message to a series" {
 
 test "a copy that's kept has its own spelling" {
   entries = pair(server, shouted_server)
-  expect outcome(entries, 59) == (59, [], false)
+  expect outcome(entries, 59) == Outcome { size: 59 }
 
   message = decode(packed(entries, 59).bytes)
   expect message.answers == [server] and message.authority == [shouted_server]
@@ -60,10 +54,11 @@ test "a copy that's kept has its own spelling" {
 test "case still counts in a number, in text, and in the name of a type such as HTTPS" {
   exchanges = pair(naming(15, "0041", "ns.example"), naming(15, "0061", "ns.example"))
   texts = pair(record("example", 16, [1, 'a']), record("example", 16, [1, 'A']))
-  expect outcome(each(exchanges, texts), 45) == (25, [0, 1], true)
+  expect outcome(each(exchanges, texts), 45)
+    == Outcome { size: 25, omitted: [0, 1], is_truncated: true }
 
   services = pair(naming(65, "0001", "ns.example"), naming(65, "0001", "NS.example"))
-  expect outcome(services, 55) == (25, [0, 1], true)
+  expect outcome(services, 55) == Outcome { size: 25, omitted: [0, 1], is_truncated: true }
 }
 
 // Whether the second record is taken for a copy of the first, where there's room for just one. All
@@ -75,7 +70,7 @@ fn is_taken_for_copy(needed: Record, offered: Record) -> Bool {
   if is_copy {
     expect series(entries, alone.size) == Series { messages: [alone], omitted: [1] }
   } else {
-    expect outcome(entries, alone.size) == (25, [0, 1], true)
+    expect outcome(entries, alone.size) == Outcome { size: 25, omitted: [0, 1], is_truncated: true }
     expect series(entries, alone.size).messages.size == 2
   }
 

@@ -1,8 +1,8 @@
 // Values that the tests share.
 
 import codec
-import ./message { Question, Record }
-import ./reply { Entry, Role }
+import ./message { Header, Question, Record }
+import ./reply { Entry, Reply, Role }
 
 // Returns the bytes for hex digits, which may have spaces and line breaks between them.
 pub fn hex(digits: Str) -> List<u8> {
@@ -57,6 +57,13 @@ pub fn optional_additional(item: Record) -> Entry {
 
 pub fn opt(role: Role = :required_additional, data: [u8] = []) -> Entry {
   Entry { role, record: Record { ..edns(), data } }
+}
+
+// With the header, this question takes 25 bytes.
+pub const example_mx: List<Question> = [question("example", 15)]
+
+pub fn reply_of(entries: [Entry], questions: [Question] = example_mx) -> Reply {
+  Reply { header: Header { id: 7 }, questions, entries }
 }
 
 // A type, and the hex digits of the data that comes before and after a name.

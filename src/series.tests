@@ -4,7 +4,7 @@ import ./decoding { read_message }
 import ./message { Question, Record }
 import ./reply { Entry }
 import ./samples {
-  address, answer, edns, hex, opt, question, record, required_additional, signature, wire,
+  address, answer, edns, hex, opt, question, record, reply_of, required_additional, signature, wire,
 }
 
 // Each has a different address.
@@ -21,19 +21,19 @@ fn optional(entries: [Entry]) -> List<Entry> {
 const soa = answer(record("example", 6, wire("ns.example") + wire("admin.example") + [u8(0); 20]))
 
 // The header and this question take 25 bytes.
+const example_axfr = [question("example", 252)]
+
 fn transfer(entries: [Entry], limit: Int) -> Series {
-  questions = [question("example", 252)]
-  pack_messages(Reply { header: Header { id: 7 }, questions, entries }, limit)
+  pack_messages(reply_of(entries, example_axfr), limit)
 }
 
 // Checks that each message is what `pack` makes of these entries, and that just the others are
 // omitted. Returns the messages' sizes.
 fn sizes(entries: [Entry], limit: Int, parts: [List<Int>]) -> List<Int> {
   series = transfer(entries, limit)
-  questions = [question("example", 252)]
   expect series.messages == parts.map(part => {
     own = part.map(i => entries[i])
-    pack_reply(Reply { header: Header { id: 7 }, questions, entries: own }, limit).bytes
+    pack_reply(reply_of(own, example_axfr), limit).bytes
   })
 
   sent = Set.of(parts.flat_map(part => part))
@@ -183,10 +183,10 @@ test "the record that's named is the first to go out of those that are too large
 }
 
 test "whatever pack refuses is refused in the same way, and comes first" {
-  header = Header { id: 7, opcode: each(0, 16) }
   asked = each(question("example", 252), Question { name: [1], type_code: 252, class_code: 1 })
   extra = each(opt(), answer(record("example", 2, [0xc0, 12])))
-  reply = Reply { header, questions: [asked], entries: [big(65_535), extra] }
+  var reply = reply_of([big(65_535), extra], [asked])
+  reply.header.opcode = each(0, 16)
   limit = each(-1, 11, 24, 35, 36, 65_535, 65_536)
 
   var expected = PackError.entry_too_large(0)
