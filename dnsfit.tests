@@ -5,11 +5,12 @@ import random
 import ./src/message { Record }
 import ./src/reply { Entry, Role, Section }
 import ./src/samples { edns, hex, question, record, reply_of, signature, wire }
+import ./src/types
 
 // There are few names and types, so that records often share a set or a suffix.
 const names: List<Text> = ["", "net", "example", "a.example", "A.example", "b.a.example", "a.net"]
 const asked = "b.a.example"
-const questions = [question(asked, 1)]
+const questions = [question(asked, types.a)]
 
 // An entry, and what the model needs to work out its size.
 data Sample { entry: Entry, shared_names: List<Text>, other_bytes: Int }
@@ -22,14 +23,14 @@ fn draw_sample(edit rng: random.Rng, max_text: Int) -> Sample {
   service = concat([[u8(1); 6], wire(first)])
 
   (item, shared_names, other_bytes): (Record, List<Text>, Int) = match rng.below(6) {
-    0 => (record(owner, 1, [192, 0, 2, u8(rng.below(256))]), [owner], 4)
-    1 => (record(owner, 2, wire(first)), [owner, first], 0)
-    2 => (record(owner, 15, concat([[u8(0), 10], wire(first)])), [owner, first], 2)
-    3 => (record(owner, 33, service), [owner], service.size)
-    4 => (record(owner, 16, text), [owner], text.size)
+    0 => (record(owner, types.a, [192, 0, 2, u8(rng.below(256))]), [owner], 4)
+    1 => (record(owner, types.ns, wire(first)), [owner, first], 0)
+    2 => (record(owner, types.mx, concat([[u8(0), 10], wire(first)])), [owner, first], 2)
+    3 => (record(owner, types.srv, service), [owner], service.size)
+    4 => (record(owner, types.txt, text), [owner], text.size)
     else => {
       data = concat([wire(first), wire(second), [u8(2); 20]])
-      (record(owner, 6, data), [owner, first, second], 20)
+      (record(owner, types.soa, data), [owner, first, second], 20)
     }
   }
 
@@ -71,7 +72,11 @@ fn with_signatures(take samples: List<Sample>, edit rng: random.Rng) -> List<Sam
 }
 
 // Whether its data has names. No other part of such a sample's data has a letter in lower case.
-fn has_names(sample: Sample) -> Bool { sample.entry.record.type_code is 2 | 6 | 15 | 24 | 33 | 46 }
+fn has_names(sample: Sample) -> Bool {
+  [types.ns, types.soa, types.mx, types.sig, types.srv, types.rrsig].has(
+    sample.entry.record.type_code
+  )
+}
 
 // The same record, which may have the names in its data in capitals.
 fn draw_copy(edit rng: random.Rng, take sample: Sample) -> Sample {
@@ -90,8 +95,9 @@ fn draw_signature(edit rng: random.Rng, signed: Sample) -> Sample {
   covered = signed.entry.record.type_code
   var item = signature(owner, covered, size: rng.below(20))
   match rng.below(10) {
-    0 => item = signature(owner, [u16(0), 1, 41, 46, covered ^ 0x100][rng.below(5)], size: 0)
-    1 => item.type_code = 24
+    0 => item =
+      signature(owner, [0, types.a, types.opt, types.rrsig, covered ^ 0x100][rng.below(5)], size: 0)
+    1 => item.type_code = types.sig
     2 => item = Record { ..item, class_code: 255, data: [] }
     else => {}
   }
@@ -112,7 +118,7 @@ fn share_a_set(a: Sample, b: Sample) -> Bool {
   (first, second) = (a.entry.record, b.entry.record)
   first.type_code == second.type_code
     and first.name.equals_no_case_ascii(second.name)
-    and (first.type_code != 46 or first.data.first_items(2) == second.data.first_items(2))
+    and (first.type_code != types.rrsig or first.data.first_items(2) == second.data.first_items(2))
 }
 
 fn share_a_record(a: Sample, b: Sample) -> Bool {
@@ -130,8 +136,8 @@ fn model_part(samples: [Sample], index: Int) -> List<Int> {
 }
 
 fn is_signature_for(rrsig: Record, item: Record) -> Bool {
-  rrsig.type_code == 46
-    and item.type_code is not 41 | 46
+  rrsig.type_code == types.rrsig
+    and item.type_code is not types.opt | types.rrsig
     and rrsig.data.starts_with(item.type_code.be_bytes())
     and rrsig.name.equals_no_case_ascii(item.name)
 }
@@ -167,7 +173,7 @@ fn expect_rules(samples: [Sample], limit: Int, packed: Packed) {
 
   message = decode(packed.bytes)
   expect message.header.is_truncated == packed.omitted.any(i => samples[i].entry.role.is_required)
-  expect message.questions == [question(asked, 1)]
+  expect message.questions == [question(asked, types.a)]
   expect [message.answers, message.authority, message.additional].list()
     == Section.all.map(section => {
       kept.filter(i => samples[i].entry.role.section == section).map(i => samples[i].entry.record)
@@ -200,7 +206,7 @@ fn model_size(samples: [Sample], kept: [Int]) -> Int {
     add_name(edit size, edit seen, sample.shared_names[0])
 
     // An MX record's other bytes come before its name, and an SOA record's come after.
-    head = if sample.entry.record.type_code == 15 { sample.other_bytes } else { 0 }
+    head = if sample.entry.record.type_code == types.mx { sample.other_bytes } else { 0 }
     size += 10 + head
     for name in sample.shared_names[1..] { add_name(edit size, edit seen, name) }
     size += sample.other_bytes - head
@@ -224,7 +230,7 @@ fn add_name(edit size: Int, edit seen: Set<Text>, name: Str) {
 // Returns the indexes that are kept, by measuring the whole message again for each set.
 fn model_choice(samples: [Sample], limit: Int) -> List<Int> {
   indexes = List.filled_by(samples.size, i => i)
-  var kept = indexes.filter(i => samples[i].entry.record.type_code == 41)
+  var kept = indexes.filter(i => samples[i].entry.record.type_code == types.opt)
   for is_required in [true, false] {
     for i in indexes {
       set = model_set(samples, i)
@@ -265,7 +271,7 @@ test "optional copies of required records never cost a required record" (seed: I
   needed =
     draw_samples(seed, max_count: 12, max_text: 40).filter(sample => sample.entry.role.is_required)
   copies = needed
-    .filter(sample => sample.entry.record.type_code != 41 and rng.below(2) == 0)
+    .filter(sample => sample.entry.record.type_code != types.opt and rng.below(2) == 0)
     .map(sample => {
       entry = Entry { ..sample.entry, role: :optional_additional }
       draw_copy(edit rng, Sample { ..sample, entry })
@@ -284,7 +290,7 @@ test "optional copies of required records never cost a required record" (seed: I
 // Whether it's an optional signature that adds nothing to the required ones, since there are none
 // of its name and covered type, or they have all of those records.
 fn is_extra_signature(sample: Sample, samples: [Sample]) -> Bool {
-  if sample.entry.record.type_code != 46 or sample.entry.role.is_required { return false }
+  if sample.entry.record.type_code != types.rrsig or sample.entry.role.is_required { return false }
   alike = samples.filter(other => share_a_set(sample, other))
   required = alike.filter(other => other.entry.role.is_required)
   required.is_empty() or alike.all(one => required.any(other => share_a_record(one, other)))
@@ -313,7 +319,7 @@ fn long_model_choice(samples: [Sample], limit: Int) -> List<Int> {
   indexes = List.filled_by(samples.size, i => i)
   if model_size(samples, in_sections(samples, indexes)) <= limit { return indexes }
 
-  opt = indexes.filter(i => samples[i].entry.record.type_code == 41)
+  opt = indexes.filter(i => samples[i].entry.record.type_code == types.opt)
   sets = indexes
     .filter(i => not opt.has(i) and model_set(samples, i)[0] == i)
     .map(i => model_set(samples, i))
@@ -354,7 +360,7 @@ test "replies that are beyond a pointer's reach keep the rules and match the mod
     // No optional record is the cause of a truncation.
     needed = List.filled_by(samples.size, i => i).filter_map(i => {
       is_required = any_required(samples, model_set(samples, i))
-      if is_required or samples[i].entry.record.type_code == 41 { samples[i] } else { none }
+      if is_required or samples[i].entry.record.type_code == types.opt { samples[i] } else { none }
     })
 
     if packed.is_truncated { expect pack_samples(needed, limit).bytes == packed.bytes }
@@ -370,14 +376,14 @@ fn draw_transfer(edit rng: random.Rng) -> List<Sample> {
     for _ in 0..rng.below(10) {
       host = "h{rng.below(4)}.{names[rng.below(names.size)]}"
       role = if rng.below(4) == 0 { Role.all[rng.below(Role.all.size)] } else { Role.answer }
-      entry = Entry { role, record: record(owner, 2, wire(host)) }
+      entry = Entry { role, record: record(owner, types.ns, wire(host)) }
       samples.insert(at, Sample { entry, shared_names: [owner, host], other_bytes: 0 })
     }
   }
 
   for owner in [names[rng.below(names.size)], ""] {
     if rng.below(3) == 0 {
-      insert_anywhere(edit samples, edit rng, owner, 41, rng.below(30))
+      insert_anywhere(edit samples, edit rng, owner, types.opt, rng.below(30))
     }
   }
 
@@ -407,7 +413,7 @@ data Transfer {
 
 fn Transfer.new(samples: [Sample]) -> Transfer {
   indexes = List.filled_by(samples.size, i => i)
-  opts = indexes.filter(i => samples[i].entry.record.type_code == 41)
+  opts = indexes.filter(i => samples[i].entry.record.type_code == types.opt)
   others = indexes.filter(i => not opts.has(i))
   sets = indexes.map(i => model_set(samples, i))
 
@@ -513,7 +519,7 @@ test "a series whose messages cross a pointer's reach matches the model" (seed: 
   // One large record puts the edge among the small ones. As a signature, it can be in their group.
   size = 16_300 - rng.below(300)
   if rng.below(3) == 0 or samples.is_empty() {
-    insert_anywhere(edit samples, edit rng, "", [u16(10), 41][rng.below(2)], size)
+    insert_anywhere(edit samples, edit rng, "", [types.null, types.opt][rng.below(2)], size)
   } else {
     at = rng.below(samples.size)
     (signed, owner) = (samples[at].entry, samples[at].shared_names[0])
@@ -530,7 +536,7 @@ test "a series whose messages cross a pointer's reach matches the model" (seed: 
 fn model_padded(samples: [Sample], limit: Int, block_size: Int) -> Packed? {
   plain = pack_samples(samples, limit)
   indexes = List.filled_by(samples.size, i => i)
-  opts = indexes.filter(i => samples[i].entry.record.type_code == 41)
+  opts = indexes.filter(i => samples[i].entry.record.type_code == types.opt)
   if opts.is_empty() { return plain }
 
   last = try indexes.filter(i => samples[i].entry.role.section is :additional).max()
@@ -555,12 +561,12 @@ test "under any limit, a padded reply matches the model" (seed: Int) {
   var rng = random.new(seed)
   var samples = draw_samples(rng.below(1 << 30), max_count: 12, max_text: each(40, 30_000))
   for _ in 0..rng.below(3) {
-    insert_anywhere(edit samples, edit rng, names[rng.below(names.size)], 41, rng.below(300))
+    insert_anywhere(edit samples, edit rng, names[rng.below(names.size)], types.opt, rng.below(300))
   }
 
   // An OPT record would seldom end the additional section by chance.
   if rng.below(2) == 0 {
-    samples.sort_by(sample => sample.entry.record.type_code == 41)
+    samples.sort_by(sample => sample.entry.record.type_code == types.opt)
   }
 
   entries = samples.map(sample => sample.entry)

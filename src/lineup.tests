@@ -2,6 +2,7 @@ import ./samples {
   address, answer, edns, opt, optional_additional, optional_authority, required_additional,
   required_authority, signature,
 }
+import ./types
 
 fn lineup_of(entries: [Entry]) -> Lineup { Lineup(entries, Sets(entries)) }
 
@@ -22,10 +23,10 @@ test "a group takes in signatures and other sections, and goes past OPT and opti
   lineup = lineup_of([
     answer(address("a", 1)),
     opt(:answer),
-    answer(signature("A", 1)),
+    answer(signature("A", types.a)),
     optional_authority(address("b", 1)),
     optional_additional(address("a", 2)),
-    required_additional(signature("a", 2)),
+    required_additional(signature("a", types.ns)),
   ])
 
   expect lineup.order == [0, 2, 4, 5]

@@ -4,6 +4,7 @@ import ../dnsfit { decode, pack, pack_padded }
 import ./message { Question }
 import ./reply { Entry }
 import ./samples { example_mx, reply_of }
+import ./types
 
 pub data Outcome { size: Size, omitted: List<Size> = [], is_truncated: Bool = false }
 
@@ -14,7 +15,7 @@ pub fn outcome(entries: [Entry], limit: Int, questions: [Question] = example_mx)
   packed = pack(reply, limit)
   expect packed.bytes.size <= limit
   expect decode(packed.bytes).header.is_truncated == packed.is_truncated
-  if entries.all(entry => entry.record.type_code != 41) {
+  if entries.all(entry => entry.record.type_code != types.opt) {
     expect pack_padded(reply, limit, 468) == packed
   }
 

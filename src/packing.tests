@@ -6,6 +6,7 @@ import ./samples {
   address, answer, edns, hex, opt, optional_additional, optional_authority, question, record,
   reply_of, required_additional, required_authority, signature, wire,
 }
+import ./types
 
 fn pack_entries(entries: [Entry], limit: Int) -> Packed { pack_reply(reply_of(entries), limit) }
 
@@ -16,12 +17,12 @@ fn pack_header(header: Header) -> Packed {
 test "each record goes in its section, whatever order they come in" {
   entries = [
     optional_additional(address("ns.example", 53)),
-    optional_authority(record("example", 2, wire("ns.example"))),
+    optional_authority(record("example", types.ns, wire("ns.example"))),
     answer(address("example", 2)),
     answer(address("example", 1)),
   ]
 
-  expect pack_reply(reply_of(entries, [question("example", 1)]), 512).bytes == hex("""
+  expect pack_reply(reply_of(entries, [question("example", types.a)]), 512).bytes == hex("""
     0007 8000 0001 0002 0001 0001
     076578616d706c65 00 0001 0001
     c00c 0001 0001 0000012c 0004 c0000202
@@ -49,10 +50,16 @@ test "the limit has to hold the question, and be a message's size" {
 }
 
 test "a bad question or entry is named, even if it wouldn't have fitted" {
-  questions = [question("a", 1), Question { name: "a".bytes, type_code: 1, class_code: 1 }]
+  questions = [
+    question("a", types.a),
+    Question { name: "a".bytes, type_code: types.a, class_code: 1 },
+  ]
   expect pack_reply(reply_of([], questions), 512) fails :bad_question(1)
 
-  entries = [answer(address("example", 1)), optional_authority(record("example", 2, [0xc0, 12]))]
+  entries = [
+    answer(address("example", 1)),
+    optional_authority(record("example", types.ns, [0xc0, 12])),
+  ]
 
   expect pack_entries(entries, each(25, 512)) fails :bad_entry(1)
 }
@@ -95,7 +102,7 @@ test "however many sets come first, an optional one fills a gap and a required o
 
 test "a required record gets its room before an optional one in an earlier section" {
   entries = [
-    optional_authority(record("example", 2, wire("a.example"))),
+    optional_authority(record("example", types.ns, wire("a.example"))),
     required_additional(address("a.example", 1)),
   ]
 
@@ -119,8 +126,8 @@ test "optional copies of the answers are shed together, and the answers stay" {
 
 test "a truncated reply has the first required sets, and no optional one" {
   entries = [
-    answer(record("example", 5, wire("a.example"))),
-    answer(record("a.example", 16, [u8(0); 100])),
+    answer(record("example", types.cname, wire("a.example"))),
+    answer(record("a.example", types.txt, [u8(0); 100])),
     required_additional(address("a.example", 1)),
     optional_additional(address("example", 1)),
   ]
@@ -146,7 +153,7 @@ test "a record that has the question's own spelling saves a copy of the name" {
 
 test "a set that was taken back leaves no name behind to point to" {
   entries = [
-    optional_additional(record("long.example", 16, [u8(0); 100])),
+    optional_additional(record("long.example", types.txt, [u8(0); 100])),
     optional_additional(address("long.example", 1)),
     optional_additional(address("example", 1)),
   ]
@@ -158,9 +165,9 @@ test "a set that was taken back leaves no name behind to point to" {
 test "a set that was taken back leaves no suffix of even the longest name" {
   name = "a.".repeat(each(1..=127))
   entries = [
-    optional_additional(record("a.".repeat(127), 10, [u8(0); 100])),
-    optional_additional(record(name, 16, [u8(0); 2])),
-    optional_additional(record("", 16, [0])),
+    optional_additional(record("a.".repeat(127), types.null, [u8(0); 100])),
+    optional_additional(record(name, types.txt, [u8(0); 2])),
+    optional_additional(record("", types.txt, [0])),
   ]
 
   expect outcome(entries, 25 + wire(name).size + 12)
@@ -170,8 +177,8 @@ test "a set that was taken back leaves no suffix of even the longest name" {
 
 test "an optional set goes if it would push a shared name beyond a pointer's reach" {
   var entries: List<Entry> = [
-    optional_authority(record("example", 16, [0])),
-    optional_authority(record("example", 10, List.filled(17_000, u8(0)))),
+    optional_authority(record("example", types.txt, [0])),
+    optional_authority(record("example", types.null, List.filled(17_000, u8(0)))),
   ]
 
   for host in 0..100 {
@@ -189,7 +196,7 @@ test "an optional set goes if it would push a shared name beyond a pointer's rea
 fn dropped_sets(excess: Int) -> Int {
   // Each optional record takes 20 bytes. Behind those that may stay, the name is just in reach.
   filler = List.filled(0x3fff - 25 - 12 - 20 * (12 - excess), u8(0))
-  var entries: List<Entry> = [answer(record("example", 10, filler))]
+  var entries: List<Entry> = [answer(record("example", types.null, filler))]
   for i in 0..12 {
     item = record("example", u16(1000 + i), [u8(0); 8])
     entries.push(optional_authority(item))
@@ -212,20 +219,20 @@ test "sets that push a name out of reach are dropped one, two and four at a time
 
 test "a truncated reply also drops just its last set, if that's the one that pushes a name too far" {
   filler = List.filled(0x3fff - 25 - 12, u8(0))
-  var entries: List<Entry> = [answer(record("example", 10, filler))]
+  var entries: List<Entry> = [answer(record("example", types.null, filler))]
   for host in 0..100 {
     entries.push(required_additional(address("far.example", u8(host))))
   }
 
-  entries.push(required_authority(record("example", 16, [0])))
+  entries.push(required_authority(record("example", types.txt, [0])))
   expect outcome(entries, 0x3fff + 4 + 100 * 16 + 13)
     == Outcome { size: 0x3fff + 4 + 100 * 16, omitted: [101], is_truncated: true }
 }
 
 test "the required sets have to fit without the help of an optional one" {
   var entries: List<Entry> = [
-    optional_authority(record("far.example", 16, [0])),
-    required_authority(record("example", 10, List.filled(17_000, u8(0)))),
+    optional_authority(record("far.example", types.txt, [0])),
+    required_authority(record("example", types.null, List.filled(17_000, u8(0)))),
   ]
 
   for host in 0..100 {
@@ -236,7 +243,7 @@ test "the required sets have to fit without the help of an optional one" {
   limit = 25 + 17 + 17_012 + 100 * 16
   expect outcome(entries, limit) == Outcome { size: limit }
 
-  extra = each(address("example", 1), signature("example", 1))
+  extra = each(address("example", 1), signature("example", types.a))
   entries.push(optional_additional(extra))
   expect outcome(entries, limit).is_truncated
 }

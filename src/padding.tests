@@ -5,8 +5,9 @@ import ./reply { Packed, Reply, Role }
 import ./samples {
   address, answer, edns, hex, opt, optional_additional, question, record, reply_of, wire,
 }
+import ./types
 
-const mx = answer(record("example", 15, hex("000a") + wire("mail.example")))
+const mx = answer(record("example", types.mx, hex("000a") + wire("mail.example")))
 
 fn addresses(count: Size, role: Role = :optional_additional) -> List<Entry> {
   List.filled_by(count, i => Entry { role, record: address("mail.example", u8(i)) })
@@ -180,7 +181,7 @@ test "a bad block size is refused after pack's refusals, and before the OPT reco
   expect padded([mx, opt()], limit: 35, block_size: 0) fails :limit_too_small
   expect padded([mx, opt()], limit: 65_536, block_size: 0) fails :limit_too_large
 
-  bad = optional_additional(record("example", 2, []))
+  bad = optional_additional(record("example", types.ns, []))
   expect padded([opt(), bad], block_size: 0) fails :bad_entry(1)
 
   var reply = reply_of([], questions: [])

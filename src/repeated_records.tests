@@ -7,6 +7,7 @@ import ./reply { Entry, Packed, Reply, Series }
 import ./samples {
   answer, hex, optional_authority, question, record, reply_of, unlisted_types, wire,
 }
+import ./types
 
 // A record of "example" whose data is some hex digits and then a name.
 fn naming(type_code: u16, head: Str, name: Str) -> Record {
@@ -27,14 +28,14 @@ fn packed(entries: [Entry], limit: Int) -> Packed {
 
 fn series(entries: [Entry], limit: Int) -> Series { pack_series(reply_of(entries), limit) }
 
-const server = naming(2, "", "ns.example")
-const shouted_server = naming(2, "", "NS.example")
+const server = naming(types.ns, "", "ns.example")
+const shouted_server = naming(types.ns, "", "NS.example")
 
 test "a copy that spells a name in another case is shed, and the answer stays" {
   expect outcome(pair(server, shouted_server), each(45, 58)) == Outcome { size: 42, omitted: [1] }
 
   fields = "0000 0000 0000"
-  services = pair(naming(33, fields, "ns.example"), naming(33, fields, "NS.example"))
+  services = pair(naming(types.srv, fields, "ns.example"), naming(types.srv, fields, "NS.example"))
   expect outcome(services, 55) == Outcome { size: 55, omitted: [1] }
 }
 
@@ -52,12 +53,13 @@ test "a copy that's kept has its own spelling" {
 }
 
 test "case still counts in a number, in text, and in the name of a type such as HTTPS" {
-  exchanges = pair(naming(15, "0041", "ns.example"), naming(15, "0061", "ns.example"))
-  texts = pair(record("example", 16, [1, 'a']), record("example", 16, [1, 'A']))
+  exchanges = pair(naming(types.mx, "0041", "ns.example"), naming(types.mx, "0061", "ns.example"))
+  texts = pair(record("example", types.txt, [1, 'a']), record("example", types.txt, [1, 'A']))
   expect outcome(each(exchanges, texts), 45)
     == Outcome { size: 25, omitted: [0, 1], is_truncated: true }
 
-  services = pair(naming(65, "0001", "ns.example"), naming(65, "0001", "NS.example"))
+  services =
+    pair(naming(types.https, "0001", "ns.example"), naming(types.https, "0001", "NS.example"))
   expect outcome(services, 55) == Outcome { size: 25, omitted: [0, 1], is_truncated: true }
 }
 
@@ -100,7 +102,7 @@ test "in each type that ignores case, it's ignored in just the letters of the na
     needed = record("example", type_code, data)
     for at, byte in data {
       // A signature that covers another type is in another set, so it's shed without being a copy.
-      if type_code == 46 and at < 2 { continue }
+      if type_code == types.rrsig and at < 2 { continue }
 
       var offered = copy needed
       offered.data[at] ^= 0x20
@@ -114,7 +116,9 @@ test "in each type that ignores case, it's ignored in just the letters of the na
 
 test "the data of every other type has to match exactly" {
   for type_code in u16(0)..300 {
-    if type_code == 41 or caseless_types.any(((codes, _)) => codes.has(type_code)) { continue }
+    if type_code == types.opt or caseless_types.any(((codes, _)) => codes.has(type_code)) {
+      continue
+    }
 
     around = unlisted_types.first_where(sample => sample.type_code == type_code)
     (head, tail) = (around?.head else "", around?.tail else "")

@@ -3,6 +3,7 @@
 import codec
 import ./message { Header, Question, Record }
 import ./reply { Entry, Reply, Role }
+import ./types
 
 // Returns the bytes for hex digits, which may have spaces and line breaks between them.
 pub fn hex(digits: Str) -> List<u8> {
@@ -23,18 +24,18 @@ pub fn record(name: Str, type_code: u16, data: [u8]) -> Record {
   Record { name: wire(name), type_code, class_code: 1, ttl: 300, data }
 }
 
-pub fn address(name: Str, last_byte: u8) -> Record { record(name, 1, [192, 0, 2, last_byte]) }
+pub fn address(name: Str, last_byte: u8) -> Record { record(name, types.a, [192, 0, 2, last_byte]) }
 
 // An RRSIG record that covers a type of this name. Its data has 287 bytes, unless `size` is given.
 pub fn signature(name: Str, covered: u16, size: Size = 256) -> Record {
   fields = hex("08 02 0000012c 00000002 00000001 0007")
   data = concat([covered.be_bytes(), fields, wire("example.com"), List.filled(size, u8(0x5a))])
-  record(name, 46, data)
+  record(name, types.rrsig, data)
 }
 
 // An EDNS record, whose class is the largest reply that its sender accepts.
 pub fn edns() -> Record {
-  Record { name: [0], type_code: 41, class_code: 1232, ttl: 0, data: [] }
+  Record { name: [0], type_code: types.opt, class_code: 1232, ttl: 0, data: [] }
 }
 
 pub fn answer(item: Record) -> Entry { Entry { role: :answer, record: item } }
@@ -60,7 +61,7 @@ pub fn opt(role: Role = :required_additional, data: [u8] = []) -> Entry {
 }
 
 // With the header, this question takes 25 bytes.
-pub const example_mx: List<Question> = [question("example", 15)]
+pub const example_mx: List<Question> = [question("example", types.mx)]
 
 pub fn reply_of(entries: [Entry], questions: [Question] = example_mx) -> Reply {
   Reply { header: Header { id: 7 }, questions, entries }

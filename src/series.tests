@@ -6,22 +6,26 @@ import ./reply { Entry }
 import ./samples {
   address, answer, edns, hex, opt, question, record, reply_of, required_additional, signature, wire,
 }
+import ./types
 
 // Each has a different address.
 fn hosts(label: Str, count: Size = 1) -> List<Entry> {
   List.filled_by(count, i => answer(address("{label}.example", u8(i))))
 }
 
-fn big(size: Size) -> Entry { answer(record("a.example", 10, List.filled(size, u8(0)))) }
+fn big(size: Size) -> Entry {
+  answer(record("a.example", types.null, List.filled(size, u8(0))))
+}
 
 fn optional(entries: [Entry]) -> List<Entry> {
   entries.map(entry => Entry { ..entry, role: :optional_additional })
 }
 
-const soa = answer(record("example", 6, wire("ns.example") + wire("admin.example") + [u8(0); 20]))
+const soa =
+  answer(record("example", types.soa, wire("ns.example") + wire("admin.example") + [u8(0); 20]))
 
 // The header and this question take 25 bytes.
-const example_axfr = [question("example", 252)]
+const example_axfr = [question("example", types.axfr)]
 
 fn transfer(entries: [Entry], limit: Int) -> Series {
   pack_messages(reply_of(entries, example_axfr), limit)
@@ -53,7 +57,7 @@ test "a message takes each group that fits whole" {
 
 test "a set and its signature are only parted if they can't share a message" {
   fields = hex("0001 08 02 0000012c 00000002 00000001 0007")
-  sig = answer(record("A.example", 46, fields + wire("example") + [u8(0x5a); 64]))
+  sig = answer(record("A.example", types.rrsig, fields + wire("example") + [u8(0x5a); 64]))
   entries = [soa] + hosts("a", 2) + [sig, soa]
   expect sizes(entries, 209, [[0, 1, 2, 3], [4]]) == [209, 70]
   expect sizes(entries, 208, [[0], [1, 2, 3], [4]]) == [70, 164, 70]
@@ -117,8 +121,8 @@ fn range(start: Int, end: Int) -> List<Int> { List.filled_by(end - start, i => s
 // A signature and the 200 NS records that it covers. The first of those has its data at `offset`.
 // Each takes 18 bytes, or 14 if that data is shared.
 fn signed_servers(offset: Int) -> List<Entry> {
-  server = answer(record("example", 2, wire("far.example")))
-  [answer(signature("example", 2, size: offset - 80))] + List.filled(200, server)
+  server = answer(record("example", types.ns, wire("far.example")))
+  [answer(signature("example", types.ns, size: offset - 80))] + List.filled(200, server)
 }
 
 test "a split group's messages take as many records as fit, well beyond 16,384 bytes" {
@@ -133,25 +137,25 @@ test "a split group's messages take as many records as fit, well beyond 16,384 b
 }
 
 test "a group is measured in its own place, ahead of the OPT record" {
-  first = answer(record("example", 16, [0]))
+  first = answer(record("example", types.txt, [0]))
   entries = [first] + signed_servers(16_383 - 13) + [opt()]
   expect sizes(entries, 19_186, [range(0, 203)]) == [19_186]
   expect sizes(entries, 19_185, [[0, 202], range(1, 203)]) == [49, 19_173]
 }
 
 // No name that first comes after this is in a pointer's reach.
-const huge_opt = answer(record("", 41, List.filled(17_000, u8(0))))
+const huge_opt = answer(record("", types.opt, List.filled(17_000, u8(0))))
 
 test "a record has to fit by itself, even if an earlier one would shorten its names" {
   name = "x".repeat(60) + ".example"
-  mailboxes = answer(record(name, 14, wire(name) + wire(name)))
+  mailboxes = answer(record(name, types.minfo, wire(name) + wire(name)))
   entries = [answer(address(name, 1)), huge_opt, mailboxes]
   expect transfer(entries, each(17_129, 17_234)) fails :entry_too_large(2)
   expect sizes(entries, 17_235, [[0, 1], [1, 2]]) == [17_113, 17_235]
 }
 
 test "OPT records that only fit with the help of another record are refused just as pack does" {
-  opts = [huge_opt] + List.filled(100, answer(record("far.example", 41, [])))
+  opts = [huge_opt] + List.filled(100, answer(record("far.example", types.opt, [])))
   entries = hosts("far") + opts
   expect sizes(entries, 18_256, [range(0, 102)]) == [18_256]
   expect transfer(entries, 18_255) fails :limit_too_small
@@ -183,8 +187,13 @@ test "the record that's named is the first to go out of those that are too large
 }
 
 test "whatever pack refuses is refused in the same way, and comes first" {
-  asked = each(question("example", 252), Question { name: [1], type_code: 252, class_code: 1 })
-  extra = each(opt(), answer(record("example", 2, [0xc0, 12])))
+  asked = each(question("example", types.axfr), Question {
+    name: [1],
+    type_code: types.axfr,
+    class_code: 1,
+  })
+
+  extra = each(opt(), answer(record("example", types.ns, [0xc0, 12])))
   var reply = reply_of([big(65_535), extra], [asked])
   reply.header.opcode = each(0, 16)
   limit = each(-1, 11, 24, 35, 36, 65_535, 65_536)

@@ -3,13 +3,14 @@ import ./samples {
   address, answer, edns, opt, optional_additional, optional_authority, record, required_additional,
   signature,
 }
+import ./types
 
 test "a set is a name and a type, whatever the case, class or section" {
   var other_class = address("a.b", 3)
   other_class.class_code = 3
   sets = Sets([
     optional_additional(address("a.b", 1)),
-    optional_additional(record("a.b", 28, [u8(0); 16])),
+    optional_additional(record("a.b", types.aaaa, [u8(0); 16])),
     optional_additional(address("ab", 1)),
     optional_authority(address("A.B", 2)),
     optional_additional(other_class),
@@ -20,16 +21,16 @@ test "a set is a name and a type, whatever the case, class or section" {
 }
 
 test "a name's signatures are a set for each type that they cover, and one for those with no data" {
-  var empty = record("a", 46, [])
+  var empty = record("a", types.rrsig, [])
   empty.class_code = 255
   records = [
-    signature("a", 1),
+    signature("a", types.a),
     signature("a", 257),
-    signature("A", 1, size: 64),
-    signature("b", 1),
+    signature("A", types.a, size: 64),
+    signature("b", types.a),
     empty,
     signature("a", 0),
-    signature("a", 46),
+    signature("a", types.rrsig),
     Record { ..empty, class_code: 254 },
   ]
 
@@ -39,8 +40,8 @@ test "a name's signatures are a set for each type that they cover, and one for t
 
 test "a name's SIG records are one set, whatever they cover" {
   sets = Sets([
-    answer(Record { ..signature("a", 1), type_code: 24 }),
-    optional_authority(Record { ..signature("a", 2), type_code: 24 }),
+    answer(Record { ..signature("a", types.a), type_code: types.sig }),
+    optional_authority(Record { ..signature("a", types.ns), type_code: types.sig }),
     answer(address("a", 1)),
   ])
 

@@ -9,16 +9,17 @@ import ./samples {
   address, answer, edns, opt, optional_additional, optional_authority, question, record,
   required_additional, signature, wire,
 }
+import ./types
 
-const asked = [question("example.com", 15)]
+const asked = [question("example.com", types.mx)]
 
 // The header and the question take 29 bytes. Then these take 21, 17 and 16, and a signature 299.
-const mx = record("example.com", 15, concat([[u8(0), 10], wire("mail.example.com")]))
-const ns = record("example.com", 2, wire("ns.example.com"))
+const mx = record("example.com", types.mx, concat([[u8(0), 10], wire("mail.example.com")]))
+const ns = record("example.com", types.ns, wire("ns.example.com"))
 const a = address("mail.example.com", 25)
-const sig_mx = signature("example.com", 15)
-const sig_ns = signature("example.com", 2)
-const sig_a = signature("mail.example.com", 1)
+const sig_mx = signature("example.com", types.mx)
+const sig_ns = signature("example.com", types.ns)
+const sig_a = signature("mail.example.com", types.a)
 
 const signed_reply: List<Entry> = [
   answer(mx),
@@ -47,7 +48,7 @@ test "an optional set is kept just if its optional signature is" {
 }
 
 test "a set and its signature are matched whatever their case" {
-  shouted = signature("MAIL.example.com", 1)
+  shouted = signature("MAIL.example.com", types.a)
   expect outcome([answer(mx), optional_additional(a), optional_additional(shouted)], 300, asked)
     == Outcome { size: 50, omitted: [1, 2] }
 }
@@ -84,7 +85,7 @@ test "if just one of the two is required, the other stays optional" {
 }
 
 test "an optional signature that adds to required ones is required, and so is a copy beside it" {
-  second = signature("example.com", 15, size: 64)  // It takes 107 bytes.
+  second = signature("example.com", types.mx, size: 64)  // It takes 107 bytes.
   entries: List<Entry> = [answer(mx), answer(sig_mx), optional_authority(second)]
   expect outcome(entries, 456, asked) == Outcome { size: 456 }
   expect outcome(entries, 455, asked)
@@ -94,11 +95,11 @@ test "an optional signature that adds to required ones is required, and so is a 
 }
 
 test "a signature goes by itself if it covers OPT or RRSIG, and so does one with no data" {
-  expect outcome([opt(), answer(signature("", 41))], 300, asked)
+  expect outcome([opt(), answer(signature("", types.opt))], 300, asked)
     == Outcome { size: 40, omitted: [1], is_truncated: true }
 
   empty = Record { ..sig_mx, class_code: 255, data: [] }
-  other = each(signature("example.com", 46), signature("example.com", 0))
+  other = each(signature("example.com", types.rrsig), signature("example.com", 0))
   expect outcome([answer(empty), answer(other)], 300, asked)
     == Outcome { size: 41, omitted: [1], is_truncated: true }
   expect outcome([answer(sig_mx), answer(other)], 512, asked)
