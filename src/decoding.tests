@@ -122,6 +122,17 @@ test "data that has no names is left as it is" {
   expect decoded_data(each(1, 16, 48, 65280), "c00c c0ff") == hex("c00c c0ff")
 }
 
+test "an IPSECKEY record's data is passed on, even if it has a pointer to itself" {
+  bytes = hex("0007 8000 0000 0001 0000 0000  00 002d 0001 00000000 0005 0a0302c01a")
+  expect read_message(bytes) == Message {
+    header: Header { id: 7, is_response: true },
+    questions: [],
+    answers: [Record { name: [0], type_code: 45, class_code: 1, ttl: 0, data: hex("0a0302c01a") }],
+    authority: [],
+    additional: [],
+  }
+}
+
 test "a bad pointer in a record's data is refused" {
   expect decoded_data(5, "c01f") fails Malformed { flaw: :pointer_loop, offset: 31 }
   expect decoded_data(5, "c021") fails Malformed { flaw: :forward_pointer, offset: 31 }

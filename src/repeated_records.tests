@@ -63,6 +63,14 @@ test "case still counts in a number, in text, and in the name of a type such as 
   expect outcome(services, 55) == Outcome { size: 25, omitted: [0, 1], is_truncated: true }
 }
 
+test "case counts in the name that a class CH A record has" {
+  chaos = Record { ..record("example", types.a, wire("ns.example") + [0, 1]), class_code: 3 }
+  shouted = Record { ..chaos, data: wire("NS.example") + [0, 1] }
+  expect outcome(pair(chaos, chaos), 51) == Outcome { size: 51, omitted: [1] }
+  expect outcome(pair(chaos, shouted), 51)
+    == Outcome { size: 25, omitted: [0, 1], is_truncated: true }
+}
+
 // Whether the second record is taken for a copy of the first, where there's room for just one. All
 // three ways of packing have to agree.
 fn is_taken_for_copy(needed: Record, offered: Record) -> Bool {

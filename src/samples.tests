@@ -60,6 +60,8 @@ pub fn opt(role: Role = :required_additional, data: [u8] = []) -> Entry {
   Entry { role, record: Record { ..edns(), data } }
 }
 
+pub const mx_answer = answer(record("example", types.mx, hex("000a") + wire("mail.example")))
+
 // With the header, this question takes 25 bytes.
 pub const example_mx: List<Question> = [question("example", types.mx)]
 

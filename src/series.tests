@@ -4,7 +4,8 @@ import ./decoding { read_message }
 import ./message { Question, Record }
 import ./reply { Entry }
 import ./samples {
-  address, answer, edns, hex, opt, question, record, reply_of, required_additional, signature, wire,
+  address, answer, edns, hex, mx_answer, opt, question, record, reply_of, required_additional,
+  signature, wire,
 }
 import ./types
 
@@ -45,6 +46,11 @@ fn sizes(entries: [Entry], limit: Int, parts: [List<Int>]) -> List<Int> {
   series.messages.map(message => Int(message.size))
 }
 
+// Returns each message's number of answers, and its size.
+fn counts_and_sizes(series: Series) -> List<(Int, Int)> {
+  series.messages.map(message => (Int(read_message(message).answers.size), Int(message.size)))
+}
+
 test "a message takes each group that fits whole" {
   entries = [soa] + hosts("a") + hosts("b", 2) + [soa]
   expect sizes(entries, 158, [[0, 1, 2, 3, 4]]) == [158]
@@ -69,6 +75,27 @@ test "a large group is split, others follow its last part, and each message has 
   entries = [soa] + hosts("p", 10) + hosts("z") + [opt()]
   expect sizes(entries, 100, [[0, 12], [1, 2, 3, 12], [4, 5, 6, 12], [7, 8, 9, 12], [10, 11, 12]])
     == [81, 86, 86, 86, 72]
+}
+
+test "a message takes as many of the smallest records as fit" {
+  reply = reply_of(List.filled(100, answer(record("", types.null, []))), questions: [])
+  expect counts_and_sizes(pack_messages(reply, 562)) == [(50, 562), (50, 562)]
+  expect counts_and_sizes(pack_messages(reply, 561)) == [(49, 551), (49, 551), (2, 34)]
+}
+
+test "each message has all of the questions" {
+  questions = [question("example", types.mx), question("mail.example", types.a)]
+  entries = [mx_answer] + hosts("mail", 3)
+  reply = reply_of(entries, questions)
+  expect counts_and_sizes(pack_messages(reply, 100)) == [(4, 100)]
+  expect counts_and_sizes(pack_messages(reply, 99)) == [(1, 52), (3, 84)]
+  expect counts_and_sizes(pack_messages(reply, 83)) == [(1, 52), (2, 68), (1, 52)]
+  expect pack_messages(reply, 51) fails :entry_too_large(0)
+  expect pack_messages(reply, 35) fails :limit_too_small
+
+  for message in pack_messages(reply, each(100, 99, 83)).messages {
+    expect read_message(message).questions == questions
+  }
 }
 
 test "there's always a message" {
@@ -172,7 +199,7 @@ test "a zone of 10,000 hosts takes 14 messages" {
   zone = List.filled_by(10_000, i => answer(address("h{i.zero_pad(4)}.example", 1)))
   series = transfer([soa] + zone + [soa], 65_535)
   expect series.omitted.is_empty()
-  expect series.messages.map(message => (read_message(message).answers.size, message.size))
+  expect counts_and_sizes(series)
     == [(743, 16_394)] + List.filled(12, (744, 16_393)) + [(331, 7330)]
   expect series.messages.flat_map(message => read_message(message).answers)
     == ([soa] + zone + [soa]).map(entry => entry.record)
