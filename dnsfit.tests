@@ -15,10 +15,21 @@ const questions = [question(asked, types.a)]
 // An entry, and what the model needs to work out its size.
 data Sample { entry: Entry, shared_names: List<Text>, other_bytes: Int }
 
+fn Sample.is_required(self) -> Bool { @entry.role.is_required }
+fn Sample.is_opt(self) -> Bool { @entry.record.type_code == types.opt }
+
+// Whether its data has names. No other part of such a sample's data has a letter in lower case.
+fn Sample.has_names(self) -> Bool {
+  @entry.record.type_code is types.ns | types.soa | types.mx | types.sig | types.srv | types.rrsig
+}
+
+fn draw_name(edit rng: random.Rng) -> Text { names[rng.below(names.size)] }
+fn draw_role(edit rng: random.Rng) -> Role { Role.all[rng.below(Role.all.size)] }
+
 fn draw_sample(edit rng: random.Rng, max_text: Int) -> Sample {
-  owner = names[rng.below(names.size)]
-  first = names[rng.below(names.size)]
-  second = names[rng.below(names.size)]
+  owner = draw_name(edit rng)
+  first = draw_name(edit rng)
+  second = draw_name(edit rng)
   text = List.filled(rng.below(max_text), u8(0xc0))
   service = concat([[u8(1); 6], wire(first)])
 
@@ -34,7 +45,7 @@ fn draw_sample(edit rng: random.Rng, max_text: Int) -> Sample {
     }
   }
 
-  role = Role.all[rng.below(Role.all.size)]
+  role = draw_role(edit rng)
   Sample { entry: Entry { role, record: item }, shared_names, other_bytes }
 }
 
@@ -64,23 +75,16 @@ fn with_signatures(take samples: List<Sample>, edit rng: random.Rng) -> List<Sam
       draw_signature(edit rng, original)
     }
 
-    sample.entry.role = Role.all[rng.below(Role.all.size)]
+    sample.entry.role = draw_role(edit rng)
     samples.insert(rng.below(samples.size + 1), sample)
   }
 
   samples
 }
 
-// Whether its data has names. No other part of such a sample's data has a letter in lower case.
-fn has_names(sample: Sample) -> Bool {
-  [types.ns, types.soa, types.mx, types.sig, types.srv, types.rrsig].has(
-    sample.entry.record.type_code
-  )
-}
-
 // The same record, which may have the names in its data in capitals.
 fn draw_copy(edit rng: random.Rng, take sample: Sample) -> Sample {
-  if has_names(sample) and rng.below(2) == 0 {
+  if sample.has_names() and rng.below(2) == 0 {
     sample.entry.record.data = sample.entry.record.data.upper_ascii()
     for edit name in sample.shared_names[1..] { name = name.upper_ascii() }
   }
@@ -93,10 +97,10 @@ fn draw_signature(edit rng: random.Rng, signed: Sample) -> Sample {
   name = signed.shared_names[0]
   owner = if rng.below(4) == 0 { name.upper_ascii() } else { name }
   covered = signed.entry.record.type_code
+  odd_types = [0, types.a, types.opt, types.rrsig, covered ^ 0x100]
   var item = signature(owner, covered, size: rng.below(20))
   match rng.below(10) {
-    0 => item =
-      signature(owner, [0, types.a, types.opt, types.rrsig, covered ^ 0x100][rng.below(5)], size: 0)
+    0 => item = signature(owner, odd_types[rng.below(odd_types.size)], size: 0)
     1 => item.type_code = types.sig
     2 => item = Record { ..item, class_code: 255, data: [] }
     else => {}
@@ -114,6 +118,9 @@ fn pack_samples(samples: [Sample], limit: Int) -> Packed {
   pack(reply_of(entries, questions), limit)
 }
 
+fn indexes_of(samples: [Sample]) -> List<Int> { List.filled_by(samples.size, i => i) }
+fn opts_of(samples: [Sample]) -> List<Int> { indexes_of(samples).filter(i => samples[i].is_opt()) }
+
 fn share_a_set(a: Sample, b: Sample) -> Bool {
   (first, second) = (a.entry.record, b.entry.record)
   first.type_code == second.type_code
@@ -124,13 +131,13 @@ fn share_a_set(a: Sample, b: Sample) -> Bool {
 fn share_a_record(a: Sample, b: Sample) -> Bool {
   (first, second) = (a.entry.record.data, b.entry.record.data)
   share_a_set(a, b)
-    and if has_names(a) { first.equals_no_case_ascii(second) } else { first == second }
+    and if a.has_names() { first.equals_no_case_ascii(second) } else { first == second }
 }
 
-// Returns the indexes of this entry's set, or of just its spare copies, or of the rest.
-fn model_part(samples: [Sample], index: Int) -> List<Int> {
-  set = List.filled_by(samples.size, i => i).filter(i => share_a_set(samples[index], samples[i]))
-  required = set.filter(i => samples[i].entry.role.is_required)
+// Returns the spare copies of this entry's set if it's one of those, and otherwise the rest of it.
+fn set_or_spares(samples: [Sample], index: Int) -> List<Int> {
+  set = indexes_of(samples).filter(i => share_a_set(samples[index], samples[i]))
+  required = set.filter(i => samples[i].is_required())
   if not set.all(i => required.any(j => share_a_record(samples[i], samples[j]))) { return set }
   set.filter(i => required.has(i) == required.has(index))
 }
@@ -142,38 +149,46 @@ fn is_signature_for(rrsig: Record, item: Record) -> Bool {
     and rrsig.name.equals_no_case_ascii(item.name)
 }
 
-// Returns the indexes of the entries that are kept or omitted with this one, in rising order.
-fn model_set(samples: [Sample], index: Int) -> List<Int> {
-  part = model_part(samples, index)
+// Returns the entries that are kept or omitted with this one, in rising order.
+fn model_bundle(samples: [Sample], index: Int) -> List<Int> {
+  part = set_or_spares(samples, index)
   own = samples[index].entry.record
-  partners = List.filled_by(samples.size, i => i).filter(i => {
+  partners = indexes_of(samples).filter(i => {
     other = samples[i].entry.record
     (is_signature_for(own, other) or is_signature_for(other, own))
-      and any_required(samples, model_part(samples, i)) == any_required(samples, part)
+      and any_required(samples, set_or_spares(samples, i)) == any_required(samples, part)
   })
 
   (part + partners).sorted()
 }
 
+// Returns all of the bundles but those of OPT records, in the order of their first entries.
+fn model_bundles(samples: [Sample]) -> List<List<Int>> {
+  indexes_of(samples).filter_map(i => {
+    bundle = model_bundle(samples, i)
+    if bundle[0] == i and not samples[i].is_opt() { bundle } else { none }
+  })
+}
+
 fn any_required(samples: [Sample], indexes: [Int]) -> Bool {
-  indexes.any(i => samples[i].entry.role.is_required)
+  indexes.any(i => samples[i].is_required())
 }
 
 // Checks what a client would get, without regard to how the sets were chosen.
 fn expect_rules(samples: [Sample], limit: Int, packed: Packed) {
   expect packed.bytes.size <= limit
 
-  kept = List.filled_by(samples.size, i => i).filter(i => not packed.omitted.has(i))
+  kept = indexes_of(samples).filter(i => not packed.omitted.has(i))
   expect kept.size + packed.omitted.size == samples.size
   lost = packed.omitted.filter(i => not kept.any(j => share_a_record(samples[i], samples[j])))
   for i in kept {
-    expect model_set(samples, i).all(j => kept.has(j))
+    expect model_bundle(samples, i).all(j => kept.has(j))
     expect not lost.any(j => share_a_set(samples[i], samples[j]))
   }
 
   message = decode(packed.bytes)
-  expect message.header.is_truncated == packed.omitted.any(i => samples[i].entry.role.is_required)
-  expect message.questions == [question(asked, types.a)]
+  expect message.header.is_truncated == packed.omitted.any(i => samples[i].is_required())
+  expect message.questions == questions
   expect [message.answers, message.authority, message.additional].list()
     == Section.all.map(section => {
       kept.filter(i => samples[i].entry.role.section == section).map(i => samples[i].entry.record)
@@ -192,7 +207,7 @@ fn expect_rules(samples: [Sample], limit: Int, packed: Packed) {
 }
 
 fn is_set_required(sample: Sample, samples: [Sample]) -> Bool {
-  samples.any(other => share_a_set(sample, other) and other.entry.role.is_required)
+  samples.any(other => share_a_set(sample, other) and other.is_required())
 }
 
 // The size of a message that has these entries in this order. Under 16 KB the order doesn't matter,
@@ -227,17 +242,55 @@ fn add_name(edit size: Int, edit seen: Set<Text>, name: Str) {
   size += if rest.is_empty() { 1 } else { 2 }
 }
 
-// Returns the indexes that are kept, by measuring the whole message again for each set.
-fn model_choice(samples: [Sample], limit: Int) -> List<Int> {
-  indexes = List.filled_by(samples.size, i => i)
-  var kept = indexes.filter(i => samples[i].entry.record.type_code == types.opt)
-  for is_required in [true, false] {
-    for i in indexes {
-      set = model_set(samples, i)
-      if kept.has(i) or any_required(samples, set) != is_required { continue }
+fn in_sections(samples: [Sample], kept: [Int]) -> List<Int> {
+  kept.sorted_by(i => (Int(samples[i].entry.role.section), i))
+}
 
-      if model_size(samples, kept + set) <= limit {
-        kept += set
+// The size of a message that has these entries, each in its own place.
+fn message_size(samples: [Sample], kept: [Int]) -> Int {
+  model_size(samples, in_sections(samples, kept))
+}
+
+// The limit that just holds the question and the OPT records.
+fn least_limit(samples: [Sample]) -> Int { model_size(samples, opts_of(samples)) }
+
+// Returns the entries of those offered bundles that join the entries in `base`, by the rules in
+// NOTES.md for a message that may be over 16 KB.
+fn model_extras(samples: [Sample], base: [Int], offered: [List<Int>], limit: Int) -> List<Int> {
+  start = in_sections(samples, base)
+  var chosen = List<List<Int>>()
+  for bundle in offered {
+    if model_size(samples, start + flatten(chosen) + bundle) <= limit {
+      chosen.push(bundle)
+    } else if any_required(samples, bundle) {
+      break
+    }
+  }
+
+  // If they don't fit in their own places, the last one is dropped, then two more, then four more.
+  // So 0, 1, 3, 7 and so on are dropped in all, until none is left.
+  var dropped = 0
+  while dropped < chosen.size {
+    extras = flatten(chosen[..chosen.size - dropped])
+    if message_size(samples, base + extras) <= limit { return extras }
+    dropped = 2 * dropped + 1
+  }
+
+  []
+}
+
+fn flatten(lists: [List<Int>]) -> List<Int> { lists.flat_map(list => list) }
+
+// Returns the indexes that are kept, by measuring the whole message again for each bundle.
+fn model_choice(samples: [Sample], limit: Int) -> List<Int> {
+  var kept = opts_of(samples)
+  for is_required in [true, false] {
+    for i in indexes_of(samples) {
+      bundle = model_bundle(samples, i)
+      if kept.has(i) or any_required(samples, bundle) != is_required { continue }
+
+      if model_size(samples, kept + bundle) <= limit {
+        kept += bundle
       } else if is_required {
         return kept
       }
@@ -252,12 +305,12 @@ test "under any limit, a reply keeps the rules and matches the model" (seed: Int
 
   // Each limit is one byte too small for the reply before, and then just right for its own.
   var limit = 16_000
-  while limit >= model_size(samples, model_choice(samples, 0)) {
+  while limit >= least_limit(samples) {
     packed = pack_samples(samples, limit)
     expect_rules(samples, limit, packed)
 
     kept = model_choice(samples, limit)
-    expect (kept + packed.omitted.map(i => Int(i))).sorted() == List.filled_by(samples.size, i => i)
+    expect (kept + packed.omitted.map(i => Int(i))).sorted() == indexes_of(samples)
     expect packed.bytes.size == model_size(samples, kept)
     expect pack_samples(samples, packed.bytes.size) == packed
     limit = packed.bytes.size - 1
@@ -268,17 +321,14 @@ test "under any limit, a reply keeps the rules and matches the model" (seed: Int
 
 test "optional copies of required records never cost a required record" (seed: Int) {
   var rng = random.new(seed)
-  needed =
-    draw_samples(seed, max_count: 12, max_text: 40).filter(sample => sample.entry.role.is_required)
-  copies = needed
-    .filter(sample => sample.entry.record.type_code != types.opt and rng.below(2) == 0)
-    .map(sample => {
-      entry = Entry { ..sample.entry, role: :optional_additional }
-      draw_copy(edit rng, Sample { ..sample, entry })
-    })
+  needed = draw_samples(seed, max_count: 12, max_text: 40).filter(sample => sample.is_required())
+  copies = needed.filter(sample => not sample.is_opt() and rng.below(2) == 0).map(sample => {
+    entry = Entry { ..sample.entry, role: :optional_additional }
+    draw_copy(edit rng, Sample { ..sample, entry })
+  })
 
   var limit = 16_000
-  while limit >= model_size(needed, model_choice(needed, 0)) {
+  while limit >= least_limit(needed) {
     alone = pack_samples(needed, limit)
     packed = pack_samples(needed + copies, limit)
     expect packed.omitted.filter(i => i < needed.size) == alone.omitted
@@ -290,9 +340,9 @@ test "optional copies of required records never cost a required record" (seed: I
 // Whether it's an optional signature that adds nothing to the required ones, since there are none
 // of its name and covered type, or they have all of those records.
 fn is_extra_signature(sample: Sample, samples: [Sample]) -> Bool {
-  if sample.entry.record.type_code != types.rrsig or sample.entry.role.is_required { return false }
+  if sample.entry.record.type_code != types.rrsig or sample.is_required() { return false }
   alike = samples.filter(other => share_a_set(sample, other))
-  required = alike.filter(other => other.entry.role.is_required)
+  required = alike.filter(other => other.is_required())
   required.is_empty() or alike.all(one => required.any(other => share_a_record(one, other)))
 }
 
@@ -301,7 +351,7 @@ test "an optional signature never truncates a reply, unless it adds to required 
   others = offered.filter(sample => not is_extra_signature(sample, offered))
 
   var limit = 16_000
-  while limit >= model_size(offered, model_choice(offered, 0)) {
+  while limit >= least_limit(offered) {
     packed = pack_samples(offered, limit)
     without = pack_samples(others, limit)
     expect packed.is_truncated == without.is_truncated
@@ -310,40 +360,20 @@ test "an optional signature never truncates a reply, unless it adds to required 
   }
 }
 
-fn in_sections(samples: [Sample], kept: [Int]) -> List<Int> {
-  kept.sorted_by(i => (Int(samples[i].entry.role.section), i))
-}
-
 // Returns the indexes that are kept of a reply that may be over 16 KB, as NOTES.md has it.
 fn long_model_choice(samples: [Sample], limit: Int) -> List<Int> {
-  indexes = List.filled_by(samples.size, i => i)
-  if model_size(samples, in_sections(samples, indexes)) <= limit { return indexes }
+  indexes = indexes_of(samples)
+  if message_size(samples, indexes) <= limit { return indexes }
 
-  opt = indexes.filter(i => samples[i].entry.record.type_code == types.opt)
-  sets = indexes
-    .filter(i => not opt.has(i) and model_set(samples, i)[0] == i)
-    .map(i => model_set(samples, i))
-
-  required = sets.filter(set => any_required(samples, set))
-  needed = in_sections(samples, opt + required.flat_map(set => set))
-  is_truncated = model_size(samples, needed) > limit
-  base = if is_truncated { opt } else { needed }
-
-  var chosen = List<List<Int>>()
-  for set in sets.filter(set => required.has(set) == is_truncated) {
-    if model_size(samples, base + chosen.flat_map(other => other) + set) <= limit {
-      chosen.push(set)
-    } else if is_truncated {
-      break
-    }
+  (opts, bundles) = (opts_of(samples), model_bundles(samples))
+  required = bundles.filter(bundle => any_required(samples, bundle))
+  needed = opts + flatten(required)
+  if message_size(samples, needed) > limit {
+    return opts + model_extras(samples, opts, required, limit)
   }
 
-  for dropped in [0, 1, 3, 7, 15, 31] {
-    kept = base + chosen[..max(0, chosen.size - dropped)].flat_map(set => set)
-    if model_size(samples, in_sections(samples, kept)) <= limit { return kept }
-  }
-
-  base
+  optional = bundles.filter(bundle => not any_required(samples, bundle))
+  needed + model_extras(samples, needed, optional, limit)
 }
 
 test "replies that are beyond a pointer's reach keep the rules and match the model" (seed: Int) {
@@ -354,13 +384,13 @@ test "replies that are beyond a pointer's reach keep the rules and match the mod
     expect_rules(samples, limit, packed)
 
     kept = long_model_choice(samples, limit)
-    expect (kept + packed.omitted.map(i => Int(i))).sorted() == List.filled_by(samples.size, i => i)
-    expect packed.bytes.size == model_size(samples, in_sections(samples, kept))
+    expect (kept + packed.omitted.map(i => Int(i))).sorted() == indexes_of(samples)
+    expect packed.bytes.size == message_size(samples, kept)
 
     // No optional record is the cause of a truncation.
-    needed = List.filled_by(samples.size, i => i).filter_map(i => {
-      is_required = any_required(samples, model_set(samples, i))
-      if is_required or samples[i].entry.record.type_code == types.opt { samples[i] } else { none }
+    needed = indexes_of(samples).filter_map(i => {
+      is_required = any_required(samples, model_bundle(samples, i))
+      if is_required or samples[i].is_opt() { samples[i] } else { none }
     })
 
     if packed.is_truncated { expect pack_samples(needed, limit).bytes == packed.bytes }
@@ -372,16 +402,16 @@ test "replies that are beyond a pointer's reach keep the rules and match the mod
 fn draw_transfer(edit rng: random.Rng) -> List<Sample> {
   var samples = draw_samples(rng.below(1 << 30), max_count: 8, max_text: 40)
   for _ in 0..rng.below(3) {
-    (at, owner) = (rng.below(samples.size + 1), names[rng.below(names.size)])
+    (at, owner) = (rng.below(samples.size + 1), draw_name(edit rng))
     for _ in 0..rng.below(10) {
-      host = "h{rng.below(4)}.{names[rng.below(names.size)]}"
-      role = if rng.below(4) == 0 { Role.all[rng.below(Role.all.size)] } else { Role.answer }
+      host = "h{rng.below(4)}.{draw_name(edit rng)}"
+      role = if rng.below(4) == 0 { draw_role(edit rng) } else { Role.answer }
       entry = Entry { role, record: record(owner, types.ns, wire(host)) }
       samples.insert(at, Sample { entry, shared_names: [owner, host], other_bytes: 0 })
     }
   }
 
-  for owner in [names[rng.below(names.size)], ""] {
+  for owner in [draw_name(edit rng), ""] {
     if rng.below(3) == 0 {
       insert_anywhere(edit samples, edit rng, owner, types.opt, rng.below(30))
     }
@@ -397,7 +427,7 @@ fn insert_anywhere(
   type_code: u16,
   size: Size,
 ) {
-  role = Role.all[rng.below(Role.all.size)]
+  role = draw_role(edit rng)
   entry = Entry { role, record: record(owner, type_code, List.filled(size, u8(0))) }
   at = rng.below(samples.size + 1)
   samples.insert(at, Sample { entry, shared_names: [owner], other_bytes: size })
@@ -408,29 +438,28 @@ data Transfer {
   samples: List<Sample>,
   opts: List<Int>,
   groups: List<List<Int>>,
-  optional_sets: List<List<Int>>,
+  optional_bundles: List<List<Int>>,
 }
 
 fn Transfer.new(samples: [Sample]) -> Transfer {
-  indexes = List.filled_by(samples.size, i => i)
-  opts = indexes.filter(i => samples[i].entry.record.type_code == types.opt)
-  others = indexes.filter(i => not opts.has(i))
-  sets = indexes.map(i => model_set(samples, i))
+  bundles = model_bundles(samples)
+  required = bundles.filter(bundle => any_required(samples, bundle))
+  optional_bundles = bundles.filter(bundle => not any_required(samples, bundle))
 
   var groups = List<List<Int>>()
-  for i in in_sections(samples, others.filter(i => any_required(samples, sets[i]))) {
-    if groups.is_empty() or not sets[i].has(groups[groups.size - 1][0]) { groups.push([]) }
+  for i in in_sections(samples, flatten(required)) {
+    if not (groups.last() is some(group) and model_bundle(samples, i).has(group[0])) {
+      groups.push([])
+    }
+
     groups[groups.size - 1].push(i)
   }
 
-  optional = others.filter(i => sets[i][0] == i and not any_required(samples, sets[i]))
-  Transfer { samples, opts, groups, optional_sets: optional.map(i => sets[i]) }
+  Transfer { samples, opts: opts_of(samples), groups, optional_bundles }
 }
 
 // The size of a message that has these entries and the OPT records.
-fn Transfer.size(self, own: [Int]) -> Int {
-  model_size(@samples, in_sections(@samples, own + @opts))
-}
+fn Transfer.size(self, own: [Int]) -> Int { message_size(@samples, own + @opts) }
 
 // Returns each message's required entries, by measuring the whole message again for each try.
 fn Transfer.required_parts(self, limit: Int) -> List<List<Int>> {
@@ -454,30 +483,16 @@ fn Transfer.required_parts(self, limit: Int) -> List<List<Int>> {
 
 // Returns the optional entries that join these required ones.
 fn Transfer.extras(self, required: [Int], limit: Int) -> List<Int> {
-  offered = @optional_sets.flat_map(set => set)
+  offered = flatten(@optional_bundles)
   if @size(required + offered) <= limit { return offered }
-
-  var chosen = List<List<Int>>()
-  base = in_sections(@samples, required + @opts)
-  for set in @optional_sets {
-    if model_size(@samples, base + chosen.flat_map(other => other) + set) <= limit {
-      chosen.push(set)
-    }
-  }
-
-  for dropped in [0, 1, 3, 7, 15] {
-    kept = chosen[..max(0, chosen.size - dropped)].flat_map(set => set)
-    if @size(required + kept) <= limit { return kept }
-  }
-
-  []
+  model_extras(@samples, required + @opts, @optional_bundles, limit)
 }
 
 // Compares a series with the model, at each limit that's just right for the series before, and then
 // one byte too small, until the call has to fail.
 fn expect_model_series(samples: [Sample]) {
   transfer = Transfer(samples)
-  order = transfer.groups.flat_map(group => group)
+  order = flatten(transfer.groups)
   entries = samples.map(sample => sample.entry)
   reply = reply_of(entries, questions)
 
@@ -498,7 +513,7 @@ fn expect_model_series(samples: [Sample]) {
     })
 
     expect packed.omitted.map(i => Int(i))
-      == transfer.optional_sets.flat_map(set => set).filter(i => not extras.has(i)).sorted()
+      == flatten(transfer.optional_bundles).filter(i => not extras.has(i)).sorted()
 
     largest = packed.messages.map(message => message.size).max() else panic("no message")
     limit = min(largest, limit - 1)
@@ -535,8 +550,8 @@ test "a series whose messages cross a pointer's reach matches the model" (seed: 
 // the option in the OPT record's data. Returns none if that record is misplaced.
 fn model_padded(samples: [Sample], limit: Int, block_size: Int) -> Packed? {
   plain = pack_samples(samples, limit)
-  indexes = List.filled_by(samples.size, i => i)
-  opts = indexes.filter(i => samples[i].entry.record.type_code == types.opt)
+  indexes = indexes_of(samples)
+  opts = opts_of(samples)
   if opts.is_empty() { return plain }
 
   last = try indexes.filter(i => samples[i].entry.role.section is :additional).max()
@@ -561,18 +576,16 @@ test "under any limit, a padded reply matches the model" (seed: Int) {
   var rng = random.new(seed)
   var samples = draw_samples(rng.below(1 << 30), max_count: 12, max_text: each(40, 30_000))
   for _ in 0..rng.below(3) {
-    insert_anywhere(edit samples, edit rng, names[rng.below(names.size)], types.opt, rng.below(300))
+    insert_anywhere(edit samples, edit rng, draw_name(edit rng), types.opt, rng.below(300))
   }
 
   // An OPT record would seldom end the additional section by chance.
-  if rng.below(2) == 0 {
-    samples.sort_by(sample => sample.entry.record.type_code == types.opt)
-  }
+  if rng.below(2) == 0 { samples.sort_by(sample => sample.is_opt()) }
 
   entries = samples.map(sample => sample.entry)
   reply = reply_of(entries, questions)
   var limit = 65_535
-  while limit >= model_size(samples, model_choice(samples, 0)) {
+  while limit >= least_limit(samples) {
     for block_size in [1, 1 + rng.below(16), 468, limit, 1 + rng.below(65_535)] {
       if model_padded(samples, limit, block_size) is some(expected) {
         expect pack_padded(reply, limit, block_size) == expected
