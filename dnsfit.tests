@@ -6,172 +6,13 @@ import ./src/message { Record }
 import ./src/reply { Entry, Role, Section }
 import ./src/samples { edns, hex, question, record, reply_of, signature, wire }
 import ./src/types
-
-// There are few names and types, so that records often share a set or a suffix.
-const names: List<Text> = ["", "net", "example", "a.example", "A.example", "b.a.example", "a.net"]
-const asked = "b.a.example"
-const questions = [question(asked, types.a)]
-
-// An entry, and what the model needs to work out its size.
-data Sample { entry: Entry, shared_names: List<Text>, other_bytes: Int }
-
-fn Sample.is_required(self) -> Bool { @entry.role.is_required }
-fn Sample.is_opt(self) -> Bool { @entry.record.type_code == types.opt }
-
-// Whether its data has names. No other part of such a sample's data has a letter in lower case.
-fn Sample.has_names(self) -> Bool {
-  @entry.record.type_code is types.ns | types.soa | types.mx | types.sig | types.srv | types.rrsig
+import ./tests/generated {
+  Sample, draw_copy, draw_name, draw_samples, draw_transfer, entries_of, insert_anywhere,
+  pack_samples, questions,
 }
-
-fn draw_name(edit rng: random.Rng) -> Text { names[rng.below(names.size)] }
-fn draw_role(edit rng: random.Rng) -> Role { Role.all[rng.below(Role.all.size)] }
-
-fn draw_sample(edit rng: random.Rng, max_text: Int) -> Sample {
-  owner = draw_name(edit rng)
-  first = draw_name(edit rng)
-  second = draw_name(edit rng)
-  text = List.filled(rng.below(max_text), u8(0xc0))
-  service = concat([[u8(1); 6], wire(first)])
-
-  (item, shared_names, other_bytes): (Record, List<Text>, Int) = match rng.below(6) {
-    0 => (record(owner, types.a, [192, 0, 2, u8(rng.below(256))]), [owner], 4)
-    1 => (record(owner, types.ns, wire(first)), [owner, first], 0)
-    2 => (record(owner, types.mx, concat([[u8(0), 10], wire(first)])), [owner, first], 2)
-    3 => (record(owner, types.srv, service), [owner], service.size)
-    4 => (record(owner, types.txt, text), [owner], text.size)
-    else => {
-      data = concat([wire(first), wire(second), [u8(2); 20]])
-      (record(owner, types.soa, data), [owner, first, second], 20)
-    }
-  }
-
-  role = draw_role(edit rng)
-  Sample { entry: Entry { role, record: item }, shared_names, other_bytes }
-}
-
-fn draw_samples(seed: Int, max_count: Int, max_text: Int) -> List<Sample> {
-  var rng = random.new(seed)
-  var samples = List.filled_by(rng.below(max_count), _ => draw_sample(edit rng, max_text))
-  if rng.below(2) == 0 {
-    entry = Entry { role: :optional_additional, record: edns() }
-    samples.insert(rng.below(samples.size + 1), Sample {
-      entry,
-      shared_names: [""],
-      other_bytes: 0,
-    })
-  }
-
-  if rng.below(2) == 0 { samples } else { with_signatures(samples, edit rng) }
-}
-
-// Adds signatures and copies, with any role and in any place. A set may get several of each, and so
-// may a signature.
-fn with_signatures(take samples: List<Sample>, edit rng: random.Rng) -> List<Sample> {
-  for _ in 0..samples.size {
-    original = samples[rng.below(samples.size)]
-    var sample = if rng.below(3) == 0 {
-      draw_copy(edit rng, original)
-    } else {
-      draw_signature(edit rng, original)
-    }
-
-    sample.entry.role = draw_role(edit rng)
-    samples.insert(rng.below(samples.size + 1), sample)
-  }
-
-  samples
-}
-
-// The same record, which may have the names in its data in capitals.
-fn draw_copy(edit rng: random.Rng, take sample: Sample) -> Sample {
-  if sample.has_names() and rng.below(2) == 0 {
-    sample.entry.record.data = sample.entry.record.data.upper_ascii()
-    for edit name in sample.shared_names[1..] { name = name.upper_ascii() }
-  }
-
-  sample
-}
-
-// It's usually for this sample's set. But it may be for another type, be a SIG, or have no data.
-fn draw_signature(edit rng: random.Rng, signed: Sample) -> Sample {
-  name = signed.shared_names[0]
-  owner = if rng.below(4) == 0 { name.upper_ascii() } else { name }
-  covered = signed.entry.record.type_code
-  odd_types = [0, types.a, types.opt, types.rrsig, covered ^ 0x100]
-  var item = signature(owner, covered, size: rng.below(20))
-  match rng.below(10) {
-    0 => item = signature(owner, odd_types[rng.below(odd_types.size)], size: 0)
-    1 => item.type_code = types.sig
-    2 => item = Record { ..item, class_code: 255, data: [] }
-    else => {}
-  }
-
-  Sample {
-    entry: Entry { ..signed.entry, record: item },
-    shared_names: [owner],
-    other_bytes: item.data.size,
-  }
-}
-
-fn pack_samples(samples: [Sample], limit: Int) -> Packed {
-  entries = samples.map(sample => sample.entry)
-  pack(reply_of(entries, questions), limit)
-}
-
-fn indexes_of(samples: [Sample]) -> List<Int> { List.filled_by(samples.size, i => i) }
-fn opts_of(samples: [Sample]) -> List<Int> { indexes_of(samples).filter(i => samples[i].is_opt()) }
-
-fn share_a_set(a: Sample, b: Sample) -> Bool {
-  (first, second) = (a.entry.record, b.entry.record)
-  first.type_code == second.type_code
-    and first.name.equals_no_case_ascii(second.name)
-    and (first.type_code != types.rrsig or first.data.first_items(2) == second.data.first_items(2))
-}
-
-fn share_a_record(a: Sample, b: Sample) -> Bool {
-  (first, second) = (a.entry.record.data, b.entry.record.data)
-  share_a_set(a, b)
-    and if a.has_names() { first.equals_no_case_ascii(second) } else { first == second }
-}
-
-// Returns the spare copies of this entry's set if it's one of those, and otherwise the rest of it.
-fn set_or_spares(samples: [Sample], index: Int) -> List<Int> {
-  set = indexes_of(samples).filter(i => share_a_set(samples[index], samples[i]))
-  required = set.filter(i => samples[i].is_required())
-  if not set.all(i => required.any(j => share_a_record(samples[i], samples[j]))) { return set }
-  set.filter(i => required.has(i) == required.has(index))
-}
-
-fn is_signature_for(rrsig: Record, item: Record) -> Bool {
-  rrsig.type_code == types.rrsig
-    and item.type_code is not types.opt | types.rrsig
-    and rrsig.data.starts_with(item.type_code.be_bytes())
-    and rrsig.name.equals_no_case_ascii(item.name)
-}
-
-// Returns the entries that are kept or omitted with this one, in rising order.
-fn model_bundle(samples: [Sample], index: Int) -> List<Int> {
-  part = set_or_spares(samples, index)
-  own = samples[index].entry.record
-  partners = indexes_of(samples).filter(i => {
-    other = samples[i].entry.record
-    (is_signature_for(own, other) or is_signature_for(other, own))
-      and any_required(samples, set_or_spares(samples, i)) == any_required(samples, part)
-  })
-
-  (part + partners).sorted()
-}
-
-// Returns all of the bundles but those of OPT records, in the order of their first entries.
-fn model_bundles(samples: [Sample]) -> List<List<Int>> {
-  indexes_of(samples).filter_map(i => {
-    bundle = model_bundle(samples, i)
-    if bundle[0] == i and not samples[i].is_opt() { bundle } else { none }
-  })
-}
-
-fn any_required(samples: [Sample], indexes: [Int]) -> Bool {
-  indexes.any(i => samples[i].is_required())
+import ./tests/model {
+  any_required, flatten, in_sections, indexes_of, is_signature_for, least_limit, message_size,
+  model_bundle, model_bundles, model_extras, model_size, opts_of, share_a_record, share_a_set,
 }
 
 // Checks what a client would get, without regard to how the sets were chosen.
@@ -209,77 +50,6 @@ fn expect_rules(samples: [Sample], limit: Int, packed: Packed) {
 fn is_set_required(sample: Sample, samples: [Sample]) -> Bool {
   samples.any(other => share_a_set(sample, other) and other.is_required())
 }
-
-// The size of a message that has these entries in this order. Under 16 KB the order doesn't matter,
-// since each different suffix is spelled out once.
-fn model_size(samples: [Sample], kept: [Int]) -> Int {
-  var size = 12, seen = Set<Text>()
-  add_name(edit size, edit seen, asked)
-  size += 4
-  for i in kept {
-    sample = samples[i]
-    add_name(edit size, edit seen, sample.shared_names[0])
-
-    // An MX record's other bytes come before its name, and an SOA record's come after.
-    head = if sample.entry.record.type_code == types.mx { sample.other_bytes } else { 0 }
-    size += 10 + head
-    for name in sample.shared_names[1..] { add_name(edit size, edit seen, name) }
-    size += sample.other_bytes - head
-  }
-
-  size
-}
-
-fn add_name(edit size: Int, edit seen: Set<Text>, name: Str) {
-  var rest = name
-  while not rest.is_empty() and not seen.has(rest) {
-    if size < 16_384 { seen.add(rest) }
-    (label, after) = rest.cut('.')
-    size += 1 + label.size
-    rest = after else ""
-  }
-
-  size += if rest.is_empty() { 1 } else { 2 }
-}
-
-fn in_sections(samples: [Sample], kept: [Int]) -> List<Int> {
-  kept.sorted_by(i => (Int(samples[i].entry.role.section), i))
-}
-
-// The size of a message that has these entries, each in its own place.
-fn message_size(samples: [Sample], kept: [Int]) -> Int {
-  model_size(samples, in_sections(samples, kept))
-}
-
-// The limit that just holds the question and the OPT records.
-fn least_limit(samples: [Sample]) -> Int { model_size(samples, opts_of(samples)) }
-
-// Returns the entries of those offered bundles that join the entries in `base`, by the rules in
-// NOTES.md for a message that may be over 16 KB.
-fn model_extras(samples: [Sample], base: [Int], offered: [List<Int>], limit: Int) -> List<Int> {
-  start = in_sections(samples, base)
-  var chosen = List<List<Int>>()
-  for bundle in offered {
-    if model_size(samples, start + flatten(chosen) + bundle) <= limit {
-      chosen.push(bundle)
-    } else if any_required(samples, bundle) {
-      break
-    }
-  }
-
-  // If they don't fit in their own places, the last one is dropped, then two more, then four more.
-  // So 0, 1, 3, 7 and so on are dropped in all, until none is left.
-  var dropped = 0
-  while dropped < chosen.size {
-    extras = flatten(chosen[..chosen.size - dropped])
-    if message_size(samples, base + extras) <= limit { return extras }
-    dropped = 2 * dropped + 1
-  }
-
-  []
-}
-
-fn flatten(lists: [List<Int>]) -> List<Int> { lists.flat_map(list => list) }
 
 // Returns the indexes that are kept, by measuring the whole message again for each bundle.
 fn model_choice(samples: [Sample], limit: Int) -> List<Int> {
@@ -398,41 +168,6 @@ test "replies that are beyond a pointer's reach keep the rules and match the mod
   }
 }
 
-// Adds what a transfer has more of than other replies: runs of one set, and OPT records anywhere.
-fn draw_transfer(edit rng: random.Rng) -> List<Sample> {
-  var samples = draw_samples(rng.below(1 << 30), max_count: 8, max_text: 40)
-  for _ in 0..rng.below(3) {
-    (at, owner) = (rng.below(samples.size + 1), draw_name(edit rng))
-    for _ in 0..rng.below(10) {
-      host = "h{rng.below(4)}.{draw_name(edit rng)}"
-      role = if rng.below(4) == 0 { draw_role(edit rng) } else { Role.answer }
-      entry = Entry { role, record: record(owner, types.ns, wire(host)) }
-      samples.insert(at, Sample { entry, shared_names: [owner, host], other_bytes: 0 })
-    }
-  }
-
-  for owner in [draw_name(edit rng), ""] {
-    if rng.below(3) == 0 {
-      insert_anywhere(edit samples, edit rng, owner, types.opt, rng.below(30))
-    }
-  }
-
-  samples
-}
-
-fn insert_anywhere(
-  edit samples: List<Sample>,
-  edit rng: random.Rng,
-  owner: Str,
-  type_code: u16,
-  size: Size,
-) {
-  role = draw_role(edit rng)
-  entry = Entry { role, record: record(owner, type_code, List.filled(size, u8(0))) }
-  at = rng.below(samples.size + 1)
-  samples.insert(at, Sample { entry, shared_names: [owner], other_bytes: size })
-}
-
 // A reply as the model of a series sees it. Each list has indexes of entries.
 data Transfer {
   samples: List<Sample>,
@@ -493,7 +228,7 @@ fn Transfer.extras(self, required: [Int], limit: Int) -> List<Int> {
 fn expect_model_series(samples: [Sample]) {
   transfer = Transfer(samples)
   order = flatten(transfer.groups)
-  entries = samples.map(sample => sample.entry)
+  entries = entries_of(samples)
   reply = reply_of(entries, questions)
 
   var limit = 65_535
@@ -582,7 +317,7 @@ test "under any limit, a padded reply matches the model" (seed: Int) {
   // An OPT record would seldom end the additional section by chance.
   if rng.below(2) == 0 { samples.sort_by(sample => sample.is_opt()) }
 
-  entries = samples.map(sample => sample.entry)
+  entries = entries_of(samples)
   reply = reply_of(entries, questions)
   var limit = 65_535
   while limit >= least_limit(samples) {
