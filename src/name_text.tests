@@ -1,4 +1,6 @@
-import ./samples { wire }
+import random
+import ../dnsfit { format_name, parse_name }
+import ./samples { hex, wire }
 
 fn formatted(bytes: [u8]) -> Text { format(Name.of(bytes) else panic("a bad sample")) }
 
@@ -43,4 +45,21 @@ type Label = List<u8> where 1 <= it.size <= 63
 test "parsing undoes formatting" (first: Label, second: Label) {
   bytes = concat([[u8(first.size)], first, [u8(second.size)], second, [u8(0)]])
   expect parse(formatted(bytes)) == bytes
+}
+
+test "a name of any size is parsed back from its text" (seed: Int) {
+  var rng = random.new(seed), name = List<u8>()
+  max_label = each(1, 63)
+  while name.size < 253 {
+    size = 1 + rng.below(min(max_label, 253 - name.size))
+    name.push(u8(size))
+    for _ in 0..size { name.push(u8(rng.below(256))) }
+
+    whole = name + [0]
+    expect parse_name(try format_name(whole)) == whole
+  }
+}
+
+test "only exactly one name in wire form has a text" {
+  expect format_name(hex(each("", "0161", "016100 00", "0161 c00c"))) is none
 }
