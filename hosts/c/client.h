@@ -20,11 +20,11 @@ static inline void send_datagram(int client, dnsfit_Bytes datagram) {
   EXPECT(send(client, datagram.data, datagram.size, 0) == (ssize_t)datagram.size);
 }
 
-static inline bool receives(int client, dnsfit_Bytes expected) {
+static inline bool receives(int client, dnsfit_U8List expected) {
   uint8_t reply[2048];
   ssize_t size;
   do {
     size = recv(client, reply, sizeof reply, 0);
   } while (size < 0 && errno == EINTR);
-  return size >= 0 && is_equal((dnsfit_U8List){reply, (size_t)size, 0}, expected);
+  return size >= 0 && has_same_bytes((dnsfit_U8List){reply, (size_t)size, 0}, expected);
 }

@@ -5,11 +5,23 @@
 #include <time.h>
 
 #include "dnsfit.h"
+#include "list.h"
+
+enum { A = 1, NS = 2, SOA = 6, NULL_TYPE = 10, PTR = 12, MX = 15, TXT = 16, AAAA = 28, OPT = 41 };
+enum { RRSIG = 46, IXFR = 251, AXFR = 252, ANY = 255 };
 
 #define EXPECT(condition) expect(condition, #condition, __FILE__, __LINE__)
+#define COUNT(array) (sizeof(array) / sizeof *(array))
 
-// A string literal's bytes, without the zero that C adds.
-#define BYTES(literal) ((dnsfit_Bytes){(const uint8_t *)(literal), sizeof(literal) - 1})
+// The library takes a datagram as dnsfit_Bytes, where a name or a record's data is a list.
+#define BYTES(literal) as_bytes(LIST(literal))
+
+static inline dnsfit_Bytes as_bytes(dnsfit_U8List list) { return (dnsfit_Bytes){list.data, list.size}; }
+
+// A name in wire form, which ends with the string's own zero.
+static inline dnsfit_U8List as_name(const char *labels) {
+  return (dnsfit_U8List){(uint8_t *)labels, strlen(labels) + 1, 0};
+}
 
 static inline void expect(bool is_true, const char *what, const char *file, int line) {
   if (is_true) return;
@@ -17,12 +29,8 @@ static inline void expect(bool is_true, const char *what, const char *file, int 
   exit(1);
 }
 
-static inline bool is_equal(dnsfit_U8List actual, dnsfit_Bytes expected) {
-  return actual.size == expected.size && memcmp(actual.data, expected.data, actual.size) == 0;
-}
-
-static inline bool is_same(dnsfit_U8List a, dnsfit_U8List b) {
-  return is_equal(a, (dnsfit_Bytes){b.data, b.size});
+static inline bool has_same_bytes(dnsfit_U8List a, dnsfit_U8List b) {
+  return a.size == b.size && memcmp(a.data, b.data, a.size) == 0;
 }
 
 static inline double now(void) {

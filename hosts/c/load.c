@@ -38,13 +38,14 @@ static dnsfit_Entry entries[MANY];
 // Makes addresses for hosts in "example", with `set_size` for each. The first are answers.
 static dnsfit_Reply addresses(int count, int set_size, int answer_count) {
   static char names[MANY][24];
-  static dnsfit_Question question = {.name = {(uint8_t *)"\7example", 9, 0}, .type_code = 1};
+  static dnsfit_Question question;
+  question = (dnsfit_Question){.name = LIST("\7example\0"), .type_code = A};
   for (int i = 0; i < count; i++) {
     size_t size = sprintf(names[i], "\6h%05d\7example", i / set_size) + 1;
     entries[i] = (dnsfit_Entry){
         .role = i < answer_count ? dnsfit_Role_answer : dnsfit_Role_optional_additional,
-        .record = {.name = {(uint8_t *)names[i], size, 0}, .type_code = 1, .class_code = 1,
-                   .data = {(uint8_t *)"\300\0\2\1", 4, 0}}};
+        .record = {.name = {(uint8_t *)names[i], size, 0}, .type_code = A, .class_code = 1,
+                   .data = LIST("\300\0\2\1")}};
   }
   return (dnsfit_Reply){.questions = {&question, 1}, .entries = {entries, count}};
 }
@@ -54,7 +55,7 @@ static dnsfit_Reply signed_addresses(int count) {
   static uint8_t signature[20] = {0, 1};
   dnsfit_Reply reply = addresses(count, 2, 0);
   for (int i = 1; i < count; i += 2) {
-    entries[i].record.type_code = 46;
+    entries[i].record.type_code = RRSIG;
     entries[i].record.data = (dnsfit_U8List){signature, sizeof signature, 0};
   }
   return reply;
@@ -72,7 +73,7 @@ static void time_pack(const char *what, dnsfit_Reply reply, int limit, int round
 
   dnsfit_U8List bytes = result.ok.bytes;
   EXPECT(bytes.size <= (size_t)limit && result.ok.omitted.size == reply.entries.size - kept);
-  dnsfit_MessageOrMalformed sent = dnsfit_decode((dnsfit_Bytes){bytes.data, bytes.size});
+  dnsfit_MessageOrMalformed sent = dnsfit_decode(as_bytes(bytes));
   EXPECT(sent.kind == dnsfit_MessageOrMalformed_ok);
   EXPECT(sent.ok.answers.size + sent.ok.authority.size + sent.ok.additional.size == kept);
   dnsfit_drop_Message(&sent.ok);
@@ -84,7 +85,7 @@ static void time_padded(const char *what, dnsfit_Reply reply, size_t options, si
   static uint8_t zeros[dnsfit_max_message_size];
   entries[reply.entries.size - 1] = (dnsfit_Entry){
       dnsfit_Role_required_additional,
-      {.name = {(uint8_t *)"", 1, 0}, .type_code = 41, .data = {zeros, 4 * options, 0}}};
+      {.name = LIST("\0"), .type_code = OPT, .data = {zeros, 4 * options, 0}}};
   double start = now();
   for (int i = 0; i < rounds; i++) {
     dnsfit_PackedOrPackError result = dnsfit_pack_padded(&reply, 65535, block_size);

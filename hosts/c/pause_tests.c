@@ -54,9 +54,9 @@ static void pause_server(void) {
 static void resume_server(void) { EXPECT(kill(server, SIGCONT) == 0); }
 
 #define QUERY BYTES("\0\7\0\0\0\1\0\0\0\0\0\0" "\2ns\7example\0\0\1\0\1")
-#define REPLY BYTES("\0\7\204\0\0\1\0\1\0\1\0\0" "\2ns\7example\0\0\1\0\1" \
-                    "\300\14" "\0\1\0\1\0\0\16\20" "\0\4" "\300\0\2\65"    \
-                    "\300\17" "\0\2\0\1\0\0\16\20" "\0\2" "\300\14")
+#define REPLY LIST("\0\7\204\0\0\1\0\1\0\1\0\0" "\2ns\7example\0\0\1\0\1" \
+                   "\300\14" "\0\1\0\1\0\0\16\20" "\0\4" "\300\0\2\65"    \
+                   "\300\17" "\0\2\0\1\0\0\16\20" "\0\2" "\300\14")
 
 static void test_the_server_goes_on_after_a_pause(int client) {
   start_server("2");

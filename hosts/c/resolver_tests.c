@@ -24,18 +24,13 @@ static const struct { uint16_t type; const char *fields; } shapes[] = {
 static const char *const names[] = {
     "", "\3net", "\7example", "\1a\7example", "\1A\7example", "\1b\1a\7example", "\1a\3net"};
 
-#define COUNT(array) (sizeof(array) / sizeof *(array))
-
 static uint32_t draw(void) {
   static uint64_t state = 1;
   state = state * 6364136223846793005u + 1442695040888963407u;
   return state >> 32;
 }
 
-static dnsfit_U8List draw_name(void) {
-  const char *name = names[draw() % COUNT(names)];
-  return (dnsfit_U8List){(uint8_t *)name, strlen(name) + 1, 0};
-}
+static dnsfit_U8List draw_name(void) { return as_name(names[draw() % COUNT(names)]); }
 
 static const char *fields_of(uint16_t type) {
   size_t i = 0;

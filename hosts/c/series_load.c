@@ -2,7 +2,6 @@
 #include "expect.h"
 
 enum { MILLION = 1000000, MAX_OPTS = 1000, NAME_ROOM = 80 };
-enum { A = 1, PTR = 12, OPT = 41 };
 
 static dnsfit_Entry entries[MILLION + MAX_OPTS];
 
@@ -50,12 +49,12 @@ static void expect_answers(dnsfit_Series series, size_t limit, size_t count, siz
   size_t next = 0;
   for (size_t i = 0; i < series.messages.size; i++) {
     dnsfit_U8List bytes = series.messages.data[i];
-    dnsfit_MessageOrMalformed sent = dnsfit_decode((dnsfit_Bytes){bytes.data, bytes.size});
+    dnsfit_MessageOrMalformed sent = dnsfit_decode(as_bytes(bytes));
     EXPECT(bytes.size <= limit && sent.kind == dnsfit_MessageOrMalformed_ok);
     EXPECT(!sent.ok.header.is_truncated && sent.ok.additional.size == opt_count);
     for (size_t j = 0; j < sent.ok.answers.size; j++, next++) {
-      EXPECT(next < count && is_same(sent.ok.answers.data[j].name, entries[next].record.name));
-      EXPECT(is_same(sent.ok.answers.data[j].data, entries[next].record.data));
+      EXPECT(next < count && has_same_bytes(sent.ok.answers.data[j].name, entries[next].record.name));
+      EXPECT(has_same_bytes(sent.ok.answers.data[j].data, entries[next].record.data));
     }
     dnsfit_drop_Message(&sent.ok);
   }
@@ -63,10 +62,10 @@ static void expect_answers(dnsfit_Series series, size_t limit, size_t count, siz
 }
 
 static void time_series(const char *what, int limit, int opt_count, size_t answer_count) {
-  static dnsfit_Question question = {.name = {(uint8_t *)"\7example", 9, 0}, .type_code = 252};
+  dnsfit_Question question = {.name = LIST("\7example\0"), .type_code = AXFR};
   for (int i = 0; i < opt_count; i++) {
     entries[MILLION + i] = (dnsfit_Entry){
-        dnsfit_Role_required_additional, {.name = {(uint8_t *)"", 1, 0}, .type_code = OPT}};
+        dnsfit_Role_required_additional, {.name = LIST("\0"), .type_code = OPT}};
   }
   dnsfit_Reply reply = {.questions = {&question, 1}, .entries = {entries, MILLION + opt_count}};
 

@@ -14,8 +14,8 @@ static void test_a_message_is_decoded(void) {
   dnsfit_Message *message = &decoded.ok;
   EXPECT(message->header.id == 0x1234 && message->header.is_authoritative);
   EXPECT(message->questions.size == 1 && message->answers.size == 1);
-  EXPECT(is_equal(message->answers.data[0].name, BYTES("\7example\0")));
-  EXPECT(is_equal(message->answers.data[0].data, BYTES("\0\12\4mail\7example\0")));
+  EXPECT(has_same_bytes(message->answers.data[0].name, LIST("\7example\0")));
+  EXPECT(has_same_bytes(message->answers.data[0].data, LIST("\0\12\4mail\7example\0")));
   dnsfit_drop_Message(message);
 }
 
@@ -32,8 +32,8 @@ static void test_a_loop_is_refused(void) {
 
 static void test_names_are_converted(void) {
   dnsfit_U8ListOrNone name = dnsfit_parse_name(BYTES("www.example"));
-  EXPECT(name.is_some && is_equal(name.value, BYTES("\3www\7example\0")));
-  dnsfit_TextOrNone text = dnsfit_format_name((dnsfit_Bytes){name.value.data, name.value.size});
+  EXPECT(name.is_some && has_same_bytes(name.value, LIST("\3www\7example\0")));
+  dnsfit_TextOrNone text = dnsfit_format_name(as_bytes(name.value));
   EXPECT(text.is_some && text.value.size == 12 && memcmp(text.value.data, "www.example.", 12) == 0);
   dnsfit_drop_U8ListOrNone(&name);
   dnsfit_drop_TextOrNone(&text);
@@ -49,16 +49,16 @@ static void test_a_bad_entry_is_a_failure_and_not_a_crash(void) {
 static void test_a_series_names_a_record_that_is_too_large(void) {
   static uint8_t data[490];
   dnsfit_Entry entries[] = {
-      {dnsfit_Role_answer, {.name = {(uint8_t *)"", 1, 0}, .type_code = 1}},
-      {dnsfit_Role_answer, {.name = {(uint8_t *)"", 1, 0}, .type_code = 10, .data = {data, 490, 0}}},
+      {dnsfit_Role_answer, {.name = LIST("\0"), .type_code = A}},
+      {dnsfit_Role_answer, {.name = LIST("\0"), .type_code = NULL_TYPE, .data = {data, 490, 0}}},
   };
   dnsfit_Reply reply = {.header = {.id = 7}, .entries = {entries, 2}};
 
   dnsfit_SeriesOrPackError result = dnsfit_pack_series(&reply, 513);
   EXPECT(result.kind == dnsfit_SeriesOrPackError_ok && result.ok.omitted.size == 0);
   EXPECT(result.ok.messages.size == 2 && result.ok.messages.data[1].size == 513);
-  EXPECT(is_equal(result.ok.messages.data[0],
-                  BYTES("\0\7\200\0\0\0\0\1\0\0\0\0" "\0\0\1\0\0\0\0\0\0\0\0")));
+  EXPECT(has_same_bytes(result.ok.messages.data[0],
+                  LIST("\0\7\200\0\0\0\0\1\0\0\0\0" "\0\0\1\0\0\0\0\0\0\0\0")));
   dnsfit_drop_Series(&result.ok);
 
   result = dnsfit_pack_series(&reply, 512);
@@ -69,20 +69,20 @@ static void test_a_series_names_a_record_that_is_too_large(void) {
 static void test_a_reply_is_padded(void) {
   dnsfit_Entry entries[] = {
       {dnsfit_Role_required_additional,
-       {.name = {(uint8_t *)"", 1, 0}, .type_code = 41, .data = {(uint8_t *)"own", 3, 0}}},
-      {dnsfit_Role_optional_additional, {.name = {(uint8_t *)"", 1, 0}, .type_code = 1}},
+       {.name = LIST("\0"), .type_code = OPT, .data = LIST("own")}},
+      {dnsfit_Role_optional_additional, {.name = LIST("\0"), .type_code = A}},
   };
   dnsfit_Reply reply = {.header = {.id = 7}, .entries = {entries, 1}};
 
   dnsfit_PackedOrPackError result = dnsfit_pack_padded(&reply, 512, 16);
   EXPECT(result.kind == dnsfit_PackedOrPackError_ok && result.ok.omitted.size == 0);
-  EXPECT(is_equal(result.ok.bytes, BYTES(
+  EXPECT(has_same_bytes(result.ok.bytes, LIST(
       "\0\7\200\0\0\0\0\0\0\0\0\1" "\0\0\51\0\0\0\0\0\0" "\0\11" "own" "\0\14\0\2\0\0")));
   dnsfit_drop_Packed(&result.ok);
 
   // The last of these would be 16 if it were cut to 16 or 32 bits.
   int64_t bad_sizes[] = {0, -1, 65536, INT64_MIN, INT64_MAX, 0x100000010};
-  for (size_t i = 0; i < sizeof bad_sizes / sizeof *bad_sizes; i++) {
+  for (size_t i = 0; i < COUNT(bad_sizes); i++) {
     result = dnsfit_pack_padded(&reply, 512, bad_sizes[i]);
     EXPECT(result.kind == dnsfit_PackedOrPackError_failed);
     EXPECT(result.failed.kind == dnsfit_PackError_bad_block_size);
@@ -97,7 +97,7 @@ static void test_a_reply_is_padded(void) {
 static void test_a_reply_is_not_padded_twice(void) {
   dnsfit_Entry opt = {
       dnsfit_Role_required_additional,
-      {.name = {(uint8_t *)"", 1, 0}, .type_code = 41, .data = {(uint8_t *)"\0\14\0\2\0\0", 6, 0}}};
+      {.name = LIST("\0"), .type_code = OPT, .data = LIST("\0\14\0\2\0\0")}};
   dnsfit_PackedOrPackError result = dnsfit_pack_padded(&(dnsfit_Reply){.entries = {&opt, 1}}, 512, 16);
   EXPECT(result.kind == dnsfit_PackedOrPackError_failed);
   EXPECT(result.failed.kind == dnsfit_PackError_already_padded);
@@ -108,7 +108,7 @@ static void test_the_reasons_keep_their_numbers(void) {
       dnsfit_PackError_limit_too_small, dnsfit_PackError_limit_too_large, dnsfit_PackError_bad_header,
       dnsfit_PackError_bad_question,    dnsfit_PackError_bad_entry,       dnsfit_PackError_entry_too_large,
       dnsfit_PackError_bad_block_size,  dnsfit_PackError_misplaced_opt,   dnsfit_PackError_already_padded};
-  for (size_t i = 0; i < sizeof reasons / sizeof *reasons; i++) EXPECT(reasons[i] == (int)i);
+  for (size_t i = 0; i < COUNT(reasons); i++) EXPECT(reasons[i] == (int)i);
 }
 
 #define QUERY(question) BYTES("\0\7\1\0\0\1\0\0\0\0\0\0" question "\0\1")
@@ -120,7 +120,7 @@ static void test_the_reasons_keep_their_numbers(void) {
 static bool gets_reply(dnsfit_Bytes query, const char *expected) {
   dnsfit_Packed packed;
   EXPECT(answer_query(query, &packed));
-  dnsfit_MessageOrMalformed reply = dnsfit_decode((dnsfit_Bytes){packed.bytes.data, packed.bytes.size});
+  dnsfit_MessageOrMalformed reply = dnsfit_decode(as_bytes(packed.bytes));
   EXPECT(reply.kind == dnsfit_MessageOrMalformed_ok && reply.ok.header.id == 7);
 
   char summary[100];
@@ -155,7 +155,7 @@ static void test_the_zone_says_why_it_has_no_answer(void) {
 static void test_any_gets_all_of_the_records_of_a_name(void) {
   dnsfit_Packed packed;
   EXPECT(answer_query(QUERY("\4mail\7example\0\0\377"), &packed));
-  EXPECT(is_equal(packed.bytes, BYTES(
+  EXPECT(has_same_bytes(packed.bytes, LIST(
       "\0\7\205\0\0\1\0\1\0\1\0\0" "\4mail\7example\0\0\377\0\1"
       "\300\14" "\0\1\0\1\0\0\16\20" "\0\4" "\300\0\2\31"
       "\300\21" "\0\2\0\1\0\0\16\20" "\0\5" "\2ns\300\21")));
@@ -173,7 +173,6 @@ static void test_a_transfer_is_not_implemented(void) {
   EXPECT(gets_reply(EDNS_QUERY("\7example\0\0\373", "\0"), "code 4, records 0/0/1, omitted 0"));
 }
 
-enum { A = 1, NS = 2, SOA = 6, MX = 15, IXFR = 251, AXFR = 252, ANY = 255 };
 enum { NOERROR = 0, NXDOMAIN = 3, NOTIMP = 4, REFUSED = 5 };
 
 // What's true of a name: its response code, and how many records it has of each type.
@@ -202,7 +201,7 @@ static dnsfit_Message ask(const char *name, int type, int edns_size) {
 
   dnsfit_Packed packed;
   EXPECT(answer_query((dnsfit_Bytes){query, 12 + name_size + sizeof rest}, &packed));
-  dnsfit_MessageOrMalformed reply = dnsfit_decode((dnsfit_Bytes){packed.bytes.data, packed.bytes.size});
+  dnsfit_MessageOrMalformed reply = dnsfit_decode(as_bytes(packed.bytes));
   EXPECT(reply.kind == dnsfit_MessageOrMalformed_ok);
   dnsfit_drop_Packed(&packed);
   return reply.ok;
@@ -228,7 +227,7 @@ static void expect_true_reply(const Facts *facts, int type) {
 }
 
 static void test_the_zone_tells_the_truth_about_every_type(void) {
-  for (size_t i = 0; i < sizeof names / sizeof *names; i++) {
+  for (size_t i = 0; i < COUNT(names); i++) {
     for (int type = 0; type <= 0xffff; type++) expect_true_reply(&names[i], type);
   }
 }
@@ -244,7 +243,7 @@ static void expect_among(dnsfit_RecordList some, dnsfit_RecordList all) {
   for (size_t i = 0; i < some.size; i++) {
     bool is_found = false;
     for (size_t j = 0; j < all.size; j++) {
-      is_found |= is_same(some.data[i].name, all.data[j].name) && is_same(some.data[i].data, all.data[j].data);
+      is_found |= has_same_bytes(some.data[i].name, all.data[j].name) && has_same_bytes(some.data[i].data, all.data[j].data);
     }
     EXPECT(is_found);
   }
@@ -263,8 +262,8 @@ static void expect_same_answers(const char *name, int type, int edns_size) {
     EXPECT(reply.header.is_truncated == plain.header.is_truncated);
     EXPECT(reply.answers.size == plain.answers.size);
     for (size_t i = 0; i < reply.answers.size; i++) {
-      EXPECT(is_equal(reply.answers.data[i].name, (dnsfit_Bytes){(uint8_t *)spelling, strlen(name) + 1}));
-      EXPECT(is_same(reply.answers.data[i].data, plain.answers.data[i].data));
+      EXPECT(has_same_bytes(reply.answers.data[i].name, as_name(spelling)));
+      EXPECT(has_same_bytes(reply.answers.data[i].data, plain.answers.data[i].data));
     }
 
     // Supporting records keep the zone's spelling, so there may be room for fewer.
@@ -278,8 +277,8 @@ static void expect_same_answers(const char *name, int type, int edns_size) {
 
 static void test_every_spelling_gets_the_same_answers_under_its_own_name(void) {
   int types[] = {A, NS, SOA, MX, ANY};
-  for (size_t i = 0; i < sizeof names / sizeof *names; i++) {
-    for (size_t j = 0; j < sizeof types / sizeof *types; j++) {
+  for (size_t i = 0; i < COUNT(names); i++) {
+    for (size_t j = 0; j < COUNT(types); j++) {
       // The pool's addresses just fit in the second size.
       expect_same_answers(names[i].name, types[j], 680);
       expect_same_answers(names[i].name, types[j], 681);
@@ -314,7 +313,7 @@ static void test_a_question_in_mixed_case_gets_all_of_its_answers(void) {
 static void test_a_later_version_of_edns_gets_badvers(void) {
   dnsfit_Packed packed;
   EXPECT(answer_query(EDNS_QUERY("\7example\0\0\17", "\1"), &packed));
-  EXPECT(is_equal(packed.bytes, BYTES(
+  EXPECT(has_same_bytes(packed.bytes, LIST(
       "\0\7\201\0\0\1\0\0\0\0\0\1" "\7example\0\0\17\0\1" "\0\0\51\4\320" "\1\0\0\0" "\0\0")));
   dnsfit_drop_Packed(&packed);
 }
@@ -323,7 +322,7 @@ static void test_two_opt_records_get_formerr(void) {
   dnsfit_Packed packed;
   EXPECT(answer_query(BYTES("\0\7\1\0\0\1\0\0\0\0\0\2" "\4mail\7example\0\0\1\0\1"
                             "\0\0\51\20\0" "\0\0\0\0" "\0\0" "\0\0\51\20\0" "\0\0\0\0" "\0\0"), &packed));
-  EXPECT(is_equal(packed.bytes, BYTES(
+  EXPECT(has_same_bytes(packed.bytes, LIST(
       "\0\7\201\1\0\1\0\0\0\0\0\1" "\4mail\7example\0\0\1\0\1" "\0\0\51\4\320" "\0\0\0\0" "\0\0")));
   dnsfit_drop_Packed(&packed);
 }

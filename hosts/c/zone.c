@@ -3,12 +3,12 @@
 #include <ctype.h>
 #include <string.h>
 
+#include "list.h"
+
 enum { A = 1, NS = 2, SOA = 6, MX = 15, OPT = 41, IXFR = 251, AXFR = 252, ANY = 255, CLASS_IN = 1 };
 enum { NOERROR = 0, FORMERR = 1, NXDOMAIN = 3, NOTIMP = 4, REFUSED = 5, BADVERS = 16 };
 enum { PLAIN_LIMIT = 512, EDNS_LIMIT = 1232, POOL_SIZE = 40, MAX_RECORDS = 64 };
 
-// A list of our own has a capacity of 0, so the library reads it in place and never frees it.
-#define LIST(literal) ((dnsfit_U8List){(uint8_t *)(literal), sizeof(literal) - 1, 0})
 #define APEX LIST("\7example\0")
 
 static dnsfit_Record zone[MAX_RECORDS];
