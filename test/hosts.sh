@@ -8,8 +8,11 @@ compile() {
   cc -O2 -Wall -Wextra -Werror -iquote dist/c "$@" dist/c/libdnsfit.a -pthread
 }
 
-compile -o dist/tests hosts/c/tests.c hosts/c/zone.c
-dist/tests
+compile -o dist/library_tests hosts/c/library_tests.c
+dist/library_tests
+
+compile -o dist/zone_tests hosts/c/zone_tests.c hosts/c/zone.c
+dist/zone_tests
 
 compile -o dist/resolver_tests hosts/c/resolver_tests.c -lresolv
 dist/resolver_tests
