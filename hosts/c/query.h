@@ -1,8 +1,8 @@
 // Builds queries for the zone's tests, without the library's help.
 #include "expect.h"
 
-enum { CLASS_IN = 1 };
-enum { IS_RESPONSE = 0x8000, RECURSION_DESIRED = 0x0100 };
+enum { CLASS_IN = 1, CLASS_CH = 3 };
+enum { IS_RESPONSE = 0x8000, OPCODE_STATUS = 2 << 11, RECURSION_DESIRED = 0x0100 };
 
 typedef enum { QUESTIONS, ANSWERS, AUTHORITY, ADDITIONAL } Section;
 

@@ -254,6 +254,29 @@ static void test_a_query_gets_formerr_just_if_it_has_several_opt_records(uint8_t
   }
 }
 
+static void test_an_unknown_opcode_comes_before_formerr_and_badvers(void) {
+  Query query = with_flags(plain_query("\7example", MX), OPCODE_STATUS);
+  EXPECT(gets_bytes(with_opt(with_opt(query, AMPLE_SIZE, 1), AMPLE_SIZE, 1), LIST(
+      "\0\7\220\4\0\1\0\0\0\0\0\1" "\7example\0\0\17\0\1" "\0\0\51\4\320" "\0\0\0\0" "\0\0")));
+}
+
+static void test_a_transfer_comes_after_badvers_and_before_refused(void) {
+  Query query = with_question(empty_query, LIST("\3net\0"), AXFR, CLASS_CH);
+  EXPECT(gets_bytes(query, LIST("\0\7\200\4\0\1\0\0\0\0\0\0" "\3net\0\0\374\0\3")));
+  EXPECT(gets_bytes(with_opt(query, AMPLE_SIZE, 1), LIST(
+      "\0\7\200\0\0\1\0\0\0\0\0\1" "\3net\0\0\374\0\3" "\0\0\51\4\320" "\1\0\0\0" "\0\0")));
+}
+
+static void test_another_class_is_refused(void) {
+  Query query = with_question(empty_query, LIST("\7example\0"), MX, CLASS_CH);
+  EXPECT(gets_bytes(query, LIST("\0\7\200\5\0\1\0\0\0\0\0\0" "\7example\0\0\17\0\3")));
+}
+
+static void test_two_questions_get_formerr(void) {
+  Query query = with_question(plain_query("\7example", MX), LIST("\4mail\7example\0"), A, CLASS_IN);
+  EXPECT(gets_bytes(query, LIST("\0\7\200\1\0\0\0\0\0\0\0\0")));
+}
+
 int main(void) {
   load_zone();
   test_the_zone_sheds_and_truncates();
@@ -268,5 +291,9 @@ int main(void) {
   test_a_query_gets_formerr_just_if_it_has_several_opt_records(0);
   test_a_query_gets_formerr_just_if_it_has_several_opt_records(1);
   test_two_opt_records_get_formerr();
+  test_an_unknown_opcode_comes_before_formerr_and_badvers();
+  test_a_transfer_comes_after_badvers_and_before_refused();
+  test_another_class_is_refused();
+  test_two_questions_get_formerr();
   puts("The zone's tests passed.");
 }
