@@ -92,7 +92,8 @@ static void expect_among(dnsfit_RecordList some, dnsfit_RecordList all) {
   for (size_t i = 0; i < some.size; i++) {
     bool is_found = false;
     for (size_t j = 0; j < all.size; j++) {
-      is_found |= has_same_bytes(some.data[i].name, all.data[j].name) && has_same_bytes(some.data[i].data, all.data[j].data);
+      is_found |= has_same_bytes(some.data[i].name, all.data[j].name) &&
+                  has_same_bytes(some.data[i].data, all.data[j].data);
     }
     EXPECT(is_found);
   }
@@ -186,17 +187,16 @@ static void test_every_spelling_gets_the_same_answers_under_its_own_name(void) {
       // The pool's addresses just fit in the second size.
       expect_same_answers(names[i].name, types[j], 680);
       expect_same_answers(names[i].name, types[j], 681);
-      expect_same_answers(names[i].name, types[j], 4096);
+      expect_same_answers(names[i].name, types[j], AMPLE_SIZE);
     }
   }
 }
 
 static void test_the_zone_keeps_to_the_size_that_a_client_accepts(void) {
   // The pool's addresses and an OPT record take 681 bytes. A size below 512 counts as 512.
-  EXPECT(gets_summary(edns_query("\4pool\7example", A, 681),
-                    "code 0, records 40/0/1, omitted 1"));
+  EXPECT(gets_summary(edns_query("\4pool\7example", A, 681), "code 0, records 40/0/1, omitted 1"));
   EXPECT(gets_summary(edns_query("\4pool\7example", A, 680),
-                    "code 0, records 0/0/1, omitted 41, truncated"));
+                      "code 0, records 0/0/1, omitted 41, truncated"));
   EXPECT(gets_summary(edns_query("\7example", MX, 0), "code 0, records 2/1/2, omitted 40"));
 }
 
