@@ -1,6 +1,6 @@
 // Questions and records that are fit to write, with their names picked out.
 
-import ./layout { Layout, ignores_case, layout_of }
+import ./layout { Layout, layout_of }
 import ./message { Question, Record }
 import ./name { Name }
 import ./plain_data { Split, is_good_question, is_good_record, shared_split, split_of }
@@ -46,7 +46,7 @@ fn split_data(record: Record) -> DataParts? {
   whole = DataParts { head: data }
   layout = layout_of(record.type_code, record.class_code, data) else return whole
   parts = try split_around_names(data, layout)
-  if layout.is_compressible { parts } else { whole }
+  if layout.names.is_compressible { parts } else { whole }
 }
 
 fn split_around_names(data: [u8], layout: Layout) -> DataParts? {
@@ -72,8 +72,9 @@ pub fn data_key(record: Record) -> DataKey {
 
   data = record.data[..]
   whole = DataKey { head: data }
-  if not ignores_case(record.type_code) or data.size > u16.max_value() { return whole }
+  if data.size > u16.max_value() { return whole }
   layout = layout_of(record.type_code, record.class_code, data) else return whole
+  if not layout.names.ignores_case { return whole }
   parts = split_around_names(data, layout) else return whole
 
   names = data[parts.head.size..data.size - parts.tail.size]

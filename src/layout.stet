@@ -4,16 +4,24 @@ import ./wire_format { head_size, is_tail_size, name_count, string_end }
 
 must not panic
 
+// How the names in a type's data are written, and compared with those of another record.
+//
+// Every client follows pointers in the types of RFC 1035, but a later type is just bytes to a
+// client that doesn't know it. So we read pointers there and don't write them (RFC 3597, 4).
+pub table NameKind | is_compressible: Bool | ignores_case: Bool {
+  rfc_1035         | true                  | true
+  caseless         | false                 | true
+  exact            | false                 | false
+}
+
 // The data has some fixed fields, then some strings, then one or two names, and then its tail.
 pub data Layout {
+  names: NameKind,
   fixed_size: u8 = 0,
   string_count: u8 = 0,
   has_two_names: Bool = false,
   // It's none if the tail may have any size.
   tail_size: u8? = 0,
-  // Every client follows pointers in the types of RFC 1035, but a later type is just bytes to a
-  // client that doesn't know it. So we read pointers there and don't write them (RFC 3597, 4).
-  is_compressible: Bool = false,
 }
 
 // Returns none for data that has no names.
@@ -21,7 +29,7 @@ pub fn layout_of(type_code: u16, class_code: u16, data: [u8]) -> Layout? {
   claim (result is none) == (name_count(type_code, class_code, data.size) == 0)
   claim if result is some(layout) {
     layout.has_two_names == (name_count(type_code, class_code, data.size) == 2)
-      and layout.is_compressible == (type_code <= 16)
+      and layout.names.is_compressible == (type_code <= 16)
       and layout.is_for(type_code, data)
   }
 
@@ -29,34 +37,31 @@ pub fn layout_of(type_code: u16, class_code: u16, data: [u8]) -> Layout? {
   if data.is_empty() and class_code is 254 | 255 { none } else { layout_of_type(type_code) }
 }
 
+// Each type that has names is listed here, with all that the code needs to know about it.
 fn layout_of_type(type_code: u16) -> Layout? {
   match type_code {
-    2 | 3 | 4 | 5 | 12 => Layout { is_compressible: true }  // NS, MD, MF, CNAME, PTR
-    6 => Layout { has_two_names: true, tail_size: 20, is_compressible: true }  // SOA
-    7 | 8 | 9 => Layout { is_compressible: true }  // MB, MG, MR
-    14 => Layout { has_two_names: true, is_compressible: true }  // MINFO
-    15 => Layout { fixed_size: 2, is_compressible: true }  // MX
-    17 | 58 => Layout { has_two_names: true }  // RP, TALINK
-    18 | 21 | 36 | 107 => Layout { fixed_size: 2 }  // AFSDB, RT, KX, LP
-    23 | 39 => Layout {}  // NSAP-PTR, DNAME
-    24 | 46 => Layout { fixed_size: 18, tail_size: none }  // SIG, RRSIG
-    26 => Layout { fixed_size: 2, has_two_names: true }  // PX
-    30 | 47 | 249 | 250 => Layout { tail_size: none }  // NXT, NSEC, TKEY, TSIG
-    33 => Layout { fixed_size: 6 }  // SRV
-    35 => Layout { fixed_size: 4, string_count: 3 }  // NAPTR
-    64 | 65 => Layout { fixed_size: 2, tail_size: none }  // SVCB, HTTPS
-    66 => Layout { fixed_size: 5 }  // DSYNC
-    else => none
-  }
-}
+    2 | 3 | 4 | 5 | 12 => Layout { names: :rfc_1035 }                     // NS, MD, MF, CNAME, PTR
+    6 => Layout { names: :rfc_1035, has_two_names: true, tail_size: 20 }  // SOA
+    7 | 8 | 9 => Layout { names: :rfc_1035 }                              // MB, MG, MR
+    14 => Layout { names: :rfc_1035, has_two_names: true }                // MINFO
+    15 => Layout { names: :rfc_1035, fixed_size: 2 }                      // MX
 
-// Whether the names in this type's data are compared without regard to ASCII case.
-pub fn ignores_case(type_code: u16) -> Bool {
-  match type_code {
-    2..=9 | 12 | 14 | 15 => true         // The types of RFC 1035 that have names
-    17 | 18 | 21 | 24 | 26 => true       // RP, AFSDB, RT, SIG, PX
-    30 | 33 | 35 | 36 | 39 | 46 => true  // NXT, SRV, NAPTR, KX, DNAME, RRSIG
-    else => false
+    17 => Layout { names: :caseless, has_two_names: true }                   // RP
+    18 | 21 | 36 => Layout { names: :caseless, fixed_size: 2 }               // AFSDB, RT, KX
+    24 | 46 => Layout { names: :caseless, fixed_size: 18, tail_size: none }  // SIG, RRSIG
+    26 => Layout { names: :caseless, fixed_size: 2, has_two_names: true }    // PX
+    30 => Layout { names: :caseless, tail_size: none }                       // NXT
+    33 => Layout { names: :caseless, fixed_size: 6 }                         // SRV
+    35 => Layout { names: :caseless, fixed_size: 4, string_count: 3 }        // NAPTR
+    39 => Layout { names: :caseless }                                        // DNAME
+
+    23 => Layout { names: :exact }                                       // NSAP-PTR
+    47 | 249 | 250 => Layout { names: :exact, tail_size: none }          // NSEC, TKEY, TSIG
+    58 => Layout { names: :exact, has_two_names: true }                  // TALINK
+    64 | 65 => Layout { names: :exact, fixed_size: 2, tail_size: none }  // SVCB, HTTPS
+    66 => Layout { names: :exact, fixed_size: 5 }                        // DSYNC
+    107 => Layout { names: :exact, fixed_size: 2 }                       // LP
+    else => none
   }
 }
 
