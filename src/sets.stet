@@ -1,6 +1,6 @@
 // Groups a reply's entries into the sets that are kept or omitted together.
 
-import ./checked { DataKey, data_key }
+import ./copies { DataKey, data_key }
 import ./reply { Entry }
 import ./rules {
   go_together, is_among_required, is_in_optional_set, is_opt, is_same_record, is_same_set, is_spare,
