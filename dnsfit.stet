@@ -14,9 +14,9 @@ import ./src/plain_packer { is_packing_of, packed_size }
 import ./src/pointers { has_no_bad_pointer, well_formed_has_no_bad_pointer }
 import ./src/reply { PackError, Packed, Reply, Series }
 import ./src/rules {
-  all_but, has_no_partial_set, has_truncation_flag, is_in_optional_set, is_opt, is_required,
-  keeps_signatures_with_sets, keeps_whole_sets, kept_records, opt_only, reads_back, required_only,
-  unshared_size,
+  all_but, has_no_partial_set, has_truncation_flag, is_in_optional_bundle, is_opt, is_required,
+  keeps_signatures_with_sets, keeps_whole_bundles, kept_records, opt_only, reads_back,
+  required_only, unshared_size,
 }
 import ./src/series
 import ./src/series_rules { Plan, follows_plan, has_too_large, is_first_too_large }
@@ -102,9 +102,11 @@ export fn pack(reply: Reply, limit: Int) -> Packed fails PackError {
     has_no_partial_set(entries, all_but(result.omitted, entries))
   }
 
-  // A set's entries are omitted together, except that its spare copies may all go without the rest.
-  // Its signatures go with it if both are required or both are optional, as spare copies are.
-  claim if succeeds { keeps_whole_sets(entries, all_but(result.omitted, entries)) }
+  // A bundle's entries are omitted together. A set is one bundle, and any spare copies are another.
+  // Signatures join either if both are required or both are optional, as spare copies are.
+  claim if succeeds {
+    keeps_whole_bundles(entries, all_but(result.omitted, entries))
+  }
 
   // A reply never holds a set without its signatures, or those without the set, unless just one of
   // the two is required.
@@ -118,10 +120,10 @@ export fn pack(reply: Reply, limit: Int) -> Packed fails PackError {
       and result.is_truncated == has_truncation_flag(result.bytes)
   }
 
-  // Optional sets are shed first, so a truncated reply has none. An OPT record is never shed.
+  // Optional bundles are shed first, so a truncated reply has none. An OPT record is never shed.
   claim if succeeds and result.is_truncated {
     every i in 0..entries.size {
-      if is_in_optional_set(entries[i], entries) { result.omitted.has(i) }
+      if is_in_optional_bundle(entries[i], entries) { result.omitted.has(i) }
     }
   }
 
@@ -275,7 +277,9 @@ export fn pack_series(reply: Reply, limit: Int) -> Series fails PackError {
 
   // Only optional sets and spare copies are omitted, and they're listed once each, in rising order.
   claim if succeeds {
-    every i in result.omitted { i < entries.size and is_in_optional_set(entries[i], entries) }
+    every i in result.omitted {
+      i < entries.size and is_in_optional_bundle(entries[i], entries)
+    }
   }
 
   claim if succeeds {
@@ -286,7 +290,7 @@ export fn pack_series(reply: Reply, limit: Int) -> Series fails PackError {
   claim if succeeds {
     is_kept = all_but(result.omitted, entries)
     has_no_partial_set(entries, is_kept)
-      and keeps_whole_sets(entries, is_kept)
+      and keeps_whole_bundles(entries, is_kept)
       and keeps_signatures_with_sets(entries, is_kept)
   }
 

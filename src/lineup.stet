@@ -1,9 +1,11 @@
-// Puts the records that a series has to carry in the order that they go out.
+// Puts the records that a series has to carry in the order that they go out. A group is a run of
+// neighbours in that order that are in one bundle. So a bundle whose entries aren't side by side is
+// several groups.
 
 import ./reply { Entry, Section }
 import ./rules { is_opt, section_of }
 import ./series_rules { are_in_order, goes_before, is_group_edge, is_lineup }
-import ./sets { Need, Sets }
+import ./bundles { Need, Bundles }
 
 must not panic
 
@@ -25,14 +27,14 @@ pub type Lineup {
       and every inner in at + 1..end { not is_group_edge(@entries, @order, inner) }
   }
 
-pub fn Lineup.new(entries: [Entry], sets: Sets) -> Lineup {
+pub fn Lineup.new(entries: [Entry], bundles: Bundles) -> Lineup {
   from entries
-  proved require sets.are_of(entries)
+  proved require bundles.are_of(entries)
   claim result.entries == entries
 
-  order = in_sections(entries, sets, :required)
-  group_ends = run_ends(order.map(index => sets.set_of[index]))
-  Lineup { entries, order, group_ends, opts: in_sections(entries, sets, :essential) }
+  order = in_sections(entries, bundles, :required)
+  group_ends = run_ends(order.map(index => bundles.bundle_of[index]))
+  Lineup { entries, order, group_ends, opts: in_sections(entries, bundles, :essential) }
 }
 
 pub fn Lineup.begins_group(self, position: Size) -> Bool {
@@ -75,20 +77,20 @@ fn Lineup.place_of(self, index: Size) -> (Int, Size) {
 }
 
 // Returns the indexes of the entries that are needed this much, section by section.
-fn in_sections(entries: [Entry], sets: Sets, need: Need) -> List<Size> {
-  require sets.set_of.size == entries.size
+fn in_sections(entries: [Entry], bundles: Bundles, need: Need) -> List<Size> {
+  require bundles.bundle_of.size == entries.size
   claim are_in_order(entries, result)
-  claim every i in 0..entries.size { result.has(i) == (sets.need_at(i) == need) }
+  claim every i in 0..entries.size { result.has(i) == (bundles.need_at(i) == need) }
 
   var indexes = List<Size>()
   for done, section in Section.all {
     for index, entry in entries {
       invariant are_in_order(entries, indexes) and every i, other in entries {
         is_passed = section_of(other) < done or (section_of(other) == done and i < index)
-        indexes.has(i) == (sets.need_at(i) == need and is_passed)
+        indexes.has(i) == (bundles.need_at(i) == need and is_passed)
       }
 
-      if entry.role.section == section and sets.need_at(index) == need { indexes.push(index) }
+      if entry.role.section == section and bundles.need_at(index) == need { indexes.push(index) }
     }
   }
 

@@ -4,7 +4,7 @@ import ./samples {
 }
 import ./types
 
-fn lineup_of(entries: [Entry]) -> Lineup { Lineup(entries, Sets(entries)) }
+fn lineup_of(entries: [Entry]) -> Lineup { Lineup(entries, Bundles(entries)) }
 
 test "required records go out by section, and a set is never gathered up" {
   lineup = lineup_of([

@@ -5,7 +5,7 @@ import ./message { Header, header_size, max_message_size }
 import ./reading_back { packing_reads_back }
 import ./reply { Entry, PackError, Packed, Reply }
 import ./rules {
-  all_but, has_no_partial_set, keeps_signatures_with_sets, keeps_whole_sets, reads_back,
+  all_but, has_no_partial_set, keeps_signatures_with_sets, keeps_whole_bundles, reads_back,
   sheds_in_order,
 }
 import ./shedding { shed }
@@ -18,7 +18,7 @@ pub fn pack_reply(reply: Reply, limit: Int) -> Packed fails PackError {
     is_kept = all_but(result.omitted, reply.entries)
     reads_back(result.bytes, reply.questions, reply.entries, is_kept)
       and suits_older_clients(result.bytes)
-      and keeps_whole_sets(reply.entries, is_kept)
+      and keeps_whole_bundles(reply.entries, is_kept)
       and has_no_partial_set(reply.entries, is_kept)
       and keeps_signatures_with_sets(reply.entries, is_kept)
   }
@@ -27,7 +27,7 @@ pub fn pack_reply(reply: Reply, limit: Int) -> Packed fails PackError {
   if limit > max_message_size { fail :limit_too_large }
   contents = Contents(reply)
 
-  // Most replies fit, and never need to be grouped into sets.
+  // Most replies fit, and never need to be sorted into bundles.
   prove all_but([], reply.entries) == List.filled(reply.entries.size, true)
   whole = contents.write(limit, List.filled(reply.entries.size, true))
   draft = whole else shed(contents, limit) else fail :limit_too_small
@@ -59,12 +59,12 @@ pub fn omitted_indexes(is_kept: [Bool]) -> List<Size> {
 
 // Spare copies are shed first, so they never stay without the rest of their set.
 pub proof fn no_set_is_partial(entries: [Entry], is_kept: [Bool]) {
-  require keeps_whole_sets(entries, is_kept), sheds_in_order(entries, is_kept)
+  require keeps_whole_bundles(entries, is_kept), sheds_in_order(entries, is_kept)
   claim has_no_partial_set(entries, is_kept)
 }
 
 // Nor do they stay without the signatures of that set, or without the set that they sign.
 pub proof fn no_signature_strays(entries: [Entry], is_kept: [Bool]) {
-  require keeps_whole_sets(entries, is_kept), sheds_in_order(entries, is_kept)
+  require keeps_whole_bundles(entries, is_kept), sheds_in_order(entries, is_kept)
   claim keeps_signatures_with_sets(entries, is_kept)
 }

@@ -6,7 +6,7 @@ import ./padding_rules {
   has_misplaced_opt, has_opt, has_padding_option, is_final_opt, padding_option,
 }
 import ./reply { Entry, PackError }
-import ./sets { opt_type }
+import ./bundles { opt_type }
 import ./writer { Limit }
 
 must not panic

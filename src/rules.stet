@@ -1,4 +1,8 @@
 // The terms that `pack`'s claims use. They share no code with what they judge.
+//
+// A set is all of the records that have one name and type. A bundle is entries that are kept or
+// omitted as one. The two differ because a set's signatures may be in its bundle, and its spare
+// copies aren't.
 
 import ./message { Question, Record }
 import ./plain_data { split_of }
@@ -64,7 +68,7 @@ pub spec fn is_spare(entry: Entry, entries: [Entry]) -> Bool {
 
 // Whether a reply can do without this entry: it's a spare copy, or nothing in its set is required
 // or an OPT record.
-pub spec fn is_in_optional_set(entry: Entry, entries: [Entry]) -> Bool {
+pub spec fn is_in_optional_bundle(entry: Entry, entries: [Entry]) -> Bool {
   if is_spare(entry, entries) { return true }
   not is_opt(entry)
     and every other in entries { not (is_same_set(entry, other) and is_required(other)) }
@@ -75,7 +79,8 @@ pub spec fn has_truncation_flag(message: [u8]) -> Bool {
   message.size >= 12 and Int(message[2]) / 2 % 2 == 1
 }
 
-// Whether the entries that are kept have all of a set's records, if they have any.
+// Whether the entries that are kept have all of a set's records, if they have any. So a spare copy
+// may be omitted, since its record is still there.
 pub spec fn has_no_partial_set(entries: [Entry], is_kept: [Bool]) -> Bool {
   is_kept.size == entries.size and every i in 0..entries.size {
     every j in 0..entries.size {
@@ -118,26 +123,27 @@ pub spec fn holds_set_of(entry: Entry, entries: [Entry], is_kept: [Bool]) -> Boo
 
 // Whether two entries are in one set, or one signs the other, and a reply can do without both or
 // neither.
-pub spec fn go_together(a: Entry, b: Entry, entries: [Entry]) -> Bool {
+pub spec fn is_same_bundle(a: Entry, b: Entry, entries: [Entry]) -> Bool {
   (is_same_set(a, b) or signs(a, b) or signs(b, a))
-    and is_in_optional_set(a, entries) == is_in_optional_set(b, entries)
+    and is_in_optional_bundle(a, entries) == is_in_optional_bundle(b, entries)
 }
 
-// Whether the entries that go together are all kept, or all omitted.
-pub spec fn keeps_whole_sets(entries: [Entry], is_kept: [Bool]) -> Bool {
+// Whether the entries of each bundle are all kept, or all omitted.
+pub spec fn keeps_whole_bundles(entries: [Entry], is_kept: [Bool]) -> Bool {
   is_kept.size == entries.size and every i in 0..entries.size {
     every j in 0..entries.size {
-      if go_together(entries[i], entries[j], entries) { is_kept[i] == is_kept[j] }
+      if is_same_bundle(entries[i], entries[j], entries) { is_kept[i] == is_kept[j] }
     }
   }
 }
 
-// Whether every OPT record is kept, and a required record is only omitted if all optional sets are.
+// Whether every OPT record is kept, and a required record is only omitted if all optional bundles
+// are.
 pub spec fn sheds_in_order(entries: [Entry], is_kept: [Bool]) -> Bool {
   is_kept.size == entries.size and every i in 0..entries.size {
     if not is_kept[i] {
       not is_opt(entries[i]) and every j in 0..entries.size {
-        if is_required(entries[i]) and is_in_optional_set(entries[j], entries) { not is_kept[j] }
+        if is_required(entries[i]) and is_in_optional_bundle(entries[j], entries) { not is_kept[j] }
       }
     }
   }
@@ -169,9 +175,9 @@ pub spec fn all_but(omitted: [Size], entries: [Entry]) -> List<Bool> {
   range_list(0, entries.size).map(index => not omitted.any(other => other == index))
 }
 
-// Says for each entry whether it's an OPT record or in a required set.
+// Says for each entry whether it's an OPT record or in a required bundle.
 pub spec fn required_only(entries: [Entry]) -> List<Bool> {
-  entries.map(entry => not is_in_optional_set(entry, entries))
+  entries.map(entry => not is_in_optional_bundle(entry, entries))
 }
 
 pub spec fn opt_only(entries: [Entry]) -> List<Bool> { entries.map(entry => is_opt(entry)) }

@@ -10,11 +10,11 @@ import ./plain_data { is_good_reply }
 import ./reading_back { packing_reads_back }
 import ./reply { Entry, PackError, Reply, Series }
 import ./rules {
-  all_but, go_together, has_no_partial_set, is_in_optional_set, keeps_signatures_with_sets,
-  keeps_whole_sets, opt_only,
+  all_but, is_same_bundle, has_no_partial_set, is_in_optional_bundle, keeps_signatures_with_sets,
+  keeps_whole_bundles, opt_only,
 }
 import ./series_rules { Plan, extras_and, follows_plan, has_too_large, holds, opts_and, size_alone }
-import ./sets { Sets }
+import ./bundles { Bundles }
 import ./shedding { add_extras }
 import ./wire_format { be16_at, has_header, suits_older_clients }
 import ./writer { Limit, Writer }
@@ -33,13 +33,13 @@ pub fn pack_messages(reply: Reply, limit: Int) -> Series fails PackError {
     any plan: Plan { follows_plan(result, reply, limit, plan) }
   }
 
-  claim if succeeds { omits_whole_sets(reply.entries, result.omitted) }
+  claim if succeeds { omits_whole_bundles(reply.entries, result.omitted) }
 
   if limit < header_size { fail :limit_too_small }
   if limit > max_message_size { fail :limit_too_large }
   contents = Contents(reply)
-  sets = Sets(reply.entries)
-  lineup = Lineup(reply.entries, sets)
+  bundles = Bundles(reply.entries)
+  lineup = Lineup(reply.entries, bundles)
 
   // If the OPT records don't fit alone, `pack` decides whether to refuse. It nearly always does,
   // but over 16 KB another record can make room, by bringing their names within a pointer's reach.
@@ -51,16 +51,16 @@ pub fn pack_messages(reply: Reply, limit: Int) -> Series fails PackError {
   cutter = Cutter(contents, lineup, limit)
   if cutter.first_too_large() is some(index) { fail :entry_too_large(index) }
 
-  write_messages(reply, cutter, sets, flags) else fail :limit_too_small
+  write_messages(reply, cutter, bundles, flags) else fail :limit_too_small
 }
 
 // Returns none if there are no required records, and the questions and any OPT record don't fit.
-fn write_messages(reply: Reply, cutter: Cutter, sets: Sets, flags: u16) -> Series? {
+fn write_messages(reply: Reply, cutter: Cutter, bundles: Bundles, flags: u16) -> Series? {
   spec entries = reply.entries
   spec order = cutter.lineup.order
 
   proved require cutter.contents.entries == entries and cutter.contents.asked == reply.questions
-  proved require sets.are_of(entries) and is_good_reply(reply)
+  proved require bundles.are_of(entries) and is_good_reply(reply)
   proved require every index in order { not cutter.is_too_large(index) }
 
   claim if size_alone(reply.questions, entries, []) <= cutter.limit { result is not none }
@@ -71,7 +71,7 @@ fn write_messages(reply: Reply, cutter: Cutter, sets: Sets, flags: u16) -> Serie
   }
 
   claim if result is some(series) {
-    omits_whole_sets(entries, series.omitted)
+    omits_whole_bundles(entries, series.omitted)
       and any plan: Plan { follows_plan(series, reply, cutter.limit, plan) }
   }
 
@@ -107,11 +107,11 @@ fn write_messages(reply: Reply, cutter: Cutter, sets: Sets, flags: u16) -> Serie
     start = end
   }
 
-  // The last message is written again, with the optional sets that there's room for.
+  // The last message is written again, with the optional bundles that there's room for.
   prove order.is_empty() or size_alone(reply.questions, entries, order[start..]) <= cutter.limit
   is_sent = mark(cutter.lineup.order[..start], reply.entries.size)
   prove needed_after(is_sent, entries) == opts_and(entries, order[start..])
-  last = try last_message(cutter.contents, sets, cutter.limit, is_sent)
+  last = try last_message(cutter.contents, bundles, cutter.limit, is_sent)
   omitted = list_omitted(reply.entries, is_sent, last.is_kept)
   prove last.is_kept == extras_and(entries, order[start..], omitted)
 
@@ -145,16 +145,16 @@ fn mark(indexes: [Size], count: Size) -> List<Bool> {
   is_marked
 }
 
-// Writes the entries that haven't been sent, shedding optional sets as `pack` does. The sets are
-// those of the whole reply, since what's left of one may not show that it's required, or spare.
+// Writes the entries that haven't been sent, shedding optional bundles as `pack` does. The bundles
+// are those of the whole reply, since what's left of one may not show that it's required, or spare.
 // Returns none if the required records don't fit.
-fn last_message(contents: Contents, sets: Sets, limit: Limit, is_sent: [Bool]) -> Draft? {
+fn last_message(contents: Contents, bundles: Bundles, limit: Limit, is_sent: [Bool]) -> Draft? {
   spec entries = contents.entries
 
   require is_sent.size == contents.entries.size
-  proved require sets.are_of(entries)
+  proved require bundles.are_of(entries)
   proved require every i, entry in entries {
-    not (is_sent[i] and is_in_optional_set(entry, entries))
+    not (is_sent[i] and is_in_optional_bundle(entry, entries))
   }
 
   claim if contents.fits(needed_after(is_sent, entries), limit) { result is not none }
@@ -166,14 +166,15 @@ fn last_message(contents: Contents, sets: Sets, limit: Limit, is_sent: [Bool]) -
 
   if contents.write(limit, is_sent.map(sent => not sent)) is some(whole) { return whole }
 
-  is_needed = List.filled_by(is_sent.size, i => not is_sent[i] and sets.need_at(i) is not :optional)
-  add_extras(contents, sets, limit, :optional, try contents.write(limit, is_needed))
+  is_needed =
+    List.filled_by(is_sent.size, i => not is_sent[i] and bundles.need_at(i) is not :optional)
+  add_extras(contents, bundles, limit, :optional, try contents.write(limit, is_needed))
 }
 
 fn list_omitted(entries: [Entry], is_sent: [Bool], is_in_last: [Bool]) -> List<Size> {
   require is_sent.size == is_in_last.size == entries.size
   proved require completes(entries, is_sent, is_in_last)
-  claim omits_whole_sets(entries, result)
+  claim omits_whole_bundles(entries, result)
   claim every i in 0..entries.size { result.has(i) == not (is_sent[i] or is_in_last[i]) }
 
   is_kept = List.filled_by(entries.size, i => is_sent[i] or is_in_last[i])
@@ -196,15 +197,15 @@ spec fn is_sendable(message: [u8], id: u16, flags: u16, limit: Int) -> Bool {
 // Says for each entry whether it's an OPT record, or required and not yet sent.
 spec fn needed_after(is_sent: [Bool], entries: [Entry]) -> List<Bool> {
   range_list(0, entries.size)
-    .map(i => is_sent.get(i) == false and not is_in_optional_set(entries[i], entries))
+    .map(i => is_sent.get(i) == false and not is_in_optional_bundle(entries[i], entries))
 }
 
-// Whether the last message has all that's needed and wasn't sent, and whole optional sets.
+// Whether the last message has all that's needed and wasn't sent, and whole optional bundles.
 spec fn completes(entries: [Entry], is_sent: [Bool], is_in_last: [Bool]) -> Bool {
   is_sent.size == is_in_last.size == entries.size and every i, entry in entries {
-    if is_in_optional_set(entry, entries) {
+    if is_in_optional_bundle(entry, entries) {
       not is_sent[i] and every j, other in entries {
-        if go_together(entry, other, entries) { is_in_last[i] == is_in_last[j] }
+        if is_same_bundle(entry, other, entries) { is_in_last[i] == is_in_last[j] }
       }
     } else {
       is_in_last[i] != is_sent[i]
@@ -212,11 +213,11 @@ spec fn completes(entries: [Entry], is_sent: [Bool], is_in_last: [Bool]) -> Bool
   }
 }
 
-spec fn omits_whole_sets(entries: [Entry], omitted: [Size]) -> Bool {
+spec fn omits_whole_bundles(entries: [Entry], omitted: [Size]) -> Bool {
   is_kept = all_but(omitted, entries)
-  omitted.all(i => i < entries.size and is_in_optional_set(entries[i], entries))
+  omitted.all(i => i < entries.size and is_in_optional_bundle(entries[i], entries))
     and has_no_partial_set(entries, is_kept)
-    and keeps_whole_sets(entries, is_kept)
+    and keeps_whole_bundles(entries, is_kept)
     and keeps_signatures_with_sets(entries, is_kept)
     and every i in 1..omitted.size { omitted[i - 1] < omitted[i] }
 }

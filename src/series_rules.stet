@@ -3,7 +3,7 @@
 import ./message { Question }
 import ./plain_packer { is_packing_of, packed_size }
 import ./reply { Entry, Reply, Series }
-import ./rules { go_together, is_in_optional_set, is_opt, reads_back, section_of }
+import ./rules { is_same_bundle, is_in_optional_bundle, is_opt, reads_back, section_of }
 
 // Whether one entry goes out before another: by section, and then in the order given.
 pub spec fn goes_before(entries: [Entry], i: Int, j: Int) -> Bool {
@@ -23,7 +23,7 @@ pub spec fn are_in_order(entries: [Entry], indexes: [Size]) -> Bool {
 
 // Whether an entry is in a required set, and isn't a spare copy or an OPT record.
 pub spec fn goes_once(entry: Entry, entries: [Entry]) -> Bool {
-  not is_in_optional_set(entry, entries) and not is_opt(entry)
+  not is_in_optional_bundle(entry, entries) and not is_opt(entry)
 }
 
 // Whether this lists just those entries, in the order that they go out.
@@ -46,10 +46,10 @@ pub spec fn size_alone(questions: [Question], entries: [Entry], indexes: [Size])
 pub spec fn is_group_edge(entries: [Entry], order: [Size], at: Int) -> Bool {
   if at <= 0 or at >= order.size { return true }
   (i, j) = (order[at - 1], order[at])
-  not (i < entries.size and j < entries.size and go_together(entries[i], entries[j], entries))
+  not (i < entries.size and j < entries.size and is_same_bundle(entries[i], entries[j], entries))
 }
 
-// Whether these positions begin and end a run of neighbours that go together.
+// Whether these positions begin and end a run of neighbours that are in one bundle.
 pub spec fn is_group(entries: [Entry], order: [Size], start: Int, end: Int) -> Bool {
   is_group_edge(entries, order, start)
     and is_group_edge(entries, order, end)
@@ -103,7 +103,7 @@ pub spec fn extras_and(entries: [Entry], indexes: [Size], omitted: [Size]) -> Li
   range_list(0, entries.size).map(i => {
     is_opt(entries[i])
       or indexes.any(index => index == i)
-      or (is_in_optional_set(entries[i], entries) and not omitted.any(index => index == i))
+      or (is_in_optional_bundle(entries[i], entries) and not omitted.any(index => index == i))
   })
 }
 

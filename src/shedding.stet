@@ -1,8 +1,8 @@
-// Chooses which sets to leave out of a reply that's too large.
+// Chooses which bundles to leave out of a reply that's too large.
 
 import ./contents { Contents, Draft }
-import ./rules { is_required, keeps_whole_sets, opt_only, required_only, sheds_in_order }
-import ./sets { Need, Sets }
+import ./rules { is_required, keeps_whole_bundles, opt_only, required_only, sheds_in_order }
+import ./bundles { Need, Bundles }
 import ./writer { Limit, Writer }
 
 must not panic
@@ -10,7 +10,7 @@ must not panic
 // Returns none if not even the essential records fit.
 pub fn shed(contents: Contents, limit: Limit) -> Draft? {
   claim if result is some(draft) {
-    draft.writer.bytes.size <= limit and keeps_whole_sets(contents.entries, draft.is_kept)
+    draft.writer.bytes.size <= limit and keeps_whole_bundles(contents.entries, draft.is_kept)
   }
 
   claim if result is some(draft) { sheds_in_order(contents.entries, draft.is_kept) }
@@ -21,51 +21,52 @@ pub fn shed(contents: Contents, limit: Limit) -> Draft? {
       and every i, entry in contents.entries { draft.is_kept[i] or not is_required(entry) }
   }
 
-  sets = Sets(contents.entries)
+  bundles = Bundles(contents.entries)
 
-  // The first try begins with the required sets, and the second with just any OPT record.
-  prove needed_above(:optional, sets) == required_only(contents.entries)
-  prove needed_above(:required, sets) == opt_only(contents.entries)
-  fill(contents, sets, limit, :optional) else fill(contents, sets, limit, :required)
+  // The first try begins with the required bundles, and the second with just any OPT record.
+  prove needed_above(:optional, bundles) == required_only(contents.entries)
+  prove needed_above(:required, bundles) == opt_only(contents.entries)
+  fill(contents, bundles, limit, :optional) else fill(contents, bundles, limit, :required)
 }
 
-// Keeps every set that's needed more than `level`, those of that level that there's room for, and
-// no others. Returns none if the first kind don't fit.
-fn fill(contents: Contents, sets: Sets, limit: Limit, level: Need) -> Draft? {
-  require sets.set_of.size == contents.entries.size
-  claim (result is not none) == contents.fits(needed_above(level, sets), limit)
+// Keeps every bundle that's needed more than `level`, those of that level that there's room for,
+// and no others. Returns none if the first kind don't fit.
+fn fill(contents: Contents, bundles: Bundles, limit: Limit, level: Need) -> Draft? {
+  require bundles.bundle_of.size == contents.entries.size
+  claim (result is not none) == contents.fits(needed_above(level, bundles), limit)
   claim if result is some(draft) {
     draft.writer.bytes.size <= limit
       and contents.is_source_of(draft)
-      and follows_sets(draft.is_kept, sets)
-      and is_cut_at(level, draft.is_kept, sets)
+      and follows_bundles(draft.is_kept, bundles)
+      and is_cut_at(level, draft.is_kept, bundles)
   }
 
-  is_needed = sets.set_of.map(position => sets.all[position].need.is_above(level))
-  add_extras(contents, sets, limit, level, try contents.write(limit, is_needed))
+  is_needed = bundles.bundle_of.map(position => bundles.all[position].need.is_above(level))
+  add_extras(contents, bundles, limit, level, try contents.write(limit, is_needed))
 }
 
-// Adds the sets of this level that there's room for, to a message that has none of them.
+// Adds the bundles of this level that there's room for, to a message that has none of them.
 pub fn add_extras(
   contents: Contents,
-  sets: Sets,
+  bundles: Bundles,
   limit: Limit,
   level: Need,
   take base: Draft,
 ) -> Draft {
-  require sets.set_of.size == contents.entries.size, base.is_kept.size == contents.entries.size
+  require bundles.bundle_of.size == contents.entries.size,
+    base.is_kept.size == contents.entries.size
   proved require base.writer.bytes.size <= limit and contents.is_source_of(base)
   claim result.writer.bytes.size <= limit and contents.is_source_of(result)
-  claim adds_whole_sets(level, (old base).is_kept, result.is_kept, sets)
+  claim adds_whole_bundles(level, (old base).is_kept, result.is_kept, bundles)
 
-  var extras = choose_extras(contents, sets, level, base.writer)
+  var extras = choose_extras(contents, bundles, level, base.writer)
 
   // The extras were measured at the end of the message, and now go in their own places. That can
   // only change its size by moving a name beyond a pointer's reach, so under 16 KB they always fit.
   // Otherwise the last of them are dropped, twice as many each time.
   var to_drop = 1
   while not extras.is_empty() {
-    if contents.write(limit, select(base.is_kept, sets, extras)) is some(draft) { return draft }
+    if contents.write(limit, select(base.is_kept, bundles, extras)) is some(draft) { return draft }
     if to_drop >= extras.size { break }
     extras.truncate(extras.size - to_drop)
     to_drop *= 2
@@ -74,41 +75,48 @@ pub fn add_extras(
   base
 }
 
-// Says for each entry whether it's kept already, or its set is one of the extras.
-fn select(is_kept: [Bool], sets: Sets, extras: [Size]) -> List<Bool> {
-  require is_kept.size == sets.set_of.size, every position in extras { position < sets.all.size }
+// Says for each entry whether it's kept already, or its bundle is one of the extras.
+fn select(is_kept: [Bool], bundles: Bundles, extras: [Size]) -> List<Bool> {
+  require is_kept.size == bundles.bundle_of.size,
+    every position in extras { position < bundles.all.size }
   claim result.size == is_kept.size
-  claim every i, kept in is_kept { result[i] == (kept or extras.has(sets.set_of[i])) }
+  claim every i, kept in is_kept { result[i] == (kept or extras.has(bundles.bundle_of[i])) }
 
-  var is_extra = List.filled(sets.all.size, false)
+  var is_extra = List.filled(bundles.all.size, false)
   for done, position in extras {
     invariant every p, is_marked in is_extra { is_marked == extras[..done].has(p) }
 
     is_extra[position] = true
   }
 
-  List.filled_by(is_kept.size, i => is_kept[i] or is_extra[sets.set_of[i]])
+  List.filled_by(is_kept.size, i => is_kept[i] or is_extra[bundles.bundle_of[i]])
 }
 
-// Tries each set of this level at the end of the message, and returns the positions of those that
-// fit. Appending means that a try costs only that set's own records.
-fn choose_extras(contents: Contents, sets: Sets, level: Need, take writer: Writer) -> List<Size> {
-  require sets.set_of.size == contents.entries.size
+// Tries each bundle of this level at the end of the message, and returns the positions of those
+// that fit. Appending means that a try costs only that bundle's own records.
+fn choose_extras(
+  contents: Contents,
+  bundles: Bundles,
+  level: Need,
+  take writer: Writer,
+) -> List<Size> {
+  require bundles.bundle_of.size == contents.entries.size
   claim every position in result {
-    position < sets.all.size and sets.all[position].need == level
+    position < bundles.all.size and bundles.all[position].need == level
   }
 
   var extras = List<Size>()
-  for position, set in sets.all {
-    if set.need != level { continue }
+  for position, bundle in bundles.all {
+    if bundle.need != level { continue }
 
     mark = writer.mark()
-    if set.members.all(index => writer.add_record(contents.records[index])) {
+    if bundle.members.all(index => writer.add_record(contents.records[index])) {
       extras.push(position)
       continue
     }
 
-    // Required sets may be a chain, such as an alias and its target, so they're left with no gap.
+    // Required bundles may be a chain, such as an alias and its target, so they're left with no
+    // gap.
     if level is :required { break }
     writer.rewind(mark)
   }
@@ -116,34 +124,40 @@ fn choose_extras(contents: Contents, sets: Sets, level: Need, take writer: Write
   extras
 }
 
-// Says for each entry whether its set is needed more than `level`.
-spec fn needed_above(level: Need, sets: Sets) -> List<Bool> {
-  sets.set_of.map(position => sets.all[position].need.is_above(level))
+// Says for each entry whether its bundle is needed more than `level`.
+spec fn needed_above(level: Need, bundles: Bundles) -> List<Bool> {
+  bundles.bundle_of.map(position => bundles.all[position].need.is_above(level))
 }
 
-// Whether the entries of each set are all kept, or all omitted.
-spec fn follows_sets(is_kept: [Bool], sets: Sets) -> Bool {
-  is_kept.size == sets.set_of.size and every i in 0..is_kept.size {
+// Whether the entries of each bundle are all kept, or all omitted.
+spec fn follows_bundles(is_kept: [Bool], bundles: Bundles) -> Bool {
+  is_kept.size == bundles.bundle_of.size and every i in 0..is_kept.size {
     every j in 0..is_kept.size {
-      if sets.set_of[i] == sets.set_of[j] { is_kept[i] == is_kept[j] }
+      if bundles.bundle_of[i] == bundles.bundle_of[j] { is_kept[i] == is_kept[j] }
     }
   }
 }
 
-// Whether the second selection is the first, and some whole sets of this level.
-pub spec fn adds_whole_sets(level: Need, before: [Bool], after: [Bool], sets: Sets) -> Bool {
-  before.size == after.size == sets.set_of.size and every i in 0..after.size {
+// Whether the second selection is the first, and some whole bundles of this level.
+pub spec fn adds_whole_bundles(
+  level: Need,
+  before: [Bool],
+  after: [Bool],
+  bundles: Bundles,
+) -> Bool {
+  before.size == after.size == bundles.bundle_of.size and every i in 0..after.size {
     after[i] == before[i]
-      or (after[i] and sets.need_at(i) == level and every j in 0..after.size {
-        if sets.set_of[i] == sets.set_of[j] { after[j] }
+      or (after[i] and bundles.need_at(i) == level and every j in 0..after.size {
+        if bundles.bundle_of[i] == bundles.bundle_of[j] { after[j] }
       })
   }
 }
 
-// Whether the sets that are needed more than `level` are kept, and those needed less are omitted.
-spec fn is_cut_at(level: Need, is_kept: [Bool], sets: Sets) -> Bool {
-  is_kept.size == sets.set_of.size and every i in 0..is_kept.size {
-    need = sets.all[sets.set_of[i]].need
+// Whether the bundles that are needed more than `level` are kept, and those needed less are
+// omitted.
+spec fn is_cut_at(level: Need, is_kept: [Bool], bundles: Bundles) -> Bool {
+  is_kept.size == bundles.bundle_of.size and every i in 0..is_kept.size {
+    need = bundles.all[bundles.bundle_of[i]].need
     need == level or is_kept[i] == need.is_above(level)
   }
 }

@@ -1,9 +1,10 @@
-// Groups a reply's entries into the sets that are kept or omitted together.
+// Sorts a reply's entries into bundles, each of which is kept or omitted as one.
 
 import ./copies { DataKey, data_key }
 import ./reply { Entry }
 import ./rules {
-  go_together, is_among_required, is_in_optional_set, is_opt, is_same_record, is_same_set, is_spare,
+  is_same_bundle, is_among_required, is_in_optional_bundle, is_opt, is_same_record, is_same_set,
+  is_spare,
 }
 
 must not panic
@@ -24,33 +25,35 @@ pub fn need_of(entry: Entry) -> Need {
   if entry.role.is_required { :required } else { :optional }
 }
 
-// A set, with any signatures that go with it. `members` has the indexes of the entries.
-pub data RecordSet { need: Need, members: List<Size> }
+// A set or its spare copies, with any signatures that go with that. `members` has the indexes of
+// the entries.
+pub data Bundle { need: Need, members: List<Size> }
 
-pub type Sets {
+pub type Bundles {
   // They're in the order of their first entries.
-  pub readonly all: List<RecordSet>,
+  pub readonly all: List<Bundle>,
   // Each entry's position in `all`.
-  pub readonly set_of: List<Size>,
+  pub readonly bundle_of: List<Size>,
 }
-  claim every position in @set_of { position < @all.size }
-  claim every set in @all {
-    every index in set.members { index < @set_of.size }
+  claim every position in @bundle_of { position < @all.size }
+  claim every bundle in @all {
+    every index in bundle.members { index < @bundle_of.size }
   }
 
-// Entries go together if they have the same subject, and their sets are needed as much. So a set is
+// Entries share a bundle if they have the same subject, and are needed as much. So a set is
 // joined by its signatures if both are required or both are optional, and is apart from its spare
 // copies.
-pub fn Sets.new(entries: [Entry]) -> Sets {
-  claim result.set_of.size == entries.size
+pub fn Bundles.new(entries: [Entry]) -> Bundles {
+  claim result.bundle_of.size == entries.size
   claim every i in 0..entries.size {
     every j in 0..entries.size {
-      (result.set_of[i] == result.set_of[j]) == go_together(entries[i], entries[j], entries)
+      (result.bundle_of[i] == result.bundle_of[j])
+        == is_same_bundle(entries[i], entries[j], entries)
     }
   }
 
   claim every i in 0..entries.size {
-    is_need_of(result.all[result.set_of[i]].need, entries[i], entries)
+    is_need_of(result.all[result.bundle_of[i]].need, entries[i], entries)
   }
 
   subjects = group_by_subject(entries)
@@ -59,33 +62,33 @@ pub fn Sets.new(entries: [Entry]) -> Sets {
   groups = List.filled_by(entries.size, i => Size(2 * subjects[i] + Int(is_signature(entries[i]))))
   needs = find_needs(entries, groups)
 
-  var all = List<RecordSet>(), set_of = List<Size>()
+  var all = List<Bundle>(), bundle_of = List<Size>()
   var positions = Map<(Size, Need), Size>()
   for index, need in needs {
-    invariant set_of.size == index
+    invariant bundle_of.size == index
     invariant every key, position in positions {
       position < all.size
         and all[position].need == key.1
         and every other, other_position in positions { position != other_position or key == other }
     }
 
-    invariant every i in 0..index { positions.get((subjects[i], needs[i])) == set_of[i] }
+    invariant every i in 0..index { positions.get((subjects[i], needs[i])) == bundle_of[i] }
 
     position = positions.get_or_insert((subjects[index], need), all.size)
-    if position == all.size { all.push(RecordSet { need, members: [] }) }
+    if position == all.size { all.push(Bundle { need, members: [] }) }
 
     all[position].members.push(index)
-    set_of.push(position)
+    bundle_of.push(position)
   }
 
-  Sets { all, set_of }
+  Bundles { all, bundle_of }
 }
 
 // How much the reply needs the entry at this index.
-pub fn Sets.need_at(self, index: Size) -> Need {
-  require index < @set_of.size
+pub fn Bundles.need_at(self, index: Size) -> Need {
+  require index < @bundle_of.size
 
-  @all[@set_of[index]].need
+  @all[@bundle_of[index]].need
 }
 
 // Gives each entry the index of the first entry that has its subject.
@@ -197,11 +200,11 @@ fn key_of(entry: Entry, group: Size) -> (Size, u16, DataKey) {
   (group, entry.record.class_code, data_key(entry.record))
 }
 
-// Whether these are the sets of those entries.
-pub spec fn Sets.are_of(self, entries: [Entry]) -> Bool {
-  @set_of.size == entries.size and every i in 0..entries.size {
+// Whether these are the bundles of those entries.
+pub spec fn Bundles.are_of(self, entries: [Entry]) -> Bool {
+  @bundle_of.size == entries.size and every i in 0..entries.size {
     is_need_of(@need_at(i), entries[i], entries) and every j in 0..entries.size {
-      (@set_of[i] == @set_of[j]) == go_together(entries[i], entries[j], entries)
+      (@bundle_of[i] == @bundle_of[j]) == is_same_bundle(entries[i], entries[j], entries)
     }
   }
 }
@@ -216,6 +219,6 @@ spec fn are_groups_of(groups: [Size], entries: [Entry]) -> Bool {
 }
 
 spec fn is_need_of(need: Need, entry: Entry, entries: [Entry]) -> Bool {
-  (need is :optional) == is_in_optional_set(entry, entries)
+  (need is :optional) == is_in_optional_bundle(entry, entries)
     and (need is :essential) == is_opt(entry)
 }
