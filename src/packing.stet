@@ -23,8 +23,7 @@ pub fn pack_reply(reply: Reply, limit: Int) -> Packed fails PackError {
       and keeps_signatures_with_sets(reply.entries, is_kept)
   }
 
-  if limit < header_size { fail :limit_too_small }
-  if limit > max_message_size { fail :limit_too_large }
+  check_limit(limit)
   contents = Contents(reply)
 
   // Most replies fit, and never need to be sorted into bundles.
@@ -37,11 +36,22 @@ pub fn pack_reply(reply: Reply, limit: Int) -> Packed fails PackError {
   proof no_set_is_partial(reply.entries, all_but(omitted, reply.entries))
   proof no_signature_strays(reply.entries, all_but(omitted, reply.entries))
   is_truncated = omitted.any(index => reply.entries[index].role.is_required)
-  header = Header { ..reply.header, is_response: true, is_truncated }
-  flags = header.flags() else fail :bad_header
-  bytes = draft.into_writer().finish(header.id, flags)
+  flags = response_flags(reply.header, is_truncated)
+  bytes = draft.into_writer().finish(reply.header.id, flags)
   proof packing_reads_back(bytes, reply.questions, reply.entries, all_but(omitted, reply.entries))
   Packed { bytes, omitted, is_truncated }
+}
+
+pub fn check_limit(limit: Int) fails PackError {
+  claim succeeds == (header_size <= limit <= max_message_size)
+
+  if limit < header_size { fail :limit_too_small }
+  if limit > max_message_size { fail :limit_too_large }
+}
+
+// Returns the second 16 bits of a response that has the caller's header.
+pub fn response_flags(header: Header, is_truncated: Bool) -> u16 fails PackError {
+  Header { ..header, is_response: true, is_truncated }.flags() else fail :bad_header
 }
 
 pub fn omitted_indexes(is_kept: [Bool]) -> List<Size> {

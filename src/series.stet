@@ -5,7 +5,9 @@ import ./cutting { Cutter, Part }
 import ./lineup { Lineup }
 import ./listing { listed }
 import ./message { Header, header_size, max_message_size }
-import ./packing { no_set_is_partial, no_signature_strays, omitted_indexes, pack_reply }
+import ./packing {
+  check_limit, no_set_is_partial, no_signature_strays, omitted_indexes, pack_reply, response_flags,
+}
 import ./plain_data { is_good_reply }
 import ./reading_back { packing_reads_back }
 import ./reply { Entry, PackError, Reply, Series }
@@ -35,8 +37,7 @@ pub fn pack_messages(reply: Reply, limit: Int) -> Series fails PackError {
 
   claim if succeeds { omits_whole_bundles(reply.entries, result.omitted) }
 
-  if limit < header_size { fail :limit_too_small }
-  if limit > max_message_size { fail :limit_too_large }
+  check_limit(limit)
   contents = Contents(reply)
   bundles = Bundles(reply.entries)
   lineup = Lineup(reply.entries, bundles)
@@ -46,8 +47,7 @@ pub fn pack_messages(reply: Reply, limit: Int) -> Series fails PackError {
   prove listed(reply.entries, lineup.opts) == opt_only(reply.entries)
   if contents.write_listed(limit, lineup.opts) is none { _ = pack_reply(reply, limit) }
 
-  header = Header { ..reply.header, is_response: true, is_truncated: false }
-  flags = header.flags() else fail :bad_header
+  flags = response_flags(reply.header, is_truncated: false)
   cutter = Cutter(contents, lineup, limit)
   if cutter.first_too_large() is some(index) { fail :entry_too_large(index) }
 
