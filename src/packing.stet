@@ -1,6 +1,7 @@
 // Packs a reply into a size limit.
 
 import ./contents { Contents }
+import ./masks { omitted_indexes }
 import ./message { Header, header_size, max_message_size }
 import ./reading_back { packing_reads_back }
 import ./reply { Entry, PackError, Packed, Reply }
@@ -52,19 +53,6 @@ pub fn check_limit(limit: Int) fails PackError {
 // Returns the second 16 bits of a response that has the caller's header.
 pub fn response_flags(header: Header, is_truncated: Bool) -> u16 fails PackError {
   Header { ..header, is_response: true, is_truncated }.flags() else fail :bad_header
-}
-
-pub fn omitted_indexes(is_kept: [Bool]) -> List<Size> {
-  claim every index in result { index < is_kept.size and not is_kept[index] }
-  claim every index in 0..is_kept.size { is_kept[index] or result.has(index) }
-  claim every i in 1..result.size { result[i - 1] < result[i] }
-
-  var omitted = List<Size>()
-  for index, kept in is_kept {
-    if not kept { omitted.push(index) }
-  }
-
-  omitted
 }
 
 // Spare copies are shed first, so they never stay without the rest of their set.

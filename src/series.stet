@@ -4,10 +4,9 @@ import ./contents { Contents, Draft }
 import ./cutting { Cutter, Part }
 import ./lineup { Lineup }
 import ./listing { listed }
+import ./masks { mask_of, omitted_indexes }
 import ./message { Header, header_size, max_message_size }
-import ./packing {
-  check_limit, no_set_is_partial, no_signature_strays, omitted_indexes, pack_reply, response_flags,
-}
+import ./packing { check_limit, no_set_is_partial, no_signature_strays, pack_reply, response_flags }
 import ./plain_data { is_good_reply }
 import ./reading_back { packing_reads_back }
 import ./reply { Entry, PackError, Reply, Series }
@@ -109,7 +108,7 @@ fn write_messages(reply: Reply, cutter: Cutter, bundles: Bundles, flags: u16) ->
 
   // The last message is written again, with the optional bundles that there's room for.
   prove order.is_empty() or size_alone(reply.questions, entries, order[start..]) <= cutter.limit
-  is_sent = mark(cutter.lineup.order[..start], reply.entries.size)
+  is_sent = mask_of(cutter.lineup.order[..start], reply.entries.size)
   prove needed_after(is_sent, entries) == opts_and(entries, order[start..])
   last = try last_message(cutter.contents, bundles, cutter.limit, is_sent)
   omitted = list_omitted(reply.entries, is_sent, last.is_kept)
@@ -132,17 +131,6 @@ fn write_messages(reply: Reply, cutter: Cutter, bundles: Bundles, flags: u16) ->
 // The copy leaves the writer's spare room behind, which would add up over many small messages.
 fn finish(take writer: Writer, id: u16, flags: u16) -> List<u8> {
   copy writer.finish(id, flags)[..]
-}
-
-// Says for each of so many entries whether its index is one of these.
-fn mark(indexes: [Size], count: Size) -> List<Bool> {
-  require every index in indexes { index < count }
-  claim result.size == count and every i in 0..count { result[i] == indexes.has(i) }
-
-  var is_marked = List.filled(count, false)
-  for index in indexes { is_marked[index] = true }
-
-  is_marked
 }
 
 // Writes the entries that haven't been sent, shedding optional bundles as `pack` does. The bundles

@@ -1,6 +1,7 @@
 // Chooses which bundles to leave out of a reply that's too large.
 
 import ./contents { Contents, Draft }
+import ./masks { mask_of }
 import ./rules { is_required, keeps_whole_bundles, opt_only, required_only, sheds_in_order }
 import ./bundles { Need, Bundles }
 import ./writer { Limit, Writer }
@@ -82,13 +83,7 @@ fn select(is_kept: [Bool], bundles: Bundles, extras: [Size]) -> List<Bool> {
   claim result.size == is_kept.size
   claim every i, kept in is_kept { result[i] == (kept or extras.has(bundles.bundle_of[i])) }
 
-  var is_extra = List.filled(bundles.all.size, false)
-  for done, position in extras {
-    invariant every p, is_marked in is_extra { is_marked == extras[..done].has(p) }
-
-    is_extra[position] = true
-  }
-
+  is_extra = mask_of(extras, bundles.all.size)
   List.filled_by(is_kept.size, i => is_kept[i] or is_extra[bundles.bundle_of[i]])
 }
 
