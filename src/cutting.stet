@@ -12,7 +12,7 @@ import ./writer { Limit, Writer, max_target }
 
 must not panic
 
-// The size of a record that has the root's name and no data.
+// No record is smaller than one that has the root's name and no data.
 const min_record_size = 11
 
 pub type Cutter {
@@ -50,31 +50,34 @@ pub fn Cutter.first_too_large(self) -> Size? {
   none
 }
 
-fn Cutter.fits_alone(self, position: Size, room: Int) -> Bool {
+fn Cutter.fits_alone(self, position: Size, room: Int?) -> Bool {
   require position < @lineup.order.size
-  proved require room == 0 or room == @limit - @size_around()
+  proved require room is none or room == @limit - @size_around()
   claim result == not @is_too_large(@lineup.order[position])
 
   index = @lineup.order[position]
   proof full_size_bounds(self, index)
 
   // Writing a record takes as long as the questions and OPT records do, and few need it.
-  @full_size(index) <= room or @write(position, position + 1) is not none
+  if room is some(size) and @full_size(index) <= size { return true }
+  @write(position, position + 1) is not none
 }
 
-// The room that's left for a record, if the OPT records share no name.
-fn Cutter.sure_room(self) -> Int {
-  claim result == 0 or result == @limit - @size_around()
+// The room that a record is sure to have, since it's left even if the OPT records share no name.
+// Returns none if they and the questions don't fit like that. Then only writing a record can tell
+// whether it fits.
+fn Cutter.sure_room(self) -> Int? {
+  claim result is none or result == @limit - @size_around()
 
   proof listing_is_packing(@contents.asked, @contents.entries, [])
-  asked = @contents.write_listed(@limit, []) else return 0
+  asked = try @contents.write_listed(@limit, [])
   var room = @limit - asked.bytes.size
   for done, opt in @lineup.opts {
     invariant room >= 0
       and room == @limit - asked.bytes.size - full_size_of(@contents.entries, @lineup.opts[..done])
 
     room -= @full_size(opt)
-    if room < 0 { return 0 }
+    if room < 0 { return none }
   }
 
   room
@@ -109,6 +112,10 @@ fn Cutter.split_group(self, start: Size) -> Part {
   claim start < result.end <= @lineup.group_ends[start] and @has_from(start, result)
 
   var best = @write(start, start + 1) else panic("each record fits by itself")
+
+  // No message has room for more than `@limit / min_record_size` records, so the search loses
+  // nothing by stopping there. A try lists all of its records, so without that bound each message
+  // of a huge group could cost as much as the whole rest of it.
   var too_far = min(@lineup.group_ends[start], start + @limit / min_record_size) + 1
 
   // Appending the records gives a guess. It can only be wrong over 16 KB, where an OPT record
