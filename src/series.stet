@@ -5,16 +5,16 @@ import ./cutting { Cutter, Part }
 import ./lineup { Lineup }
 import ./listing { listed }
 import ./masks { mask_of, omitted_indexes }
-import ./message { Header, header_size, max_message_size }
+import ./message { Header }
 import ./packing { check_limit, no_set_is_partial, no_signature_strays, pack_reply, response_flags }
-import ./plain_data { is_good_reply }
+import ./plain_data { is_good_question, is_good_record, is_good_reply }
 import ./reading_back { packing_reads_back }
 import ./reply { Entry, PackError, Reply, Series }
 import ./rules {
-  all_but, is_same_bundle, has_no_partial_set, is_in_optional_bundle, keeps_signatures_with_sets,
+  all_but, has_no_partial_set, is_in_optional_bundle, is_same_bundle, keeps_signatures_with_sets,
   keeps_whole_bundles, opt_only,
 }
-import ./series_rules { Plan, extras_and, follows_plan, has_too_large, holds, opts_and, size_alone }
+import ./series_rules { Plan, extras_and, follows_plan, holds, opts_and, size_alone }
 import ./bundles { Bundles }
 import ./shedding { add_extras }
 import ./wire_format { be16_at, has_header, suits_older_clients }
@@ -74,58 +74,82 @@ fn write_messages(reply: Reply, cutter: Cutter, bundles: Bundles, flags: u16) ->
       and any plan: Plan { follows_plan(series, reply, cutter.limit, plan) }
   }
 
+  var earlier = write_earlier(cutter, reply.header.id, flags)
+  last = try write_last(cutter, bundles, earlier.end, reply.header.id, flags)
+  spec cuts = earlier.cuts + [order.size]
+
+  var messages = take earlier.messages
+  messages.push(last.message)
+  series = Series { messages, omitted: last.omitted }
+  prove follows_plan(series, reply, cutter.limit, Plan { order, cuts })
+  series
+}
+
+// All of the messages but the last. Their required records stop at the position `end`. For the
+// proofs, `cuts` has the position at which each begins, and then that end.
+data Earlier { messages: List<List<u8>>, end: Size, cuts: ProofOnly<List<Size>> }
+
+fn write_earlier(cutter: Cutter, id: u16, flags: u16) -> Earlier {
+  spec order = cutter.lineup.order
+
+  proved require is_good_contents(cutter.contents)
+  proved require every index in order { not cutter.is_too_large(index) }
+
+  claim are_cut_at(result.messages, result.cuts, result.end, cutter)
+  claim every message in result.messages { is_sendable(message, id, flags, cutter.limit) }
+  claim result.end <= order.size and (order.is_empty() or rest_fits(cutter, result.end))
+
   var messages = List<List<u8>>(), start: Size = 0
   spec var cuts: List<Size> = [0]
   while start < cutter.lineup.order.size {
-    invariant cuts.size == messages.size + 1 and cuts[0] == 0 and cuts[messages.size] == start
-    invariant (start == 0 or start < order.size) and cutter.may_cut_at(start)
-    invariant every message in messages {
-      is_sendable(message, reply.header.id, flags, cutter.limit)
-    }
-
-    invariant every m, message in messages {
-      cuts[m] <= cuts[m + 1] <= order.size
-        and cutter.may_cut_at(cuts[m])
-        and holds(message, reply.questions, entries, opts_and(entries, order[cuts[m]..cuts[m + 1]]))
-    }
-
+    invariant (start == 0 or start < order.size) and are_cut_at(messages, cuts, start, cutter)
+    invariant every message in messages { is_sendable(message, id, flags, cutter.limit) }
     decreases order.size - start
 
     Part { end, writer } = cutter.next_part(start)
     if end == cutter.lineup.order.size { break }
 
-    message = finish(writer, reply.header.id, flags)
-    proof packing_reads_back(
-      message,
-      reply.questions,
-      entries,
-      opts_and(entries, order[start..end]),
-    )
+    message = finish(writer, id, flags)
+    spec is_kept = opts_and(cutter.contents.entries, order[start..end])
+    proof packing_reads_back(message, cutter.contents.asked, cutter.contents.entries, is_kept)
     messages.push(message)
     spec cuts += [end]
     start = end
   }
 
-  // The last message is written again, with the optional bundles that there's room for.
-  prove order.is_empty() or size_alone(reply.questions, entries, order[start..]) <= cutter.limit
-  is_sent = mask_of(cutter.lineup.order[..start], reply.entries.size)
+  Earlier { messages, end: start, cuts: proof_only(cuts) }
+}
+
+// The last message, and the entries that the whole series leaves out.
+data Last { message: List<u8>, omitted: List<Size> }
+
+// Writes the required records from the position `start` on, and the optional bundles that there's
+// room for. Returns none if the required ones don't fit.
+fn write_last(cutter: Cutter, bundles: Bundles, start: Size, id: u16, flags: u16) -> Last? {
+  spec entries = cutter.contents.entries
+  spec order = cutter.lineup.order
+
+  require start <= cutter.lineup.order.size
+  proved require bundles.are_of(entries) and is_good_contents(cutter.contents)
+
+  claim if rest_fits(cutter, start) { result is not none }
+  claim if result is some(last) {
+    is_kept = extras_and(entries, order[start..], last.omitted)
+    holds(last.message, cutter.contents.asked, entries, is_kept)
+      and is_sendable(last.message, id, flags, cutter.limit)
+      and omits_whole_bundles(entries, last.omitted)
+  }
+
+  is_sent = mask_of(cutter.lineup.order[..start], cutter.contents.entries.size)
   prove needed_after(is_sent, entries) == opts_and(entries, order[start..])
-  last = try last_message(cutter.contents, bundles, cutter.limit, is_sent)
-  omitted = list_omitted(reply.entries, is_sent, last.is_kept)
-  prove last.is_kept == extras_and(entries, order[start..], omitted)
+  draft = try draft_unsent(cutter.contents, bundles, cutter.limit, is_sent)
+  omitted = list_omitted(cutter.contents.entries, is_sent, draft.is_kept)
+  spec is_in_last = extras_and(entries, order[start..], omitted)
+  prove draft.is_kept == is_in_last
 
-  message = finish(last.into_writer(), reply.header.id, flags)
-  proof packing_reads_back(
-    message,
-    reply.questions,
-    entries,
-    extras_and(entries, order[start..], omitted),
-  )
-  messages.push(message)
-
-  series = Series { messages, omitted }
-  prove follows_plan(series, reply, cutter.limit, Plan { order, cuts: cuts + [order.size] })
-  series
+  message = finish(draft.into_writer(), id, flags)
+  proof packing_reads_back(message, cutter.contents.asked, entries, is_in_last)
+  Last { message, omitted }
 }
 
 // The copy leaves the writer's spare room behind, which would add up over many small messages.
@@ -136,7 +160,7 @@ fn finish(take writer: Writer, id: u16, flags: u16) -> List<u8> {
 // Writes the entries that haven't been sent, shedding optional bundles as `pack` does. The bundles
 // are those of the whole reply, since what's left of one may not show that it's required, or spare.
 // Returns none if the required records don't fit.
-fn last_message(contents: Contents, bundles: Bundles, limit: Limit, is_sent: [Bool]) -> Draft? {
+fn draft_unsent(contents: Contents, bundles: Bundles, limit: Limit, is_sent: [Bool]) -> Draft? {
   spec entries = contents.entries
 
   require is_sent.size == contents.entries.size
@@ -174,6 +198,37 @@ fn list_omitted(entries: [Entry], is_sent: [Bool], is_in_last: [Bool]) -> List<S
 }
 
 // The rest of this file is only for the proofs.
+
+spec fn is_good_contents(contents: Contents) -> Bool {
+  contents.asked.all(question => is_good_question(question))
+    and contents.entries.all(entry => is_good_record(entry.record))
+}
+
+// Whether the cuts are fair and go from 0 to `end`, and each message has the records between two.
+spec fn are_cut_at(messages: [List<u8>], cuts: [Size], end: Size, cutter: Cutter) -> Bool {
+  (entries, order) = (cutter.contents.entries, cutter.lineup.order)
+  cuts.size == messages.size + 1
+    and cuts[0] == 0
+    and cuts[messages.size] == end
+    and cutter.may_cut_at(end)
+    and every m, message in messages {
+      cuts[m] <= cuts[m + 1] <= order.size
+        and cutter.may_cut_at(cuts[m])
+        and holds(
+          message,
+          cutter.contents.asked,
+          entries,
+          opts_and(entries, order[cuts[m]..cuts[m + 1]]),
+        )
+    }
+}
+
+// Whether the required records from this position on fit in one message.
+spec fn rest_fits(cutter: Cutter, start: Size) -> Bool {
+  order = cutter.lineup.order
+  start <= order.size
+    and size_alone(cutter.contents.asked, cutter.contents.entries, order[start..]) <= cutter.limit
+}
 
 spec fn is_sendable(message: [u8], id: u16, flags: u16, limit: Int) -> Bool {
   message.size <= limit

@@ -3,7 +3,7 @@
 import ./message { Question }
 import ./plain_packer { is_packing_of, packed_size }
 import ./reply { Entry, Reply, Series }
-import ./rules { is_same_bundle, is_in_optional_bundle, is_opt, reads_back, section_of }
+import ./rules { is_in_optional_bundle, is_opt, is_same_bundle, reads_back, section_of }
 
 // Whether one entry goes out before another: by section, and then in the order given.
 pub spec fn goes_before(entries: [Entry], i: Int, j: Int) -> Bool {

@@ -3,7 +3,7 @@
 import ./contents { Contents, Draft }
 import ./masks { mask_of }
 import ./rules { is_required, keeps_whole_bundles, opt_only, required_only, sheds_in_order }
-import ./bundles { Need, Bundles }
+import ./bundles { Bundles, Need }
 import ./writer { Limit, Writer }
 
 must not panic
