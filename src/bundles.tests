@@ -1,6 +1,6 @@
 import ./message { Record }
 import ./samples {
-  address, answer, edns, opt, optional_additional, optional_authority, record, required_additional,
+  address, answer, opt, optional_additional, optional_authority, record, required_additional,
   signature,
 }
 import ./types

@@ -1,4 +1,3 @@
-import ./message { Header }
 import ./samples {
   address, answer, optional_additional, question, record, reply_of, required_authority, wire,
 }

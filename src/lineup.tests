@@ -1,5 +1,5 @@
 import ./samples {
-  address, answer, edns, opt, optional_additional, optional_authority, required_additional,
+  address, answer, opt, optional_additional, optional_authority, required_additional,
   required_authority, signature,
 }
 import ./types

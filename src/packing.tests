@@ -3,8 +3,8 @@ import ./message { Question, Record }
 import ./outcomes { Outcome, outcome }
 import ./reply { Entry, Role }
 import ./samples {
-  address, answer, edns, hex, opt, optional_additional, optional_authority, question, record,
-  reply_of, required_additional, required_authority, signature, wire,
+  address, answer, hex, opt, optional_additional, optional_authority, question, record, reply_of,
+  required_additional, required_authority, signature, wire,
 }
 import ./types
 

@@ -1,10 +1,9 @@
 import random
 import ../dnsfit { decode, pack, pack_padded, pack_series }
-import ./message { Header, Record }
-import ./reply { Packed, Reply, Role }
+import ./reply { Packed, Role }
 import ./samples {
-  address, answer, edns, hex, mx_answer, opt, optional_additional, optional_authority, question,
-  record, reply_of, wire,
+  address, answer, hex, mx_answer, opt, optional_additional, optional_authority, record, reply_of,
+  wire,
 }
 import ./types
 

@@ -1,12 +1,10 @@
 // Replies in which an optional record repeats an answer, or nearly does.
 
 import ../dnsfit { decode, pack, pack_padded, pack_series }
-import ./message { Header, Record }
+import ./message { Record }
 import ./outcomes { Outcome, outcome }
-import ./reply { Entry, Packed, Reply, Series }
-import ./samples {
-  answer, hex, optional_authority, question, record, reply_of, unlisted_types, wire,
-}
+import ./reply { Entry, Packed, Series }
+import ./samples { answer, hex, optional_authority, record, reply_of, unlisted_types, wire }
 import ./types
 
 // A record of "example" whose data is some hex digits and then a name.

@@ -1,12 +1,10 @@
 // Replies that have RRSIG records, with sizes that were worked out by hand.
 
-import ./decoding { read_message }
-import ./message { Header, Record }
+import ./message { Record }
 import ./outcomes { Outcome, outcome }
-import ./packing { pack_reply }
-import ./reply { Entry, Reply, Role }
+import ./reply { Entry }
 import ./samples {
-  address, answer, edns, opt, optional_additional, optional_authority, question, record,
+  address, answer, opt, optional_additional, optional_authority, question, record,
   required_additional, signature, wire,
 }
 import ./types
