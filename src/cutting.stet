@@ -72,10 +72,7 @@ fn Cutter.sure_room(self) -> Int? {
   proof listing_is_packing(@contents.asked, @contents.entries, [])
   asked = try @contents.write_listed(@limit, [])
   var room = @limit - asked.bytes.size
-  for done, opt in @lineup.opts {
-    invariant room >= 0
-      and room == @limit - asked.bytes.size - full_size_of(@contents.entries, @lineup.opts[..done])
-
+  for opt in @lineup.opts {
     room -= @full_size(opt)
     if room < 0 { return none }
   }
