@@ -56,6 +56,7 @@ pub fn Bundles.new(entries: [Entry]) -> Bundles {
 
   var all = List<Bundle>(), bundle_of = List<Size>()
   var positions = Map<(Size, Need), Size>()
+  bundle_of.reserve(entries.size)
   for index, need in needs {
     invariant bundle_of.size == index
     invariant every key, position in positions {

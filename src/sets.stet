@@ -33,6 +33,7 @@ fn number_subjects(entries: [Entry]) -> List<Size> {
   claim are_subjects_of(result, entries)
 
   var subjects = List<Size>(), firsts = Map<(List<u8>, u16?), Size>()
+  subjects.reserve(entries.size)
   for index, entry in entries {
     invariant subjects.size == index
     invariant every key, first in firsts { first < index and key == subject(entries[first]) }
