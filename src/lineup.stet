@@ -2,10 +2,10 @@
 // neighbours in that order that are in one bundle. So a bundle whose entries aren't side by side is
 // several groups.
 
+import ./bundles { Bundles, Need }
 import ./reply { Entry, Section }
 import ./rules { is_opt, section_of }
 import ./series_rules { are_in_order, goes_before, is_group_edge, is_lineup }
-import ./bundles { Need, Bundles }
 
 must not panic
 

@@ -1,5 +1,6 @@
 // Packs a reply as a series of messages, each within a size limit.
 
+import ./bundles { Bundles }
 import ./contents { Contents, Draft }
 import ./cutting { Cutter, Part }
 import ./lineup { Lineup }
@@ -15,7 +16,6 @@ import ./rules {
   keeps_whole_bundles, opt_only,
 }
 import ./series_rules { Plan, extras_and, follows_plan, holds, opts_and, size_alone }
-import ./bundles { Bundles }
 import ./shedding { add_extras }
 import ./wire_format { be16_at, has_header, suits_older_clients }
 import ./writer { Limit, Writer }

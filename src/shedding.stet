@@ -1,9 +1,9 @@
 // Chooses which bundles to leave out of a reply that's too large.
 
+import ./bundles { Bundles, Need }
 import ./contents { Contents, Draft }
 import ./masks { mask_of }
 import ./rules { is_required, keeps_whole_bundles, opt_only, required_only, sheds_in_order }
-import ./bundles { Bundles, Need }
 import ./writer { Limit, Writer }
 
 must not panic

@@ -55,7 +55,7 @@ static void test_a_series_names_a_record_that_is_too_large(void) {
   EXPECT(result.kind == dnsfit_SeriesOrPackError_ok && result.ok.omitted.size == 0);
   EXPECT(result.ok.messages.size == 2 && result.ok.messages.data[1].size == 513);
   EXPECT(has_same_bytes(result.ok.messages.data[0],
-                  LIST("\0\7\200\0\0\0\0\1\0\0\0\0" "\0\0\1\0\0\0\0\0\0\0\0")));
+                        LIST("\0\7\200\0\0\0\0\1\0\0\0\0" "\0\0\1\0\0\0\0\0\0\0\0")));
   dnsfit_drop_Series(&result.ok);
 
   result = dnsfit_pack_series(&reply, 512);
